@@ -1,0 +1,18 @@
+# Notes
+
+## Open questions
+- **How long are rest and the threshold?** The spec gives neither. A new board uses 10 hours of rest and a 16-hour threshold, and the office can set its own.
+- **Is rest the same for every crew?** If it were, the earliest arrival would always be rested first. So each arrival has its own rest, which starts as the office's usual one.
+- **Is pay a sum of money?** The spec gives no rate, so pay is a number of minutes, and payroll prices it.
+- **Can a call be taken back?** Not here, since its pay line has gone to payroll. The crew can be recorded again from the time of the call, and payroll has to settle the difference.
+
+## Rules that must always hold
+1. No crew is called before its rest is complete.
+2. Nobody jumps the queue: the crew called is the earliest-arrived rested crew at that terminal, and a tie goes to the lower crew number.
+3. A crew's pay is the whole minutes since it arrived, less the threshold, and is never negative.
+4. A crew is at exactly one terminal or is home. Once it's called, no terminal lists it, and nobody else has moved.
+5. Every crew that's called gets one pay line, and nobody is paid twice for the same time.
+6. What the board has said it recorded is still there after a crash or a power cut.
+
+## Other rules
+- The board keeps time by the minute, and drops the seconds. Crews that arrive in the same minute are tied.
