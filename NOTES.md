@@ -16,3 +16,4 @@
 
 ## Other rules
 - The board keeps time by the minute, and drops the seconds. Crews that arrive in the same minute are tied.
+- An arrival can't be in the future, or before that crew was last called home.

@@ -3,17 +3,39 @@
 import idmap { Groups, Id, NamedIdMap }
 import unicode
 import ./crews { Crew, CrewNumber, Name }
-import ./minutes { Minute }
+import ./minutes { Minute, Minutes }
 
 pub data Station { name: Name }
 
-pub type Refusal = terminal_exists | already_away(Id<Station>) | arrives_in_future
+// `usual_rest` is only what's offered for a new arrival, since each crew has its own.
+pub data Terms { usual_rest: Minutes = 10 * 60, threshold: Minutes = 16 * 60 }
+
+// What a crew is owed for one stay. Lines are numbered from 1, in the order of the calls.
+pub data PayLine {
+  number: Size,
+  crew: Crew,
+  station: Name,
+  called: Minute,
+  threshold: Minutes,
+  pay: Minutes,
+}
+
+pub type Refusal =
+  | terminal_exists
+  | already_away(Id<Station>)
+  | arrives_in_future
+  | before_last_call(Minute)
 
 // An away terminal is called a Station in the code, since Terminal is the computer's.
 pub type Board {
   pub readonly stations: NamedIdMap<Text, Station> = NamedIdMap.new(),
   pub readonly crews: NamedIdMap<CrewNumber, Crew> = NamedIdMap.new(),
   pub readonly waiting: Groups<Station, Crew> = Groups.new(),
+  pub terms: Terms = Terms {},
+  pub readonly last_called: Map<CrewNumber, Minute> = Map(),
+  pub readonly line_count: Size = 0,
+  // The pay lines that may not have reached payroll yet.
+  pub readonly unsent: List<PayLine> = [],
 }
   // A terminal lists only crews that are away, and each of those is listed by one terminal.
   claim @waiting.joins(@stations.by_id, @crews.by_id)
@@ -29,6 +51,15 @@ pub type Board {
     if @crews.find(number) is some(id) { @crews.at(id).number == number }
   }
 
+  // A stay begins after the crew's last one ended, so no minute is paid twice.
+  claim every id: Id<Crew> {
+    if @crews.get(id) is some(crew) { not overlaps_last_stay(@last_called, crew) }
+  }
+
+spec fn overlaps_last_stay(last_called: Map<CrewNumber, Minute>, crew: Crew) -> Bool {
+  last_called.get(crew.number) is some(called) and crew.arrived < called
+}
+
 pub fn Board.new() -> Board { Board {} }
 
 // Returns the terminal where this crew is waiting, or none if it's home.
@@ -43,6 +74,7 @@ pub fn Board.queue(self, station: Id<Station>) -> List<Id<Crew>> {
 
 pub fn Board.add_station(edit self, name: Name) -> Id<Station> {
   claim identical(@crews, old @crews) and identical(@waiting, old @waiting)
+  claim keeps_pay(old self, self)
 
   @stations.add(unicode.name_key(name), Station { name }) else fail Refusal.terminal_exists
 }
@@ -50,7 +82,11 @@ pub fn Board.add_station(edit self, name: Name) -> Id<Station> {
 pub fn Board.arrive(edit self, station: Id<Station>, crew: Crew, now: Minute) -> Id<Crew> {
   require @stations.has(station)
 
-  claim succeeds == ((old self).station_of(crew.number) is none and crew.arrived <= now)
+  claim succeeds
+    == ((old self).station_of(crew.number) is none
+      and crew.arrived <= now
+      and not overlaps_last_stay(@last_called, crew))
+  claim keeps_pay(old self, self)
   claim if fails { identical(self, old self) }
   claim if succeeds {
     @crews.get(result) == crew and @station_of(crew.number) == station
@@ -62,10 +98,109 @@ pub fn Board.arrive(edit self, station: Id<Station>, crew: Crew, now: Minute) ->
 
   if @station_of(crew.number) is some(other) { fail Refusal.already_away(other) }
   if crew.arrived > now { fail Refusal.arrives_in_future }
+  if @last_called.get(crew.number) is some(called) and crew.arrived < called {
+    fail Refusal.before_last_call(called)
+  }
 
   id = @crews.add(crew.number, crew) else panic("a crew that's at no terminal isn't on the board")
   @waiting.put(station, id)
   id
+}
+
+// Returns the crew that a train at this terminal would take, or none if no crew there is rested.
+pub fn Board.next_to_call(self, station: Id<Station>, now: Minute) -> Id<Crew>? {
+  claim if result is some(id) { is_first(self, id, station, now) }
+  claim if result is none {
+    every id: Id<Crew> { not can_go(self, id, station, now) }
+  }
+
+  @waiting.members_of(station)
+    .filter(id => @crews.at(id).is_rested(now))
+    .min_by(id => @crews.at(id).turn())
+}
+
+// Sends the next crew home from this terminal, and returns its pay line.
+pub fn Board.call(edit self, station: Id<Station>, now: Minute) -> PayLine? {
+  // A train never leaves a rested crew behind and goes empty.
+  claim if result is none {
+    identical(self, old self) and every id: Id<Crew> { not can_go(self, id, station, now) }
+  }
+
+  claim if result is some(line) {
+    (old @crews).find(line.crew.number) is some(id)
+      and (old @crews).get(id) == line.crew
+      and is_first(old self, id, station, now)
+      and keeps_other_crews(old self, self, id)
+      and every any_station: Id<Station> { not @waiting.members_of(any_station).has(id) }
+  }
+
+  claim if result is some(line) {
+    @station_of(line.crew.number) is none
+      and @stations.get(station)?.name == line.station
+      and line.called == now
+      and line.threshold == @terms.threshold
+      and line.pay == max(now - line.crew.arrived - @terms.threshold, 0)
+  }
+
+  // The line is queued once, under a new number.
+  claim if result is some(line) {
+    @unsent == old @unsent + [line]
+      and line.number == old @line_count + 1
+      and @line_count == line.number
+  }
+
+  // It pays for no time that an earlier line paid for, and no later line can pay for its time.
+  claim if result is some(line) {
+    not overlaps_last_stay(old @last_called, line.crew)
+      and line.crew.arrived <= now
+      and @last_called.get(line.crew.number) == now
+      and every other: CrewNumber {
+        other == line.crew.number or @last_called.get(other) == (old @last_called).get(other)
+      }
+  }
+
+  id = try @next_to_call(station, now)
+  _ = @waiting.remove_member(id)
+  crew = @crews.remove(id) else panic("a terminal lists only crews that are on the board")
+  @last_called[crew.number] = now
+  @line_count += 1
+
+  line = PayLine {
+    number: @line_count,
+    crew,
+    station: @stations.at(station).name,
+    called: now,
+    threshold: @terms.threshold,
+    pay: crew.pay(now, @terms.threshold),
+  }
+
+  @unsent.push(line)
+  line
+}
+
+// The claims' own wording of the spec, which doesn't use the code's rest or turn.
+spec fn can_go(board: Board, id: Id<Crew>, station: Id<Station>, now: Minute) -> Bool {
+  board.waiting.owner_of(id) == station
+    and board.crews.get(id) is some(crew)
+    and now - crew.arrived >= crew.rest
+}
+
+spec fn is_first(board: Board, id: Id<Crew>, station: Id<Station>, now: Minute) -> Bool {
+  can_go(board, id, station, now) and every other: Id<Crew> {
+    if other != id and can_go(board, other, station, now) {
+      goes_before(board.crews.at(id), board.crews.at(other))
+    }
+  }
+}
+
+spec fn goes_before(crew: Crew, other: Crew) -> Bool {
+  crew.arrived < other.arrived or (crew.arrived == other.arrived and crew.number < other.number)
+}
+
+spec fn keeps_pay(before: Board, after: Board) -> Bool {
+  after.last_called == before.last_called
+    and after.line_count == before.line_count
+    and after.unsent == before.unsent
 }
 
 spec fn keeps_other_crews(before: Board, after: Board, changed: Id<Crew>) -> Bool {

@@ -40,3 +40,82 @@ test "two terminals can't have the same name" {
   _ = board.add_station("Elko")
   expect board.add_station(each("Elko", "ELKO")) fails :terminal_exists
 }
+
+fn Board.called_number(edit self, station: Id<Station>, now: Minute) -> CrewNumber? {
+  @call(station, now)?.crew.number
+}
+
+test "a train takes the earliest rested crew, and a tie goes to the lower number" {
+  var board = Board.new()
+  elko = board.add_station("Elko")
+  ogden = board.add_station("Ogden")
+  _ = board.arrive(ogden, crew(2, 0), 200)
+  for arrival in [crew(5, 50, rest: 900), crew(100, 100), crew(9, 100), crew(1, 200)] {
+    _ = board.arrive(elko, arrival, 200)
+  }
+
+  expect board.called_number(elko, 699) is none
+  expect board.called_number(elko, 700) == 9
+  expect board.called_number(elko, 949) == 100
+  expect board.called_number(elko, 950) == 5
+  expect board.numbers_at(elko) == [1] and board.numbers_at(ogden) == [2]
+}
+
+test "a call makes one pay line, and the crew can then arrive again, but not earlier" {
+  var board = Board.new()
+  elko = board.add_station("Elko")
+  _ = board.arrive(elko, crew(7, 100), 100)
+  line = PayLine {
+    number: 1,
+    crew: crew(7, 100),
+    station: "Elko",
+    called: 1100,
+    threshold: 960,
+    pay: 40,
+  }
+
+  expect board.call(elko, 1100) == line
+  expect board.call(elko, 1100) is none and board.unsent == [line]
+
+  expect board.arrive(elko, crew(7, 1099), 1200) fails :before_last_call(1100)
+  _ = board.arrive(elko, crew(7, 1100), 1200)
+  expect board.numbers_at(elko) == [7]
+}
+
+// The ranges are small, so that ties and repeated numbers are common.
+type Few = Int where 0 <= it <= 5
+
+type Step =
+  | arrive(is_at_elko: Bool, number: Few, ago: Few, rest: Few)
+  | call(is_at_elko: Bool)
+  | set_clock(by: Few)
+
+test "whatever happens, every stay is waiting or paid, and no time is paid twice" (
+  steps: List<Step>,
+) {
+  var board = Board.new(), now = 100_000, arrivals = 0
+  board.terms.threshold = 2
+  elko = board.add_station("Elko")
+  ogden = board.add_station("Ogden")
+  for step in steps {
+    match step {
+      :arrive(is_at_elko, number, ago, rest) => {
+        station = if is_at_elko { elko } else { ogden }
+        _ = board.arrive(station, crew(number, now - ago, rest), now) catch _ { continue }
+        arrivals += 1
+      }
+      :call(is_at_elko) => {
+        _ = board.call(if is_at_elko { elko } else { ogden }, now)
+      }
+      :set_clock(by) => now += by - 1  // It sometimes goes back.
+    }
+  }
+
+  expect board.queue(elko).size + board.queue(ogden).size + board.unsent.size == arrivals
+  for index, line in board.unsent {
+    expect line.number == index + 1
+    expect board.unsent[..index].all(earlier => {
+      earlier.crew.number != line.crew.number or earlier.called <= line.crew.arrived
+    })
+  }
+}
