@@ -3,16 +3,16 @@ import idmap { Id }
 import unicode
 import zone { Zone }
 import ./boards { Board, Refusal, Station }
-import ./crews { Crew, Name }
-import ./minutes { time_text }
+import ./crews { Crew, CrewNumber, Name }
+import ./minutes { Minute, read_length, read_time, time_text }
 
 // A row of the board is a terminal's heading, or a crew below it.
 pub type Row = heading(Id<Station>) | crew(Id<Crew>)
 
-pub type Dialog = new_station
+pub type Dialog = new_station | arrival(Id<Station>)
 
 // What has been typed in the open dialog.
-pub data Form { name: Text = "" }
+pub data Form { name: Text = "", number: Text = "", arrived: Text = "", rest: Text = "" }
 
 // The outcome of the clerk's last action.
 pub type Notice = done(Text) | refused(Text)
@@ -39,6 +39,21 @@ pub fn App.rows(self) -> List<Row> {
 }
 
 pub fn App.station_name(self, station: Id<Station>) -> Str { @board.stations.at(station).name }
+
+// Returns the terminal of the selected row, or none if the board has no terminals.
+pub fn App.selected_station(self) -> Id<Station>? {
+  match try @rows().get(@selected) {
+    :heading(station) => station
+    :crew(id) => @board.waiting.owner_of(id)
+  }
+}
+
+// Selects the heading of the next terminal, or with a step of -1 the one before, if there is one.
+pub fn App.step_to_station(edit self, step: Int) {
+  headings = @rows().filter(row => row is :heading(_))
+  current = headings.find(:heading(@selected_station() else return)) else panic("it has a heading")
+  if headings.get(current + step) is some(heading) { @select(heading) }
+}
 
 fn App.select(edit self, row: Row) {
   @selected = @rows().find(row) else panic("only a row that's on the board is selected")
@@ -71,4 +86,35 @@ pub fn App.add_station(edit self) {
   station = @board.add_station(name) catch refusal { return @refuse(@explain(refusal)) }
   @select(:heading(station))
   @finish("Added {name}.")
+}
+
+pub fn App.record_arrival(edit self, station: Id<Station>, now: Minute) {
+  crew = @typed_crew(now) catch mistake { return @refuse(mistake.message) }
+  id = @board.arrive(station, crew, now) catch refusal { return @refuse(@explain(refusal)) }
+  @select(:crew(id))
+  @finish("{crew.name} ({crew.number}) is waiting at {@station_name(station)}.")
+}
+
+table Mistake | message: Str {
+  number      | "Type the crew's number, in digits."
+  name        | "Type the crew's name."
+  arrived     | "Type the time as 14:05 for today, or as 2027-01-06 23:50."
+  rest        | "Type the rest in hours and minutes, as 10:30."
+}
+
+fn App.typed_crew(self, now: Minute) -> Crew {
+  digits = @form.number.trim().parse_digits(10) else fail Mistake.number
+  number = CrewNumber.of(digits) else fail Mistake.number
+  name = Name.of(unicode.trim(@form.name)) else fail Mistake.name
+
+  var crew = Crew { number, name, arrived: now, rest: @board.terms.usual_rest }
+  if not @form.arrived.is_blank() {
+    crew.arrived = read_time(@form.arrived, now, @local) else fail Mistake.arrived
+  }
+
+  if not @form.rest.is_blank() {
+    crew.rest = read_length(@form.rest.trim()) else fail Mistake.rest
+  }
+
+  crew
 }

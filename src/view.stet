@@ -31,12 +31,20 @@ pub fn show(edit app: App, now: Minute) {
     ui.key_help()
   }
 
+  if app.selected_station() is some(station) { station_keys(edit app, station) }
   if ui.is_pressed(:char('n'), help: "new terminal") { app.open(:new_station) }
   if ui.is_pressed(:char('q'), help: "quit") { ui.quit() }
   match app.dialog {
     some(:new_station) => station_dialog(edit app)
+    some(:arrival(station)) => arrival_dialog(edit app, station, now)
     none => {}
   }
+}
+
+fn station_keys(edit app: App, station: Id<Station>) {
+  if ui.is_pressed(:char('a'), help: "arrival") { app.open(:arrival(station)) }
+  if ui.is_pressed(:left) { app.step_to_station(-1) }
+  if ui.is_pressed(:right) { app.step_to_station(1) }
 }
 
 fn title_line(app: App, now: Minute) {
@@ -107,6 +115,19 @@ fn crew_cell(app: App, id: Id<Crew>, column: Column, now: Minute) {
 fn station_dialog(edit app: App) {
   dialog(edit app, "New terminal", (edit inside) => {
     if field("Name", edit inside.form.name) { inside.add_station() }
+  })
+}
+
+fn arrival_dialog(edit app: App, station: Id<Station>, now: Minute) {
+  dialog(edit app, "Arrival at {app.station_name(station)}", (edit inside) => {
+    usual_rest = length_text(inside.board.terms.usual_rest)
+    if field("Crew number", edit inside.form.number) { ui.focus("Name") }
+    is_entered = [
+      field("Name", edit inside.form.name),
+      field("Arrived", edit inside.form.arrived, "now, or Tab here and type a time"),
+      field("Rest", edit inside.form.rest, usual_rest),
+    ]
+    if is_entered.has(true) { inside.record_arrival(station, now) }
   })
 }
 

@@ -3,6 +3,8 @@ import zone { Zone }
 import ./boards { Board }
 
 const escape = "\x1b"
+const left = "\x1b[D"
+const right = "\x1b[C"
 
 // 2027-01-07 08:00 in UTC.
 const morning = 29_988_480
@@ -46,11 +48,40 @@ test "a terminal needs a name of its own, and Esc cancels it" {
 
 test "a crew's row has its arrival, rest left, time held and pay" {
   var desk = Desk.new()
-  elko = desk.app.board.add_station("Elko")
-  ada = Crew { number: 7, name: "Ada", arrived: morning, rest: 600 }
-  _ = desk.app.board.arrive(elko, ada, morning)
+  expect desk.press("nElko\ra7\rAda\r").contains("Ada (7) is waiting at Elko.")
   desk.now += 599
   expect desk.press("").contains("Elko (1 waiting)\nAda 7 2027-01-07 08:00 0:01 9:59 0\n")
   desk.now += 406
   expect desk.press("").contains("Ada 7 2027-01-07 08:00 rested 16:45 45\n")
+}
+
+test "an arrival can have its own time and rest" {
+  var desk = Desk.new()
+  screen = desk.press("nElko\ra7\rAda\t6:30\t12:15\ra8\rBo\t2027-01-06 14:00\r")
+  expect screen.contains(
+    "Bo 8 2027-01-06 14:00 rested 18:00 120\nAda 7 2027-01-07 06:30 10:45 1:30 0"
+  )
+}
+
+test "an arrival goes to the selected terminal, which Left and Right change" {
+  var desk = Desk.new()
+  screen = desk.press("nElko\rnOgden\ra1\rAda\r{left}{left}a2\rBo\r{right}{right}a3\rCy\r")
+  expect screen.contains("Elko (1 waiting)\nBo") and screen.contains("Ogden (2 waiting)\nAda")
+}
+
+test "an arrival that's refused says why, and stays open to be corrected" {
+  (keys, reason) = each(
+    ("\rBo\r", "crew's number"),
+    ("-8\rBo\r", "crew's number"),
+    ("99999999999999999999\rBo\r", "crew's number"),
+    ("8\r \r", "crew's name"),
+    ("8\rBo\tnoon\r", "Type the time"),
+    ("8\rBo\t8:01\r", "still to come"),
+    ("8\rBo\t\t9.5\r", "Type the rest"),
+    ("007\rBo\r", "already waiting at Elko"),
+  )
+  var desk = Desk.new()
+  screen = desk.press("nElko\ra7\rAda\rnOgden\ra{keys}")
+  expect screen.contains(reason) and screen.contains("Arrival at Ogden")
+  expect desk.app.board.crews.by_id.size() == 1
 }
