@@ -19,3 +19,4 @@
 - An arrival can't be in the future, or before that crew was last called home.
 - Times on the board are in the computer's time zone. A typed time that the clocks showed twice means the latest one that has passed, and one that they skipped is refused.
 - A crew is known by its number, so 007 and 7 are the same crew. Two crews may share a name. Two terminals may not, whatever its capitals.
+- A train that finds no rested crew calls nobody, and isn't remembered. The clerk marks it again when a crew is rested.

@@ -4,7 +4,7 @@ import unicode
 import zone { Zone }
 import ./boards { Board, Refusal, Station }
 import ./crews { Crew, CrewNumber, Name }
-import ./minutes { Minute, read_length, read_time, time_text }
+import ./minutes { Minute, length_text, read_length, read_time, time_text }
 
 // A row of the board is a terminal's heading, or a crew below it.
 pub type Row = heading(Id<Station>) | crew(Id<Crew>)
@@ -93,6 +93,21 @@ pub fn App.record_arrival(edit self, station: Id<Station>, now: Minute) {
   id = @board.arrive(station, crew, now) catch refusal { return @refuse(@explain(refusal)) }
   @select(:crew(id))
   @finish("{crew.name} ({crew.number}) is waiting at {@station_name(station)}.")
+}
+
+pub fn App.train_ready(edit self, station: Id<Station>, now: Minute) {
+  line = @board.call(station, now) else return @refuse(@why_nobody_goes(station, now))
+
+  // The selection mustn't slip to the next terminal, where a second train would go astray.
+  @select(:heading(station))
+  pay = line.pay.with_noun("minute", "minutes")
+  @finish("Called {line.crew.name} ({line.crew.number}) home from {line.station}. Pay: {pay}.")
+}
+
+fn App.why_nobody_goes(self, station: Id<Station>, now: Minute) -> Text {
+  waits = @board.waiting.members_of(station).map(id => @board.crews.at(id).rest_left(now))
+  shortest = waits.min() else return "No crew is waiting at {@station_name(station)}."
+  "No crew at {@station_name(station)} is rested. The first will be in {length_text(shortest)}."
 }
 
 table Mistake | message: Str {

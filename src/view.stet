@@ -31,7 +31,7 @@ pub fn show(edit app: App, now: Minute) {
     ui.key_help()
   }
 
-  if app.selected_station() is some(station) { station_keys(edit app, station) }
+  if app.selected_station() is some(station) { station_keys(edit app, station, now) }
   if ui.is_pressed(:char('n'), help: "new terminal") { app.open(:new_station) }
   if ui.is_pressed(:char('q'), help: "quit") { ui.quit() }
   match app.dialog {
@@ -41,8 +41,12 @@ pub fn show(edit app: App, now: Minute) {
   }
 }
 
-fn station_keys(edit app: App, station: Id<Station>) {
+fn station_keys(edit app: App, station: Id<Station>, now: Minute) {
   if ui.is_pressed(:char('a'), help: "arrival") { app.open(:arrival(station)) }
+
+  // A call can't be taken back, so its key isn't one that a name typed in the wrong place has.
+  if ui.is_pressed(:char('>'), help: "train ready") { app.train_ready(station, now) }
+
   if ui.is_pressed(:left) { app.step_to_station(-1) }
   if ui.is_pressed(:right) { app.step_to_station(1) }
 }
@@ -70,6 +74,8 @@ fn crew_table(edit app: App, now: Minute) {
     return ui.spacer()
   }
 
+  next_out =
+    Set.of(app.board.stations.by_id.ids().filter_map(id => app.board.next_to_call(id, now)))
   headings = Column.all.map(column => {
     ui.TableColumn { title: column.title, width: column.width, align: column.align }
   })
@@ -77,7 +83,7 @@ fn crew_table(edit app: App, now: Minute) {
   app.selected = ui.table_list("board", headings, rows.size, app.selected, (row, column) => {
     match rows[row] {
       :heading(station) => heading_cell(app, station, Column.all[column])
-      :crew(id) => crew_cell(app, id, Column.all[column], now)
+      :crew(id) => crew_cell(app, id, Column.all[column], next_out.has(id), now)
     }
   })
 }
@@ -91,11 +97,11 @@ fn heading_cell(app: App, station: Id<Station>, column: Column) {
   })
 }
 
-fn crew_cell(app: App, id: Id<Crew>, column: Column, now: Minute) {
+fn crew_cell(app: App, id: Id<Crew>, column: Column, is_next: Bool, now: Minute) {
   crew = app.board.crews.at(id)
   pay = crew.pay(now, app.board.terms.threshold)
   text: Text = match column {
-    :name => "  {crew.name}"
+    :name => if is_next { "> {crew.name}" } else { "  {crew.name}" }
     :number => "{crew.number}"
     :arrived => time_text(crew.arrived, app.local)
     :rest_left => if crew.is_rested(now) { "rested" } else { length_text(crew.rest_left(now)) }

@@ -85,3 +85,30 @@ test "an arrival that's refused says why, and stays open to be corrected" {
   expect screen.contains(reason) and screen.contains("Arrival at Ogden")
   expect desk.app.board.crews.by_id.size() == 1
 }
+
+test "a train takes the marked crew, which leaves the board" {
+  var desk = Desk.new()
+  _ = desk.press("nElko\ra9\rAda\t7:00\t30\ra8\rBo\ra7\rCy\r")
+  desk.now += 17 * 60
+  screen = desk.press("")
+  expect screen.contains("\nAda 9") and screen.contains("\n> Cy 7") and screen.contains("\nBo 8")
+
+  after = desk.press(">")
+  expect after.contains("Called Cy (7) home from Elko. Pay: 60 minutes.")
+  expect after.contains("Elko (2 waiting)")
+    and after.contains("> Bo 8")
+    and not after.contains("Cy 7")
+}
+
+test "a train with nobody to take says why" {
+  var desk = Desk.new()
+  expect desk.press("nElko\r>").contains("No crew is waiting at Elko.")
+  screen = desk.press("a7\rAda\ra8\rBo\t\t1:15\r>")
+  expect screen.contains("No crew at Elko is rested. The first will be in 1:15.")
+}
+
+test "a second train stays at the same terminal" {
+  var desk = Desk.new()
+  screen = desk.press("nOgden\ra8\rBo\t\t0\rnElko\ra7\rAda\t\t0\r>>")
+  expect screen.contains("No crew is waiting at Elko.") and screen.contains("> Bo 8")
+}
