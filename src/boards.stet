@@ -1,6 +1,7 @@
 // The away terminals, and the crews that are waiting at each. This module knows nothing about the
 // screen, the disk or the clock.
 import idmap { Groups, Id, NamedIdMap }
+import json { Json }
 import unicode
 import ./crews { Crew, CrewNumber, Name }
 import ./minutes { Minute, Minutes }
@@ -210,4 +211,44 @@ spec fn keeps_other_crews(before: Board, after: Board, changed: Id<Crew>) -> Boo
         and after.waiting.owner_of(id) == before.waiting.owner_of(id)
     }
   }
+}
+
+data SavedStation { name: Name, crews: List<Crew> }
+
+data Saved {
+  terms: Terms,
+  terminals: List<SavedStation>,
+  last_called: Map<CrewNumber, Minute>,
+  line_count: Size,
+  unsent: List<PayLine>,
+}
+
+Saved is Json { is_saved = true }
+
+pub fn Board.to_json(self) -> Text {
+  terminals = @stations.by_id.ids().map(station => SavedStation {
+    name: @stations.at(station).name,
+    crews: @queue(station).map(id => @crews.at(id)),
+  })
+
+  json.encode(Saved {
+    terms: @terms,
+    terminals,
+    last_called: @last_called,
+    line_count: @line_count,
+    unsent: @unsent,
+  })
+}
+
+// A file may have been edited by hand, so its terminals and crews are entered again, and can be
+// refused.
+pub fn Board.from_json(bytes: [u8]) -> Board {
+  Saved { terms, terminals, last_called, line_count, unsent } = json.decode_saved<Saved>(bytes)
+  var board = Board { terms, last_called, line_count, unsent }
+  for saved in terminals {
+    station = board.add_station(saved.name)
+    for crew in saved.crews { _ = board.arrive(station, crew, now: crew.arrived) }
+  }
+
+  board
 }

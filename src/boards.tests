@@ -112,10 +112,40 @@ test "whatever happens, every stay is waiting or paid, and no time is paid twice
   }
 
   expect board.queue(elko).size + board.queue(ogden).size + board.unsent.size == arrivals
+  expect Board.from_json(board.to_json()).to_json() == board.to_json()
   for index, line in board.unsent {
     expect line.number == index + 1
     expect board.unsent[..index].all(earlier => {
       earlier.crew.number != line.crew.number or earlier.called <= line.crew.arrived
     })
   }
+}
+
+test "a saved board has its terms, its crews and its past calls" {
+  var board = Board.new()
+  board.terms = Terms { usual_rest: 480, threshold: 60 }
+  elko = board.add_station("Elko")
+  for number in [7, 8] { _ = board.arrive(elko, crew(number, 100), 100) }
+  _ = board.call(elko, 800)
+
+  var loaded = Board.from_json(board.to_json())
+  expect loaded.terms == board.terms and loaded.unsent == board.unsent
+  station = loaded.station_of(8) else panic("8 is waiting")
+  expect loaded.arrive(station, crew(7, 799), 800) fails :before_last_call(800)
+  expect loaded.call(station, 900) == PayLine {
+    number: 2,
+    crew: crew(8, 100),
+    station: "Elko",
+    called: 900,
+    threshold: 60,
+    pay: 740,
+  }
+}
+
+test "a file that has one crew at two terminals is refused" {
+  var board = Board.new()
+  _ = board.arrive(board.add_station("Elko"), crew(7, 100), 100)
+  _ = board.arrive(board.add_station("Ogden"), crew(8, 100), 100)
+  edited = board.to_json().replace(`"number":8`, `"number":7`)
+  expect Board.from_json(edited) fails Refusal.already_away(_)
 }

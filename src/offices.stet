@@ -1,0 +1,75 @@
+// The board as it's kept in a folder. A change counts only once it's on the disk.
+import io
+import json
+import ./boards { Board }
+
+pub type Office {
+  folder: Path,
+  // Two boards on one folder would call and pay the same crew.
+  lock: io.Lock,
+  pub readonly board: Board,
+  // False if the file may differ from `board`, or may not survive a power cut.
+  is_saved: Bool = false,
+  // What the last `catch_up` couldn't do.
+  pub readonly trouble: Text? = none,
+}
+
+pub type OpenError = in_use | damaged(Text)
+
+OpenError is Shown {
+  fn text(self) -> Text {
+    match self {
+      :in_use => "another board is already open on that folder"
+      :damaged(reason) => "board.json is damaged: {reason}"
+    }
+  }
+}
+
+// A folder that doesn't have a board yet starts with an empty one.
+pub fn Office.open(folder: Path) -> Office {
+  io.make_folders(folder)
+  lock = io.lock("{folder}/", 0s) catch io.Error { reason: :busy, .. } { fail OpenError.in_use }
+  Office { folder, lock, board: load(folder) }
+}
+
+fn load(folder: Path) -> Board {
+  bytes = io.read("{folder}/board.json") catch io.Error { reason: :missing, .. } {
+    return Board.new()
+  }
+
+  Board.from_json(bytes) catch e {
+    fail OpenError.damaged(match e {
+      json.Error(problem) => "{problem}"
+      boards.Refusal(refusal) => "it has an entry that the board refuses ({refusal})"
+    })
+  }
+}
+
+fn save(folder: Path, board: Board) { io.save("{folder}/board.json", board.to_json()) }
+
+// If `make` or the save fails, the board stays as it was.
+pub fn Office.change<R: Owned, E>(edit self, make: fn(edit Board) -> R fails E) -> R {
+  var changed = copy @board
+  outcome = make(edit changed)
+  save(@folder, changed) catch e {
+    // A save that failed may still have replaced the file, so put the old board back.
+    @is_saved = false
+    @catch_up()
+    fail e
+  }
+
+  (@board, @is_saved) = (changed, true)
+  @catch_up()
+  outcome
+}
+
+// Does whatever a failure or a crash has left undone, or else says why not in `trouble`.
+pub fn Office.catch_up(edit self) {
+  @trouble = none
+  @ensure_saved() catch e { @trouble = "The board can't be saved: {e}" }
+}
+
+fn Office.ensure_saved(edit self) {
+  if not @is_saved { save(@folder, @board) }
+  @is_saved = true
+}
