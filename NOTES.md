@@ -20,3 +20,5 @@
 - Times on the board are in the computer's time zone. A typed time that the clocks showed twice means the latest one that has passed, and one that they skipped is refused.
 - A crew is known by its number, so 007 and 7 are the same crew. Two crews may share a name. Two terminals may not, whatever its capitals.
 - A train that finds no rested crew calls nobody, and isn't remembered. The clerk marks it again when a crew is rested.
+- A change that can't be saved isn't made, and the board says so. A damaged board.json stops the program from starting, and is left as it is.
+- A new threshold applies to every later call, even of a crew that's already waiting. A new usual rest applies only to later arrivals.

@@ -1,10 +1,12 @@
 // The state of the interface, and what the clerk can do to it.
 import idmap { Id }
+import io
 import unicode
 import zone { Zone }
 import ./boards { Board, Refusal, Station }
 import ./crews { Crew, CrewNumber, Name }
 import ./minutes { Minute, length_text, read_length, read_time, time_text }
+import ./offices { Office }
 
 // A row of the board is a terminal's heading, or a crew below it.
 pub type Row = heading(Id<Station>) | crew(Id<Crew>)
@@ -18,7 +20,7 @@ pub data Form { name: Text = "", number: Text = "", arrived: Text = "", rest: Te
 pub type Notice = done(Text) | refused(Text)
 
 pub data App {
-  board: Board,
+  office: Office,
   local: Zone,
   // A position in `rows`.
   selected: Size = 0,
@@ -30,21 +32,24 @@ pub data App {
 // Lists the terminals by name, each followed by its queue.
 pub fn App.rows(self) -> List<Row> {
   var rows = List<Row>()
-  for station in @board.stations.by_id.ids().sorted_by(id => @board.stations.name_of(id)) {
+  for station in @office.board.stations.by_id.ids()
+      .sorted_by(id => @office.board.stations.name_of(id)) {
     rows.push(:heading(station))
-    for id in @board.queue(station) { rows.push(:crew(id)) }
+    for id in @office.board.queue(station) { rows.push(:crew(id)) }
   }
 
   rows
 }
 
-pub fn App.station_name(self, station: Id<Station>) -> Str { @board.stations.at(station).name }
+pub fn App.station_name(self, station: Id<Station>) -> Str {
+  @office.board.stations.at(station).name
+}
 
 // Returns the terminal of the selected row, or none if the board has no terminals.
 pub fn App.selected_station(self) -> Id<Station>? {
   match try @rows().get(@selected) {
     :heading(station) => station
-    :crew(id) => @board.waiting.owner_of(id)
+    :crew(id) => @office.board.waiting.owner_of(id)
   }
 }
 
@@ -81,22 +86,38 @@ fn App.explain(self, refusal: Refusal) -> Text {
   }
 }
 
+// Returns none, and tells the clerk why, if the change wasn't made.
+fn App.change<R: Owned>(edit self, make: fn(edit Board) -> R fails Refusal) -> R? {
+  @office.change(make) catch e {
+    @refuse(match e {
+      Refusal(refusal) => @explain(refusal)
+      io.Error(reason) => "Not done, since the board can't be saved: {reason}"
+    })
+
+    none
+  }
+}
+
 pub fn App.add_station(edit self) {
   name = Name.of(unicode.trim(@form.name)) else return @refuse("Type the terminal's name.")
-  station = @board.add_station(name) catch refusal { return @refuse(@explain(refusal)) }
+  station = @change(board => board.add_station(name)) else return
   @select(:heading(station))
   @finish("Added {name}.")
 }
 
 pub fn App.record_arrival(edit self, station: Id<Station>, now: Minute) {
   crew = @typed_crew(now) catch mistake { return @refuse(mistake.message) }
-  id = @board.arrive(station, crew, now) catch refusal { return @refuse(@explain(refusal)) }
+  id = @change(board => board.arrive(station, crew, now)) else return
   @select(:crew(id))
   @finish("{crew.name} ({crew.number}) is waiting at {@station_name(station)}.")
 }
 
 pub fn App.train_ready(edit self, station: Id<Station>, now: Minute) {
-  line = @board.call(station, now) else return @refuse(@why_nobody_goes(station, now))
+  if @office.board.next_to_call(station, now) is none {
+    return @refuse(@why_nobody_goes(station, now))
+  }
+
+  line = @change(board => board.call(station, now) else panic("a crew is rested")) else return
 
   // The selection mustn't slip to the next terminal, where a second train would go astray.
   @select(:heading(station))
@@ -105,7 +126,8 @@ pub fn App.train_ready(edit self, station: Id<Station>, now: Minute) {
 }
 
 fn App.why_nobody_goes(self, station: Id<Station>, now: Minute) -> Text {
-  waits = @board.waiting.members_of(station).map(id => @board.crews.at(id).rest_left(now))
+  waits =
+    @office.board.waiting.members_of(station).map(id => @office.board.crews.at(id).rest_left(now))
   shortest = waits.min() else return "No crew is waiting at {@station_name(station)}."
   "No crew at {@station_name(station)} is rested. The first will be in {length_text(shortest)}."
 }
@@ -122,7 +144,7 @@ fn App.typed_crew(self, now: Minute) -> Crew {
   number = CrewNumber.of(digits) else fail Mistake.number
   name = Name.of(unicode.trim(@form.name)) else fail Mistake.name
 
-  var crew = Crew { number, name, arrived: now, rest: @board.terms.usual_rest }
+  var crew = Crew { number, name, arrived: now, rest: @office.board.terms.usual_rest }
   if not @form.arrived.is_blank() {
     crew.arrived = read_time(@form.arrived, now, @local) else fail Mistake.arrived
   }

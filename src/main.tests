@@ -3,7 +3,7 @@ import sockets { FakeSignals }
 import system { FakeDisk, FakeEnv, FakeLog, FakeStdin, FakeStdout }
 import unix { FakeTerminal }
 
-with Env = FakeEnv.new(),
+with Env = FakeEnv { vars: Map(), arguments: ["office"] },
   Fs, Disk, FileInfo, FileControl = FakeDisk.new(),
   Log = FakeLog.new(),
   Signals = FakeSignals.new(),
@@ -36,4 +36,31 @@ test "the terminal is put back after SIGTERM" {
 test "it says so if there's no terminal" {
   Terminal.attached = false
   expect main() == 1 and Log.lines.any(line => line.contains("can't use the terminal"))
+}
+
+test "the board and its terms are there at the next start" {
+  run_as_written()
+  Env.arguments = ["office", "--rest", "8:30", "--threshold", "12"]
+  Stdin.after(1s, "nElko\rq")
+  expect main() == 0
+
+  Env.arguments = ["office"]
+  Stdin.after(1s, "a7\rAda\rq")
+  expect main() == 0
+  office = Office.open("office")
+  board = office.board
+  expect board.terms.threshold == 720 and board.crews.by_id.values.map(crew => crew.rest) == [510]
+}
+
+test "a wrong option is refused before anything is written" {
+  run_as_written()
+  Env.arguments = ["office", each("--rest", "--threshold"), "1.5"]
+  expect main() == 2 and Fs.files.is_empty()
+}
+
+test "it says so if the board is damaged" {
+  run_as_written()
+  io.make_folders("office")
+  io.save("office/board.json", "shopping list")
+  expect main() == 1 and Log.lines.any(line => line.contains("board.json is damaged"))
 }

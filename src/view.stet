@@ -26,6 +26,7 @@ pub fn show(edit app: App, now: Minute) {
   ui.separator()
   crew_table(edit app, now)
   ui.separator()
+  trouble_line(edit app)
   if app.dialog is none {
     notice_line(app.notice)
     ui.key_help()
@@ -54,9 +55,16 @@ fn station_keys(edit app: App, station: Id<Station>, now: Minute) {
 fn title_line(app: App, now: Minute) {
   ui.row(gap: 3, () => {
     ui.label("Away Terminal Pool Board", style: Style { bold: true })
-    ui.label("Pay starts after {length_text(app.board.terms.threshold)}", width: :fill)
+    ui.label("Pay starts after {length_text(app.office.board.terms.threshold)}", width: :fill)
     ui.label(time_text(now, app.local))
   })
+}
+
+// This stays on the screen, and the office keeps trying, until the trouble is over.
+fn trouble_line(edit app: App) {
+  trouble = app.office.trouble else return
+  ui.text(trouble, style: Style { color: :red, bold: true })
+  if ui.every("retry", 5s) { app.office.catch_up() }
 }
 
 fn notice_line(notice: Notice?) {
@@ -74,8 +82,9 @@ fn crew_table(edit app: App, now: Minute) {
     return ui.spacer()
   }
 
-  next_out =
-    Set.of(app.board.stations.by_id.ids().filter_map(id => app.board.next_to_call(id, now)))
+  next_out = Set.of(
+    app.office.board.stations.by_id.ids().filter_map(id => app.office.board.next_to_call(id, now))
+  )
   headings = Column.all.map(column => {
     ui.TableColumn { title: column.title, width: column.width, align: column.align }
   })
@@ -90,7 +99,7 @@ fn crew_table(edit app: App, now: Minute) {
 
 fn heading_cell(app: App, station: Id<Station>, column: Column) {
   if column is not :name { return ui.label("") }
-  count = app.board.waiting.members_of(station).size
+  count = app.office.board.waiting.members_of(station).size
   ui.label("{app.station_name(station)} ({count} waiting)", style: Style {
     bold: true,
     color: :cyan,
@@ -98,8 +107,8 @@ fn heading_cell(app: App, station: Id<Station>, column: Column) {
 }
 
 fn crew_cell(app: App, id: Id<Crew>, column: Column, is_next: Bool, now: Minute) {
-  crew = app.board.crews.at(id)
-  pay = crew.pay(now, app.board.terms.threshold)
+  crew = app.office.board.crews.at(id)
+  pay = crew.pay(now, app.office.board.terms.threshold)
   text: Text = match column {
     :name => if is_next { "> {crew.name}" } else { "  {crew.name}" }
     :number => "{crew.number}"
@@ -126,7 +135,7 @@ fn station_dialog(edit app: App) {
 
 fn arrival_dialog(edit app: App, station: Id<Station>, now: Minute) {
   dialog(edit app, "Arrival at {app.station_name(station)}", (edit inside) => {
-    usual_rest = length_text(inside.board.terms.usual_rest)
+    usual_rest = length_text(inside.office.board.terms.usual_rest)
     if field("Crew number", edit inside.form.number) { ui.focus("Name") }
     is_entered = [
       field("Name", edit inside.form.name),

@@ -1,6 +1,9 @@
 // A Session runs the view with no terminal.
+import system { FakeDisk }
 import zone { Zone }
-import ./boards { Board }
+import ./offices { Office }
+
+with Fs, Disk, FileInfo, FileControl = FakeDisk.new()
 
 const escape = "\x1b"
 const left = "\x1b[D"
@@ -12,7 +15,8 @@ const morning = 29_988_480
 type Desk { app: App, session: ui.Session, now: Minute = morning }
 
 fn Desk.new(size: (Int, Int) = (80, 24)) -> Desk {
-  Desk { app: App { board: Board.new(), local: Zone.new_utc() }, session: ui.Session.new(size) }
+  app = App { office: Office.open("office"), local: Zone.new_utc() }
+  Desk { app, session: ui.Session.new(size) }
 }
 
 fn Desk.frame(edit self) -> tui.Frame {
@@ -83,7 +87,7 @@ test "an arrival that's refused says why, and stays open to be corrected" {
   var desk = Desk.new()
   screen = desk.press("nElko\ra7\rAda\rnOgden\ra{keys}")
   expect screen.contains(reason) and screen.contains("Arrival at Ogden")
-  expect desk.app.board.crews.by_id.size() == 1
+  expect desk.app.office.board.crews.by_id.size() == 1
 }
 
 test "a train takes the marked crew, which leaves the board" {
@@ -111,4 +115,18 @@ test "a second train stays at the same terminal" {
   var desk = Desk.new()
   screen = desk.press("nOgden\ra8\rBo\t\t0\rnElko\ra7\rAda\t\t0\r>>")
   expect screen.contains("No crew is waiting at Elko.") and screen.contains("> Bo 8")
+}
+
+test "on a full disk nobody is called, and the warning goes when there's room" {
+  var desk = Desk.new()
+  _ = desk.press("nElko\ra7\rAda\t\t0\r")
+  Fs.free_bytes = 0
+  screen = desk.press(">")
+  expect screen.contains("Not done") and screen.contains("> Ada 7")
+  expect screen.contains("The board can't be saved")
+
+  Fs.free_bytes = 1_000_000
+  desk.session.advance(5s)
+  expect not desk.press("").contains("The board can't be saved")
+  expect desk.press(">").contains("Called Ada")
 }
