@@ -22,3 +22,5 @@
 - A train that finds no rested crew calls nobody, and isn't remembered. The clerk marks it again when a crew is rested.
 - A change that can't be saved isn't made, and the board says so. A damaged board.json stops the program from starting, and is left as it is.
 - A new threshold applies to every later call, even of a crew that's already waiting. A new usual rest applies only to later arrivals.
+- A crew that's called before the threshold still gets a pay line, for 0 minutes.
+- If payroll.csv can't be written, the call stands. Its line is kept with the board, a warning stays on the screen, and the line is tried again every 5 seconds and at each start. Quitting in that state exits with 1.

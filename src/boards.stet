@@ -179,6 +179,12 @@ pub fn Board.call(edit self, station: Id<Station>, now: Minute) -> PayLine? {
   line
 }
 
+pub fn Board.mark_sent(edit self) {
+  claim @unsent.is_empty() and identical(self, Board { ..old self, unsent: @unsent })
+
+  @unsent.clear()
+}
+
 // The claims' own wording of the spec, which doesn't use the code's rest or turn.
 spec fn can_go(board: Board, id: Id<Crew>, station: Id<Station>, now: Minute) -> Bool {
   board.waiting.owner_of(id) == station

@@ -13,8 +13,8 @@ import ./minutes { Minutes }
 import ./offices { Office }
 import ./view
 
-// Shows the crews that are held at away terminals, and calls them home. The board is kept in
-// FOLDER, which remembers the options too.
+// Shows the crews that are held at away terminals, and calls them home. FOLDER holds the board,
+// which remembers the options, and payroll.csv.
 data Options {
   folder: cli.File,
   rest: Text?,       // the usual rest for a new arrival (10:00 on a new board)
@@ -35,11 +35,9 @@ fn read_option(name: Str, given: Text?) -> Minutes? {
 
 fn open_office(folder: Path, rest: Minutes?, threshold: Minutes?) -> Office {
   var office = Office.open(folder)
-  office.change(board => {
-    if rest is some(given) { board.terms.usual_rest = given }
-    if threshold is some(given) { board.terms.threshold = given }
-  })
-
+  if rest is some(given) { office.change(board => board.terms.usual_rest = given) }
+  if threshold is some(given) { office.change(board => board.terms.threshold = given) }
+  office.catch_up()
   office
 }
 

@@ -1,7 +1,12 @@
 // The board as it's kept in a folder. A change counts only once it's on the disk.
+//
+// A call is saved in board.json together with its pay line. The line then goes to payroll.csv, and
+// only after that is it dropped from the board. So a crash at any point neither loses nor repeats
+// it.
 import io
 import json
 import ./boards { Board }
+import ./payroll
 
 pub type Office {
   folder: Path,
@@ -66,7 +71,25 @@ pub fn Office.change<R: Owned, E>(edit self, make: fn(edit Board) -> R fails E) 
 // Does whatever a failure or a crash has left undone, or else says why not in `trouble`.
 pub fn Office.catch_up(edit self) {
   @trouble = none
-  @ensure_saved() catch e { @trouble = "The board can't be saved: {e}" }
+  @ensure_saved() catch e {
+    @trouble = "The board can't be saved: {e}"
+    return
+  }
+
+  @send_pay_lines() catch e {
+    @trouble = "Pay lines are kept, but still have to be sent: {e}"
+  }
+}
+
+fn Office.send_pay_lines(edit self) {
+  // Otherwise a power cut could bring back a crew that has been paid.
+  proved require @is_saved
+
+  if @board.unsent.is_empty() { return }
+  payroll.send("{@folder}/payroll.csv", @board.unsent)
+  @board.mark_sent()
+  @is_saved = false
+  @ensure_saved()
 }
 
 fn Office.ensure_saved(edit self) {

@@ -1,4 +1,5 @@
 import system { FakeDisk }
+import ./crews { Crew }
 
 with Fs, Disk, FileInfo, FileControl = FakeDisk.new()
 
@@ -44,4 +45,77 @@ test "a damaged file is refused, and left alone" {
   io.save("office/board.json", contents)
   expect Office.open("office") fails OpenError.damaged(_)
   expect io.read_text("office/board.json") == contents
+}
+
+// Crews 1 and 2 are waiting at Elko.
+fn office_with_crews() -> Office {
+  var office = Office.open("office")
+  office.change(board => {
+    elko = board.add_station("Elko")
+    for number in [1, 2] {
+      _ = board.arrive(elko, Crew { number, name: "Ada", arrived: 0, rest: 600 }, 0)
+    }
+  })
+
+  office
+}
+
+fn Office.call(edit self) {
+  _ = @change(board => board.call(board.stations.by_id.id_at(0), 1000))
+}
+
+// Returns the crew number on each line of the payroll file.
+fn paid_crews() -> List<Text> {
+  text = io.read_text("office/payroll.csv") catch io.Error { reason: :missing, .. } { return [] }
+  text.lines()[1..].map(row => Text(row.split(',').get(1) else panic("a row has a crew")))
+}
+
+test "a pay line waits while the payroll file can't be written, even across a restart" {
+  var office = office_with_crews()
+  Fs.denied = ["office/payroll.csv"]
+  office.call()
+  expect office.board.station_of(1) is none and office.trouble is not none
+
+  _ = take office
+  Fs.denied = []
+  var next = Office.open("office")
+  next.catch_up()
+  expect next.trouble is none and paid_crews() == ["1"]
+}
+
+test "payroll can take the file away, and gets only new lines in the next" {
+  var office = office_with_crews()
+  office.call()
+  io.rename("office/payroll.csv", "january.csv")
+  _ = take office
+
+  var next = Office.open("office")
+  next.call()
+  expect paid_crews() == ["2"]
+}
+
+test "wherever the power fails in a call, the crew is either waiting or paid once" {
+  var office = office_with_crews(), is_called = true
+  Disk.power_loss_after = each(0..30)
+  office.call() catch _ { is_called = false }
+  _ = take office
+  Disk.restart(each(0..10))
+
+  var next = Office.open("office")
+  next.catch_up()
+  is_home = next.board.station_of(1) is none
+  expect is_home or not is_called
+  expect paid_crews() == if is_home { ["1"] } else { [] }
+}
+
+test "whichever write fails in a call, the crew is either waiting or paid once" {
+  var office = office_with_crews(), is_called = true
+  Fs.failing_changes = [each(0..30)]
+  office.call() catch _ { is_called = false }
+  Fs.failing_changes = []
+  office.catch_up()
+  Disk.restart(each(0..10))
+
+  expect (load("office").station_of(1) is none) == is_called
+  expect paid_crews() == if is_called { ["1"] } else { [] }
 }
