@@ -3,6 +3,7 @@ import idmap { Id }
 import io
 import unicode
 import zone { Zone }
+import extra/fuzzy
 import ./boards { Board, Refusal, Station }
 import ./crews { Crew, CrewNumber, Name }
 import ./minutes { Minute, length_text, read_length, read_time, time_text }
@@ -11,10 +12,16 @@ import ./offices { Office }
 // A row of the board is a terminal's heading, or a crew below it.
 pub type Row = heading(Id<Station>) | crew(Id<Crew>)
 
-pub type Dialog = new_station | arrival(Id<Station>)
+pub type Dialog = new_station | arrival(Id<Station>) | find
 
 // What has been typed in the open dialog.
-pub data Form { name: Text = "", number: Text = "", arrived: Text = "", rest: Text = "" }
+pub data Form {
+  name: Text = "",
+  number: Text = "",
+  arrived: Text = "",
+  rest: Text = "",
+  selected_match: Size = 0,
+}
 
 // The outcome of the clerk's last action.
 pub type Notice = done(Text) | refused(Text)
@@ -64,11 +71,27 @@ fn App.select(edit self, row: Row) {
   @selected = @rows().find(row) else panic("only a row that's on the board is selected")
 }
 
+// Returns the waiting crews whose names match what has been typed, with the best first.
+pub fn App.matches(self) -> List<Id<Crew>> {
+  waiting = @rows().filter_map(row => if row is :crew(id) { some(id) } else { none })
+  names: List<Text> = waiting.map(id => @office.board.crews.at(id).name)
+
+  // A capital in the query would make it case-sensitive, and Caps Lock would then find nobody.
+  query = fuzzy.query(unicode.lower(@form.name))
+  query.best_match_indexes(names, names.size).map(index => waiting[index])
+}
+
+pub fn App.go_to_match(edit self) {
+  id = @matches().get(@form.selected_match) else return
+  @select(:crew(id))
+  @close()
+}
+
 pub fn App.open(edit self, take dialog: Dialog) {
   (@dialog, @form, @notice) = (dialog, Form {}, none)
 }
 
-pub fn App.cancel(edit self) { (@dialog, @notice) = (none, none) }
+pub fn App.close(edit self) { (@dialog, @notice) = (none, none) }
 
 fn App.finish(edit self, take message: Text) { (@dialog, @notice) = (none, :done(message)) }
 

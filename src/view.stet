@@ -16,6 +16,10 @@ table Column | title: Str  | width: ui.Length | align: ui.Align {
   pay        | "Pay (min)" | :fit             | :right
 }
 
+fn Column.heading(self) -> ui.TableColumn {
+  ui.TableColumn { title: @title, width: @width, align: @align }
+}
+
 // This runs again after every key or timer, so change the state only inside a handler, such as
 // `if ui.is_pressed(…)` or `if ui.every(…)`.
 pub fn show(edit app: App, now: Minute) {
@@ -33,11 +37,13 @@ pub fn show(edit app: App, now: Minute) {
   }
 
   if app.selected_station() is some(station) { station_keys(edit app, station, now) }
+  if ui.is_pressed(:char('/'), help: "find") { app.open(:find) }
   if ui.is_pressed(:char('n'), help: "new terminal") { app.open(:new_station) }
   if ui.is_pressed(:char('q'), help: "quit") { ui.quit() }
   match app.dialog {
     some(:new_station) => station_dialog(edit app)
     some(:arrival(station)) => arrival_dialog(edit app, station, now)
+    some(:find) => find_dialog(edit app, now)
     none => {}
   }
 }
@@ -85,9 +91,7 @@ fn crew_table(edit app: App, now: Minute) {
   next_out = Set.of(
     app.office.board.stations.by_id.ids().filter_map(id => app.office.board.next_to_call(id, now))
   )
-  headings = Column.all.map(column => {
-    ui.TableColumn { title: column.title, width: column.width, align: column.align }
-  })
+  headings = Column.all.map(column => column.heading())
 
   app.selected = ui.table_list("board", headings, rows.size, app.selected, (row, column) => {
     match rows[row] {
@@ -146,12 +150,51 @@ fn arrival_dialog(edit app: App, station: Id<Station>, now: Minute) {
   })
 }
 
+fn find_dialog(edit app: App, now: Minute) {
+  dialog(edit app, "Find a crew", (edit inside) => {
+    if field("Name", edit inside.form.name, "any part of it") { inside.go_to_match() }
+    if ui.has_changed("query", inside.form.name) { inside.form.selected_match = 0 }
+    inside.form.selected_match = match_table(inside, now)
+  })
+}
+
+// A match has its terminal, followed by these columns of the board.
+const match_columns: [Column; 5] = [:name, :number, :rest_left, :held, :pay]
+
+// Returns the position of the selected match.
+fn match_table(app: App, now: Minute) -> Size {
+  matches = app.matches()
+  if matches.is_empty() {
+    ui.label("No waiting crew has such a name.")
+    return 0
+  }
+
+  headings = [ui.TableColumn { title: "Terminal", width: :at_most(16) }]
+    + match_columns.map(column => column.heading())
+  selected = app.form.selected_match
+  ui.table_list(
+    "matches",
+    headings,
+    matches.size,
+    selected,
+    takes_focus: false,
+    height: :fixed(9),
+    (row, column) => {
+      id = matches[row]
+      station = app.office.board.waiting.owner_of(id) else panic("a match is waiting somewhere")
+      if column == 0 { return ui.label(app.station_name(station)) }
+      is_next = app.office.board.next_to_call(station, now) == id
+      crew_cell(app, id, match_columns[column - 1], is_next, now)
+    },
+  )
+}
+
 // A box that Esc closes, which shows why an action in it was refused.
 fn dialog(edit app: App, title: Str, contents: fn(edit App)) {
   ui.dialog(title, title, width: :fixed(72), () => {
     contents(edit app)
     notice_line(app.notice)
-    if ui.is_pressed(:escape, help: "cancel") { app.cancel() }
+    if ui.is_pressed(:escape, help: "cancel") { app.close() }
     ui.key_help()
   })
 }

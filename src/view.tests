@@ -6,6 +6,7 @@ import ./offices { Office }
 with Fs, Disk, FileInfo, FileControl = FakeDisk.new()
 
 const escape = "\x1b"
+const down = "\x1b[B"
 const left = "\x1b[D"
 const right = "\x1b[C"
 
@@ -129,4 +130,37 @@ test "on a full disk nobody is called, and the warning goes when there's room" {
   desk.session.advance(5s)
   expect not desk.press("").contains("The board can't be saved")
   expect desk.press(">").contains("Called Ada")
+}
+
+fn desk_with_crews() -> Desk {
+  var desk = Desk.new()
+  _ = desk.press("nElko\ra1\rJosé Martín\ra2\rAda King\rnOgden\ra3\rBo Martinez\ra4\rCy Young\r")
+  desk.now += 17 * 60
+  desk
+}
+
+fn Desk.matching_numbers(self) -> List<Int> {
+  @app.matches().map(id => @app.office.board.crews.at(id).number)
+}
+
+test "part of a name finds crews at every terminal, whatever its capitals and accents" {
+  var desk = desk_with_crews()
+  screen = desk.press("/{each("martin", "MART", "mrtn", "ARTÍN")}")
+  expect desk.matching_numbers().sorted() == [1, 3]
+  expect screen.contains("Ogden > Bo Martinez 3 rested 17:00 60")
+}
+
+test "Enter goes to the chosen match on the board" {
+  var desk = desk_with_crews()
+  expect not desk.press("/{down}{down}king\r").contains("Find a crew")
+  expect ui.highlighted_text(desk.frame()).contains("Ada King")
+  _ = desk.press("/{down}{down}\r")
+  expect ui.highlighted_text(desk.frame()).contains("Bo Martinez")
+}
+
+test "a crew that has gone home isn't found, and keys typed in the search call nobody" {
+  var desk = desk_with_crews()
+  expect desk.press(">/martinez\r").contains("No waiting crew has such a name.")
+  _ = desk.press(">q")
+  expect desk.app.office.board.line_count == 1 and not desk.session.has_quit()
 }
