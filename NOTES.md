@@ -24,3 +24,4 @@
 - A new threshold applies to every later call, even of a crew that's already waiting. A new usual rest applies only to later arrivals.
 - A crew that's called before the threshold still gets a pay line, for 0 minutes.
 - If payroll.csv can't be written, the call stands. Its line is kept with the board, a warning stays on the screen, and the line is tried again every 5 seconds and at each start. Quitting in that state exits with 1.
+- An arrival that's removed as a mistake makes no pay line, and its crew counts as home. A terminal can be removed only when it's empty.

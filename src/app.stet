@@ -12,7 +12,7 @@ import ./offices { Office }
 // A row of the board is a terminal's heading, or a crew below it.
 pub type Row = heading(Id<Station>) | crew(Id<Crew>)
 
-pub type Dialog = new_station | arrival(Id<Station>) | find
+pub type Dialog = new_station | arrival(Id<Station>) | find | removal(Row)
 
 // What has been typed in the open dialog.
 pub data Form {
@@ -101,6 +101,7 @@ fn App.refuse(edit self, take message: Text) { @notice = :refused(message) }
 fn App.explain(self, refusal: Refusal) -> Text {
   match refusal {
     :terminal_exists => "That terminal is already on the board."
+    :terminal_has_crews => "That terminal still has crews waiting."
     :already_away(station) => "That crew is already waiting at {@station_name(station)}."
     :arrives_in_future => "That time is still to come. For an earlier day, type the date too."
     :before_last_call(called) => {
@@ -153,6 +154,34 @@ fn App.why_nobody_goes(self, station: Id<Station>, now: Minute) -> Text {
     @office.board.waiting.members_of(station).map(id => @office.board.crews.at(id).rest_left(now))
   shortest = waits.min() else return "No crew is waiting at {@station_name(station)}."
   "No crew at {@station_name(station)} is rested. The first will be in {length_text(shortest)}."
+}
+
+pub fn App.ask_to_remove(edit self) {
+  if @rows().get(@selected) is some(row) { @open(:removal(row)) }
+}
+
+pub fn App.describe(self, row: Row) -> Text {
+  match row {
+    :heading(station) => "the terminal {@station_name(station)}"
+    :crew(id) => {
+      crew = @office.board.crews.at(id)
+      "the arrival of {crew.name} ({crew.number})"
+    }
+  }
+}
+
+pub fn App.remove(edit self, row: Row) {
+  description = @describe(row)
+  outcome = @change(board => match row {
+    :heading(station) => board.remove_station(station)
+    :crew(id) => board.strike(id)
+  })
+
+  if outcome is none { return }
+
+  // The row above a crew belongs to the same terminal, where its arrival may be typed again.
+  if @selected > 0 { @selected -= 1 }
+  @finish("Removed {description}.")
 }
 
 table Mistake | message: Str {

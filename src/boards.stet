@@ -23,6 +23,7 @@ pub data PayLine {
 
 pub type Refusal =
   | terminal_exists
+  | terminal_has_crews
   | already_away(Id<Station>)
   | arrives_in_future
   | before_last_call(Minute)
@@ -80,6 +81,15 @@ pub fn Board.add_station(edit self, name: Name) -> Id<Station> {
   @stations.add(unicode.name_key(name), Station { name }) else fail Refusal.terminal_exists
 }
 
+pub fn Board.remove_station(edit self, station: Id<Station>) {
+  claim succeeds == @waiting.members_of(station).is_empty()
+  claim if succeeds { not @stations.has(station) }
+  claim identical(self, Board { ..old self, stations: @stations })
+
+  if not @waiting.members_of(station).is_empty() { fail Refusal.terminal_has_crews }
+  _ = @stations.remove(station)
+}
+
 pub fn Board.arrive(edit self, station: Id<Station>, crew: Crew, now: Minute) -> Id<Crew> {
   require @stations.has(station)
 
@@ -106,6 +116,14 @@ pub fn Board.arrive(edit self, station: Id<Station>, crew: Crew, now: Minute) ->
   id = @crews.add(crew.number, crew) else panic("a crew that's at no terminal isn't on the board")
   @waiting.put(station, id)
   id
+}
+
+// Takes back an arrival that was recorded by mistake. It makes no pay line.
+pub fn Board.strike(edit self, id: Id<Crew>) {
+  claim not @crews.has(id) and keeps_other_crews(old self, self, id) and keeps_pay(old self, self)
+
+  _ = @waiting.remove_member(id)
+  _ = @crews.remove(id)
 }
 
 // Returns the crew that a train at this terminal would take, or none if no crew there is rested.

@@ -2,7 +2,7 @@
 import idmap { Id }
 import extra/term_ui as ui
 import extra/tui { Style }
-import ./app { App, Notice }
+import ./app { App, Notice, Row }
 import ./boards { Station }
 import ./crews { Crew }
 import ./minutes { Minute, length_text, time_text }
@@ -44,6 +44,7 @@ pub fn show(edit app: App, now: Minute) {
     some(:new_station) => station_dialog(edit app)
     some(:arrival(station)) => arrival_dialog(edit app, station, now)
     some(:find) => find_dialog(edit app, now)
+    some(:removal(row)) => removal_dialog(edit app, row)
     none => {}
   }
 }
@@ -54,6 +55,7 @@ fn station_keys(edit app: App, station: Id<Station>, now: Minute) {
   // A call can't be taken back, so its key isn't one that a name typed in the wrong place has.
   if ui.is_pressed(:char('>'), help: "train ready") { app.train_ready(station, now) }
 
+  if ui.is_pressed(:char('x'), help: "remove") { app.ask_to_remove() }
   if ui.is_pressed(:left) { app.step_to_station(-1) }
   if ui.is_pressed(:right) { app.step_to_station(1) }
 }
@@ -187,6 +189,14 @@ fn match_table(app: App, now: Minute) -> Size {
       crew_cell(app, id, match_columns[column - 1], is_next, now)
     },
   )
+}
+
+fn removal_dialog(edit app: App, row: Row) {
+  dialog(edit app, "Remove a mistake", (edit inside) => {
+    ui.text("Remove {inside.describe(row)}?")
+    if row is :crew(_) { ui.text("The crew gets no pay line for it.") }
+    if ui.is_pressed(:char('y'), help: "remove") { inside.remove(row) }
+  })
 }
 
 // A box that Esc closes, which shows why an action in it was refused.

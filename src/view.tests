@@ -1,4 +1,5 @@
 // A Session runs the view with no terminal.
+import io
 import system { FakeDisk }
 import zone { Zone }
 import ./offices { Office }
@@ -163,4 +164,43 @@ test "a crew that has gone home isn't found, and keys typed in the search call n
   expect desk.press(">/martinez\r").contains("No waiting crew has such a name.")
   _ = desk.press(">q")
   expect desk.app.office.board.line_count == 1 and not desk.session.has_quit()
+}
+
+test "a mistaken arrival is removed only after y, with no pay, and can be typed again" {
+  var desk = desk_with_crews()
+  expect desk.press("x").contains("Remove the arrival of Cy Young (4)?")
+  expect desk.press("\r{escape}y").contains("Ogden (2 waiting)")
+  expect desk.press("xy").contains("Ogden (1 waiting)") and desk.app.office.board.line_count == 0
+  expect desk.press("a4\rCy Young\t2027-01-07 07:00\r").contains("> Cy Young 4 2027-01-07 07:00")
+}
+
+test "only an empty terminal can be removed" {
+  var desk = desk_with_crews()
+  expect desk.press("{left}xy").contains("still has crews waiting")
+  expect desk.press("{escape}>>xy").contains("Removed the terminal Elko.")
+  expect desk.press(">>xy").contains("There are no terminals yet")
+}
+
+test "whatever is pressed, the board lists each crew once and matches its file" (
+  choices: List<u8>,
+) {
+  var desk = desk_with_crews()
+  for choice in choices.first_items(30) {
+    events = desk.session.active_events()
+    desk.session.send_event(events[choice % events.size])
+    _ = desk.frame()
+  }
+
+  board = desk.app.office.board
+  expect desk.app.rows().size == board.stations.by_id.size() + board.crews.by_id.size()
+  expect io.read_text("office/board.json") == board.to_json()
+}
+
+test "every dialog can be drawn on a screen of any size" (columns: u8, rows: u8) {
+  var desk = desk_with_crews()
+  desk.session.resize((Int(columns), Int(rows)))
+  for key in ["a", "/", "x", "n"] {
+    _ = desk.press(key)
+    _ = desk.press(escape)
+  }
 }
