@@ -28,7 +28,7 @@ Options is cli.Cli {
 // How long the program has to finish after a signal such as SIGTERM.
 const time_to_stop = 5s
 
-fn read_option(name: Str, given: Text?) -> Minutes? {
+fn read_option(name: LogLine, given: Text?) -> Minutes? {
   minutes.read_length(try given)
     else fail cli.invalid("pool-board", "{name} takes hours and minutes, as in 10:30")
 }

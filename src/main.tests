@@ -62,5 +62,6 @@ test "it says so if the board is damaged" {
   run_as_written()
   io.make_folders("office")
   io.save("office/board.json", "shopping list")
-  expect main() == 1 and Log.lines.any(line => line.contains("board.json is damaged"))
+  expect main() == 1
+    and Log.lines.any(line => line.starts_with("pool-board: board.json is damaged"))
 }

@@ -19,10 +19,10 @@ pub type Office {
   pub readonly trouble: Text? = none,
 }
 
-pub type OpenError = in_use | damaged(Text)
+pub type OpenError = in_use | damaged(LogLine)
 
 OpenError is Shown {
-  fn text(self) -> Text {
+  fn text(self) -> LogLine {
     match self {
       :in_use => "another board is already open on that folder"
       :damaged(reason) => "board.json is damaged: {reason}"

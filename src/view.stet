@@ -53,7 +53,9 @@ fn station_keys(edit app: App, station: Id<Station>, now: Minute) {
   if ui.is_pressed(:char('a'), help: "arrival") { app.open(:arrival(station)) }
 
   // A call can't be taken back, so its key isn't one that a name typed in the wrong place has.
-  if ui.is_pressed(:char('>'), help: "train ready") { app.train_ready(station, now) }
+  // The help names the terminal, whose heading may have scrolled out of sight.
+  help = "train ready at {app.station_name(station)}"
+  if ui.is_pressed(:char('>'), help: help) { app.train_ready(station, now) }
 
   if ui.is_pressed(:char('x'), help: "remove") { app.ask_to_remove() }
   if ui.is_pressed(:left) { app.step_to_station(-1) }
@@ -134,26 +136,31 @@ fn crew_cell(app: App, id: Id<Crew>, column: Column, is_next: Bool, now: Minute)
 }
 
 fn station_dialog(edit app: App) {
-  dialog(edit app, "New terminal", (edit inside) => {
+  dialog(edit app, "New terminal", "Enter add", (edit inside) => {
     if field("Name", edit inside.form.name) { inside.add_station() }
   })
 }
 
 fn arrival_dialog(edit app: App, station: Id<Station>, now: Minute) {
-  dialog(edit app, "Arrival at {app.station_name(station)}", (edit inside) => {
-    usual_rest = length_text(inside.office.board.terms.usual_rest)
-    if field("Crew number", edit inside.form.number) { ui.focus("Name") }
-    is_entered = [
-      field("Name", edit inside.form.name),
-      field("Arrived", edit inside.form.arrived, "now, or Tab here and type a time"),
-      field("Rest", edit inside.form.rest, usual_rest),
-    ]
-    if is_entered.has(true) { inside.record_arrival(station, now) }
-  })
+  dialog(
+    edit app,
+    "Arrival at {app.station_name(station)}",
+    "Tab next field  Enter record",
+    (edit inside) => {
+      usual_rest = length_text(inside.office.board.terms.usual_rest)
+      if field("Crew number", edit inside.form.number) { ui.focus("Name") }
+      is_entered = [
+        field("Name", edit inside.form.name),
+        field("Arrived", edit inside.form.arrived, "now, or Tab here and type a time"),
+        field("Rest", edit inside.form.rest, usual_rest),
+      ]
+      if is_entered.has(true) { inside.record_arrival(station, now) }
+    },
+  )
 }
 
 fn find_dialog(edit app: App, now: Minute) {
-  dialog(edit app, "Find a crew", (edit inside) => {
+  dialog(edit app, "Find a crew", "↑↓ choose  Enter go to the crew", (edit inside) => {
     if field("Name", edit inside.form.name, "any part of it") { inside.go_to_match() }
     if ui.has_changed("query", inside.form.name) { inside.form.selected_match = 0 }
     inside.form.selected_match = match_table(inside, now)
@@ -192,20 +199,21 @@ fn match_table(app: App, now: Minute) -> Size {
 }
 
 fn removal_dialog(edit app: App, row: Row) {
-  dialog(edit app, "Remove a mistake", (edit inside) => {
+  dialog(edit app, "Remove a mistake", "y remove", (edit inside) => {
     ui.text("Remove {inside.describe(row)}?")
     if row is :crew(_) { ui.text("The crew gets no pay line for it.") }
-    if ui.is_pressed(:char('y'), help: "remove") { inside.remove(row) }
+    if ui.is_pressed(:char('y')) { inside.remove(row) }
   })
 }
 
-// A box that Esc closes, which shows why an action in it was refused.
-fn dialog(edit app: App, title: Str, contents: fn(edit App)) {
+// A box that Esc closes, which shows why an action in it was refused. `keys` is its help,
+// since `key_help` doesn't list the keys of inputs and lists.
+fn dialog(edit app: App, title: Str, keys: Str, contents: fn(edit App)) {
   ui.dialog(title, title, width: :fixed(72), () => {
     contents(edit app)
     notice_line(app.notice)
-    if ui.is_pressed(:escape, help: "cancel") { app.close() }
-    ui.key_help()
+    ui.label("{keys}  Esc cancel", style: ui.theme().muted)
+    if ui.is_pressed(:escape) { app.close() }
   })
 }
 

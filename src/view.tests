@@ -204,3 +204,10 @@ test "every dialog can be drawn on a screen of any size" (columns: u8, rows: u8)
     _ = desk.press(escape)
   }
 }
+
+test "the help names the terminal that a train would leave from, and a dialog's keys" {
+  var desk = desk_with_crews()
+  expect desk.press("").contains("> train ready at Ogden")
+  expect desk.press(left).contains("> train ready at Elko")
+  expect desk.press("a").contains("Tab next field Enter record Esc cancel")
+}
