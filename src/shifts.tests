@@ -1,0 +1,69 @@
+// These tests run copies of the real program on one simulated machine.
+import extra/tui
+import server/scenarios { HostProcess, becomes_true, read_file, start_command, wait }
+import ./main
+
+fn shows(board: HostProcess, text: Str) -> Bool {
+  becomes_true(2s, () => {
+    var pane = tui.Pane.new(80, 24, 0)
+    _ = pane.push(board.terminal_output().bytes)
+    pane.frame(0).text().contains(text)
+  })
+}
+
+fn start_board() -> HostProcess { start_command("office", has_terminal: true) }
+
+// Returns the pay on each line of the payroll file.
+fn paid_minutes() -> List<Int> {
+  text = read_file("office/payroll.csv") else return []
+  text.lines()[1..].map(row => row.cut_last(',').1?.to_int() else panic("a row ends with its pay"))
+}
+
+test "the board keeps time with no key pressed" with scenarios {
+  scenarios.run(main.main, autostart: false, () => {
+    board = start_command("office --rest 0:02 --threshold 0:01", has_terminal: true)
+    board.type_text("nElko\ra7\rAda\r>")
+    expect shows(board, "No crew at Elko is rested")
+    wait(3m)
+    expect shows(board, "> Ada")
+    board.type_text(">q")
+    expect board.wait_for_exit(1s) == 0 and paid_minutes() == [2]
+  })
+}
+
+test "two clerks who start together can't both call the same crew" with scenarios {
+  scenarios.run(main.main, autostart: false, () => {
+    setup = start_board()
+    setup.type_text("nElko\ra7\rAda\t\t0\rq")
+    expect setup.wait_for_exit(1s) == 0
+
+    (first, second) = (start_board(), start_board())
+    first.type_text(">")
+    second.type_text(">")
+    expect shows(first, "Called Ada") != shows(second, "Called Ada")
+    expect (first.wait_for_exit(1s) == 1) != (second.wait_for_exit(1s) == 1)
+    expect paid_minutes() == [0]
+  })
+}
+
+test "whatever fails during a call, the crew is waiting or is paid once" with scenarios {
+  scenarios.run(main.main, autostart: false, () => {
+    setup = start_board()
+    setup.type_text("nElko\ra7\rAda\t\t0\rq")
+    expect setup.wait_for_exit(1s) == 0
+
+    was_called = simulate(() => {
+      board = start_board()
+      board.type_text(">")
+      is_called = shows(board, "Called Ada")
+      board.signal(:kill)
+      _ = board.wait_for_exit(1s)
+      is_called
+    })
+
+    next = start_board()
+    is_home = shows(next, "Elko (0 waiting)")
+    expect is_home or (not was_called and shows(next, "Elko (1 waiting)"))
+    expect paid_minutes().size == Int(is_home)
+  })
+}
