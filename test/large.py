@@ -1,0 +1,79 @@
+#!/usr/bin/env python3
+"""Runs the built program, $PROGRAM, on a board and a payroll file far larger than an office's,
+and compares who is called, and their pay, with the spec's rules."""
+import calendar
+import csv
+import fcntl
+import json
+import os
+import pty
+import random
+import struct
+import subprocess
+import tempfile
+import termios
+import time
+
+TERMINALS, CREWS, OLD_LINES, TRAINS, THRESHOLD = 100, 10_000, 200_000, 20, 960
+NEVER_RESTED = 100_000
+
+rng = random.Random(1)
+now = int(time.time()) // 60
+terminals = [{"name": f"Terminal {n:03}", "crews": []} for n in range(TERMINALS)]
+for index, number in enumerate(rng.sample(range(CREWS), CREWS)):
+    terminals[index % TERMINALS]["crews"].append({
+        "number": number,
+        "name": f"Crew {number}",
+        "arrived": now - rng.choice([700, 900, 1100, 1300]),  # Most arrivals are tied.
+        "rest": rng.choice([600, NEVER_RESTED]),
+    })
+terminals[42]["crews"][0]["name"] = "Zebulon Pike"
+
+
+def type_into_program(folder, keys):
+    keyboard, terminal = pty.openpty()
+    fcntl.ioctl(terminal, termios.TIOCSWINSZ, struct.pack("4H", 24, 80, 0, 0))
+    program = subprocess.Popen([os.environ["PROGRAM"], folder], stdin=terminal, stdout=terminal)
+    os.close(terminal)
+
+    screen = b""
+    while b"quit" not in screen:
+        screen += os.read(keyboard, 4096)
+    os.write(keyboard, keys)
+    try:
+        while os.read(keyboard, 4096):
+            pass
+    except OSError:
+        pass  # On Linux, this is how a read says that the program has closed the terminal.
+    assert program.wait() == 0
+
+
+with tempfile.TemporaryDirectory() as folder:
+    with open(f"{folder}/board.json", "w") as file:
+        json.dump({
+            "terms": {"usual_rest": 600, "threshold": THRESHOLD},
+            "terminals": terminals,
+            "last_called": [],
+            "line_count": OLD_LINES,
+            "unsent": [],
+        }, file)
+    with open(f"{folder}/payroll.csv", "w") as file:
+        file.write("line,crew,name,terminal,arrived,called,held_minutes,threshold_minutes,pay_minutes\n")
+        for line in range(1, OLD_LINES + 1):
+            file.write(f"{line},7,Ada,Elko,2020-01-07T08:00:00Z,2020-01-08T00:45:00Z,1005,960,45\n")
+
+    type_into_program(folder, b"/pike\r" + b">" * TRAINS + b"a10000\rAda\rq")
+
+    with open(f"{folder}/payroll.csv") as file:
+        lines = list(csv.DictReader(file))[OLD_LINES:]
+    with open(f"{folder}/board.json") as file:
+        waiting = [crew["number"] for each in json.load(file)["terminals"] for crew in each["crews"]]
+
+rested = [crew for crew in terminals[42]["crews"] if crew["rest"] != NEVER_RESTED]
+expected = sorted(rested, key=lambda crew: (crew["arrived"], crew["number"]))[:TRAINS]
+assert [int(line["crew"]) for line in lines] == [crew["number"] for crew in expected], lines
+for line, crew in zip(lines, expected):
+    called = calendar.timegm(time.strptime(line["called"], "%Y-%m-%dT%H:%M:%SZ")) // 60
+    assert now <= called <= time.time() / 60, line
+    assert int(line["pay_minutes"]) == max(called - crew["arrived"] - THRESHOLD, 0), line
+assert sorted(waiting + [crew["number"] for crew in expected]) == list(range(CREWS + 1))
