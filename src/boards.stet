@@ -140,6 +140,8 @@ pub fn Board.next_to_call(self, station: Id<Station>, now: Minute) -> Id<Crew>? 
 
 // Sends the next crew home from this terminal, and returns its pay line.
 pub fn Board.call(edit self, station: Id<Station>, now: Minute) -> PayLine? {
+  claim @terms == old @terms and identical(@stations, old @stations)
+
   // A train never leaves a rested crew behind and goes empty.
   claim if result is none {
     identical(self, old self) and every id: Id<Crew> { not can_go(self, id, station, now) }
@@ -223,7 +225,8 @@ spec fn goes_before(crew: Crew, other: Crew) -> Bool {
 }
 
 spec fn keeps_pay(before: Board, after: Board) -> Bool {
-  after.last_called == before.last_called
+  after.terms == before.terms
+    and after.last_called == before.last_called
     and after.line_count == before.line_count
     and after.unsent == before.unsent
 }

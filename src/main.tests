@@ -65,3 +65,14 @@ test "it says so if the board is damaged" {
   expect main() == 1
     and Log.lines.any(line => line.starts_with("pool-board: board.json is damaged"))
 }
+
+test "quitting with a pay line unsent is a failure, and the next start sends it" {
+  run_as_written()
+  Fs.denied = ["office/payroll.csv"]
+  Stdin.after(1s, "nElko\ra7\rAda\t\t0\r>q")
+  expect main() == 1 and Log.lines.any(line => line.contains("still have to be sent"))
+
+  Fs.denied = []
+  Stdin.after(1s, "q")
+  expect main() == 0 and io.read_text("office/payroll.csv").contains("\n1,7,Ada,Elko,")
+}
