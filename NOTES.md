@@ -4,7 +4,7 @@
 - **How long are rest and the threshold?** The spec gives neither. A new board uses 10 hours of rest and a 16-hour threshold, and the office can set its own.
 - **Is rest the same for every crew?** If it were, the earliest arrival would always be rested first. So each arrival has its own rest, which starts as the office's usual one.
 - **Is pay a sum of money?** The spec gives no rate, so pay is a number of minutes, and payroll prices it.
-- **Can a call be taken back?** Not here, since its pay line has gone to payroll. The crew can be recorded again from the time of the call, and payroll has to settle the difference.
+- **Can a call be taken back?** Not here, since its pay line has gone to payroll. So its key is `>`, which a name typed in the wrong place can't press. The crew can be recorded again from the time of the call, and payroll has to settle the difference.
 
 ## Rules that must always hold
 1. No crew is called before its rest is complete.
@@ -25,3 +25,4 @@
 - A crew that's called before the threshold still gets a pay line, for 0 minutes.
 - If payroll.csv can't be written, the call stands. Its line is kept with the board, a warning stays on the screen, and the line is tried again every 5 seconds and at each start. Quitting in that state exits with 1.
 - An arrival that's removed as a mistake makes no pay line, and its crew counts as home. A terminal can be removed only when it's empty.
+- Search ignores capitals and accents, and matches the typed letters in order, even with others between them.
