@@ -83,6 +83,21 @@ test "a pay line waits while the payroll file can't be written, even across a re
   expect next.trouble is none and paid_crews() == ["1"]
 }
 
+test "every line that had to wait is sent, whether or not the board is restarted" {
+  var office = office_with_crews()
+  Fs.denied = ["office/payroll.csv"]
+  office.call()
+  office.call()
+  Fs.denied = []
+  if each(false, true) {
+    _ = take office
+    office = Office.open("office")
+  }
+
+  office.catch_up()
+  expect paid_crews() == ["1", "2"] and load("office").unsent.is_empty()
+}
+
 test "payroll can take the file away, and gets only new lines in the next" {
   var office = office_with_crews()
   office.call()
@@ -118,4 +133,20 @@ test "whichever write fails in a call, the crew is either waiting or paid once" 
 
   expect (load("office").station_of(1) is none) == is_called
   expect paid_crews() == if is_called { ["1"] } else { [] }
+}
+
+test "wherever the power fails as waiting lines are sent, each is sent once" {
+  var office = office_with_crews()
+  Fs.denied = ["office/payroll.csv"]
+  office.call()
+  office.call()
+  Fs.denied = []
+  Disk.power_loss_after = each(0..20)
+  office.catch_up()
+  _ = take office
+  Disk.restart(each(0..10))
+
+  var next = Office.open("office")
+  next.catch_up()
+  expect paid_crews() == ["1", "2"]
 }

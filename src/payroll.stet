@@ -13,6 +13,8 @@ fn timestamp(minute: Minute) -> Text {
 }
 
 fn row_of(line: PayLine) -> Text {
+  claim result.ends_with("\n")
+
   var writer = csv.Writer.for_people(',', line_ending: :lf)
   writer.write_row([
     "{line.number}",
@@ -30,15 +32,40 @@ fn row_of(line: PayLine) -> Text {
 
 // Leaves out a line that's there already, so it's safe to send one again after a crash.
 fn with_lines(before: [u8], lines: [PayLine]) -> List<u8> {
+  claim result.starts_with(before)
+  claim every line in lines { has_row(result, row_of(line)) }
+  claim if before.ends_with("\n") and every line in lines { has_row(before, row_of(line)) } {
+    result == before
+  }
+
   var contents = copy before
   if contents.is_empty() { contents.extend(header) }
   if not contents.ends_with("\n") { contents.push('\n') }
-  for line in lines {
-    row = row_of(line)
-    if not contents.contains("\n{row}") { contents.extend(row) }
+  for at, line in lines {
+    invariant contents.starts_with(before) and contents.ends_with("\n")
+    invariant every done in lines[..at] { has_row(contents, row_of(done)) }
+    invariant if before.ends_with("\n")
+        and every done in lines[..at] { has_row(before, row_of(done)) } {
+      contents == before
+    }
+
+    add_row(edit contents, row_of(line))
   }
 
   contents
+}
+
+spec fn has_row(contents: [u8], row: [u8]) -> Bool { contents.contains(['\n'] + row) }
+
+fn add_row(edit contents: List<u8>, row: Str) {
+  proved require contents.ends_with("\n") and row.ends_with("\n")
+  claim contents == if has_row(old contents, row) { old contents } else { old contents + row.bytes }
+  claim has_row(contents, row) and contents.ends_with("\n")
+  claim every other: List<u8> {
+    if has_row(old contents, other) { has_row(contents, other) }
+  }
+
+  if not contents.contains("\n{row}") { contents.extend(row) }
 }
 
 // Replaces the whole file, since an append that's cut short could leave 12 minutes in place of 120.

@@ -16,6 +16,13 @@ test "a line that's there already isn't repeated" {
   expect with_lines(once, [line_for(1, "Ada")]) == once
 }
 
+test "several lines are added in order, apart from any that are there" {
+  lines = [1, 2, 3].map(number => line_for(number, "Ada"))
+  rest_of_row = ada_row.trim_prefix("1")
+  expect with_lines(with_lines([], lines[..each(0..=3)]), lines)
+    == "{header}1{rest_of_row}2{rest_of_row}3{rest_of_row}"
+}
+
 test "line 1 isn't mistaken for line 11" {
   eleven = with_lines([], [line_for(11, "Ada")])
   expect with_lines(eleven, [line_for(1, "Ada")]) == "{header}1{ada_row}{ada_row}"
