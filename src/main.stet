@@ -9,8 +9,10 @@ import terminal
 import zone
 import extra/term_ui as ui
 import ./app { App }
+import ./boards { Board }
 import ./minutes { Minutes }
 import ./offices { Office }
+import ./payroll
 import ./view
 
 // Shows the crews that are held at away terminals, and calls them home. FOLDER holds the board,
@@ -24,6 +26,11 @@ data Options {
 Options is cli.Cli {
   folder as "FOLDER", rest as "--rest H:MM", threshold as "--threshold H:MM"
 }
+
+// Only an office writes files, and only its `catch_up` sends a pay line or lets go of one.
+claim never uses files except [files.read, Office.open, Office.change, Office.catch_up]
+claim never uses payroll.send except [Office.catch_up]
+claim never uses Board.mark_sent except [Office.catch_up]
 
 // How long the program has to finish after a signal such as SIGTERM.
 const time_to_stop = 5s

@@ -50,10 +50,25 @@ fn load(folder: Path) -> Board {
   }
 }
 
-fn save(folder: Path, board: Board) { io.save("{folder}/board.json", board.to_json()) }
+fn save(folder: Path, board: Board) {
+  claim if succeeds {
+    any io.save(_, contents, is_durable) returned _ {
+      contents == board.to_json().bytes and is_durable
+    }
+  }
+
+  io.save("{folder}/board.json", board.to_json())
+}
 
 // If `make` or the save fails, the board stays as it was.
 pub fn Office.change<R: Owned, E>(edit self, make: fn(edit Board) -> R fails E) -> R {
+  claim if succeeds {
+    any save(_, saved) returned _ { is_same_but_unsent(saved, @board) }
+      and every save(_, saved) returned _ { is_same_but_unsent(saved, @board) }
+  }
+
+  claim if fails { is_same_but_unsent(old @board, @board) }
+
   var changed = copy @board
   outcome = make(edit changed)
   save(@folder, changed) catch e {
@@ -68,8 +83,24 @@ pub fn Office.change<R: Owned, E>(edit self, make: fn(edit Board) -> R fails E) 
   outcome
 }
 
+spec fn is_same_but_unsent(board: Board, other: Board) -> Bool {
+  identical(board.stations, other.stations)
+    and identical(board.crews, other.crews)
+    and identical(board.waiting, other.waiting)
+    and identical(board.last_called, other.last_called)
+    and board.terms == other.terms
+    and board.line_count == other.line_count
+}
+
 // Does whatever a failure or a crash has left undone, or else says why not in `trouble`.
 pub fn Office.catch_up(edit self) {
+  claim is_same_but_unsent(old @board, @board)
+
+  // A line is let go only once it has been sent, and the clerk is warned of any that's left.
+  claim @board.unsent == old @board.unsent
+    or any payroll.send(_, lines) returned _ { lines == old @board.unsent }
+  claim if @trouble is none { @is_saved and @board.unsent.is_empty() }
+
   @trouble = none
   @ensure_saved() catch e {
     @trouble = "The board can't be saved: {e}"
@@ -93,6 +124,10 @@ fn Office.send_pay_lines(edit self) {
 }
 
 fn Office.ensure_saved(edit self) {
+  claim if @is_saved {
+    old @is_saved or any save(_, saved) returned _ { identical(saved, @board) }
+  }
+
   if not @is_saved { save(@folder, @board) }
   @is_saved = true
 }

@@ -70,5 +70,8 @@ fn add_row(edit contents: List<u8>, row: Str) {
 
 // Replaces the whole file, since an append that's cut short could leave 12 minutes in place of 120.
 pub fn send(path: Path, lines: [PayLine]) {
+  claim if succeeds { io.update returned _ }
+  claim before with_lines(_, given) { given == lines }
+
   io.update(path, wait: 1s, before => with_lines(before else [], lines))
 }
