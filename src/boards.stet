@@ -58,6 +58,19 @@ pub type Board {
     if @crews.get(id) is some(crew) { not overlaps_last_stay(@last_called, crew) }
   }
 
+  // No line number is given out twice, and no call is forgotten.
+  claim every method {
+    @line_count >= old @line_count and every number: CrewNumber {
+      if (old @last_called).get(number) is some(called) {
+        @last_called.get(number) is some(latest) and latest >= called
+      }
+    }
+  }
+
+  // Only the methods that are there to do so can change a terminal, or drop a pay line.
+  claim every method except [add_station, remove_station] { identical(@stations, old @stations) }
+  claim every method except [mark_sent] { @unsent.starts_with(old @unsent) }
+
 spec fn overlaps_last_stay(last_called: Map<CrewNumber, Minute>, crew: Crew) -> Bool {
   last_called.get(crew.number) is some(called) and crew.arrived < called
 }
@@ -66,24 +79,47 @@ pub fn Board.new() -> Board { Board {} }
 
 // Returns the terminal where this crew is waiting, or none if it's home.
 pub fn Board.station_of(self, number: CrewNumber) -> Id<Station>? {
+  claim every id: Id<Crew> {
+    if @crews.get(id)?.number == number { result == @waiting.owner_of(id) and result is not none }
+  }
+
+  claim if @crews.find(number) is none { result is none }
+
   @waiting.owner_of(try @crews.find(number))
 }
 
 // Returns a terminal's crews in the order of their turns, whether or not they're rested.
 pub fn Board.queue(self, station: Id<Station>) -> List<Id<Crew>> {
+  claim is_permutation(result, @waiting.members_of(station))
+  claim every at in 1..result.size {
+    not goes_before(@crews.at(result[at]), @crews.at(result[at - 1]))
+  }
+
   @waiting.members_of(station).sorted_by(id => @crews.at(id).turn())
 }
 
 pub fn Board.add_station(edit self, name: Name) -> Id<Station> {
   claim identical(@crews, old @crews) and identical(@waiting, old @waiting)
   claim keeps_pay(old self, self)
+  claim succeeds == ((old @stations).find(unicode.name_key(name)) is none)
+  claim if fails { identical(self, old self) }
+  claim if succeeds {
+    @stations.get(result)?.name == name
+      and @stations.find(unicode.name_key(name)) == result
+      and not (old @stations).has(result)
+      and keeps_other_stations(old self, self, result)
+  }
 
   @stations.add(unicode.name_key(name), Station { name }) else fail Refusal.terminal_exists
 }
 
 pub fn Board.remove_station(edit self, station: Id<Station>) {
   claim succeeds == @waiting.members_of(station).is_empty()
-  claim if succeeds { not @stations.has(station) }
+  claim if succeeds {
+    not @stations.has(station) and keeps_other_stations(old self, self, station)
+  }
+
+  claim if fails { identical(self, old self) }
   claim identical(self, Board { ..old self, stations: @stations })
 
   if not @waiting.members_of(station).is_empty() { fail Refusal.terminal_has_crews }
@@ -140,7 +176,7 @@ pub fn Board.next_to_call(self, station: Id<Station>, now: Minute) -> Id<Crew>? 
 
 // Sends the next crew home from this terminal, and returns its pay line.
 pub fn Board.call(edit self, station: Id<Station>, now: Minute) -> PayLine? {
-  claim @terms == old @terms and identical(@stations, old @stations)
+  claim @terms == old @terms
 
   // A train never leaves a rested crew behind and goes empty.
   claim if result is none {
@@ -236,6 +272,15 @@ spec fn keeps_other_crews(before: Board, after: Board, changed: Id<Crew>) -> Boo
     if id != changed {
       after.crews.get(id) == before.crews.get(id)
         and after.waiting.owner_of(id) == before.waiting.owner_of(id)
+    }
+  }
+}
+
+spec fn keeps_other_stations(before: Board, after: Board, changed: Id<Station>) -> Bool {
+  every id: Id<Station> {
+    if id != changed {
+      after.stations.get(id) == before.stations.get(id)
+        and if before.stations.has(id) { after.stations.name_of(id) == before.stations.name_of(id) }
     }
   }
 }

@@ -41,6 +41,18 @@ test "two terminals can't have the same name" {
   expect board.add_station(each("Elko", "ELKO")) fails :terminal_exists
 }
 
+test "removing a terminal frees its name, and leaves the others with theirs" {
+  var board = Board.new()
+  elko = board.add_station("Elko")
+  ogden = board.add_station("Ogden")
+  _ = board.arrive(ogden, crew(7, 100), 100)
+  board.remove_station(elko)
+
+  expect board.add_station("OGDEN") fails :terminal_exists
+  expect board.add_station("Elko") != elko
+  expect board.stations.at(ogden).name == "Ogden" and board.numbers_at(ogden) == [7]
+}
+
 fn Board.called_number(edit self, station: Id<Station>, now: Minute) -> CrewNumber? {
   @call(station, now)?.crew.number
 }
