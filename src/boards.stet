@@ -1,5 +1,7 @@
 // The away terminals, and the crews that are waiting at each. This module knows nothing about the
 // screen, the disk or the clock.
+part saved_boards
+
 import idmap { Groups, Id, NamedIdMap }
 import json { Json }
 import unicode
@@ -68,7 +70,9 @@ pub type Board {
   }
 
   // Only the methods that are there to do so can change a terminal, or drop a pay line.
-  claim every method except [add_station, remove_station] { identical(@stations, old @stations) }
+  claim every method except [add_station, remove_station, restore] {
+    identical(@stations, old @stations)
+  }
   claim every method except [mark_sent] { @unsent.starts_with(old @unsent) }
 
 spec fn overlaps_last_stay(last_called: Map<CrewNumber, Minute>, crew: Crew) -> Bool {
@@ -283,44 +287,4 @@ spec fn keeps_other_stations(before: Board, after: Board, changed: Id<Station>) 
         and if before.stations.has(id) { after.stations.name_of(id) == before.stations.name_of(id) }
     }
   }
-}
-
-data SavedStation { name: Name, crews: List<Crew> }
-
-data Saved {
-  terms: Terms,
-  terminals: List<SavedStation>,
-  last_called: Map<CrewNumber, Minute>,
-  line_count: Size,
-  unsent: List<PayLine>,
-}
-
-Saved is Json { is_saved = true }
-
-pub fn Board.to_json(self) -> Text {
-  terminals = @stations.by_id.ids().map(station => SavedStation {
-    name: @stations.at(station).name,
-    crews: @queue(station).map(id => @crews.at(id)),
-  })
-
-  json.encode(Saved {
-    terms: @terms,
-    terminals,
-    last_called: @last_called,
-    line_count: @line_count,
-    unsent: @unsent,
-  })
-}
-
-// A file may have been edited by hand, so its terminals and crews are entered again, and can be
-// refused.
-pub fn Board.from_json(bytes: [u8]) -> Board {
-  Saved { terms, terminals, last_called, line_count, unsent } = json.decode_saved<Saved>(bytes)
-  var board = Board { terms, last_called, line_count, unsent }
-  for saved in terminals {
-    station = board.add_station(saved.name)
-    for crew in saved.crews { _ = board.arrive(station, crew, now: crew.arrived) }
-  }
-
-  board
 }

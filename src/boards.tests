@@ -154,6 +154,17 @@ test "a saved board has its terms, its crews and its past calls" {
   }
 }
 
+test "a file that an earlier version wrote is read, and is written back the same" {
+  saved = [
+    `{"terms":{"usual_rest":480,"threshold":60},"terminals":[{"name":"Ogden","crews":[]},`,
+    `{"name":"Elko","crews":[{"number":8,"name":"Bo","arrived":100,"rest":600}]}],`,
+    `"last_called":[[7,800]],"line_count":1,"unsent":[{"number":1,`,
+    `"crew":{"number":7,"name":"Ada","arrived":100,"rest":600},`,
+    `"station":"Elko","called":800,"threshold":60,"pay":640}]}`,
+  ].join("")
+  expect Board.from_json(saved).to_json() == saved
+}
+
 test "a file that has one crew at two terminals is refused" {
   var board = Board.new()
   _ = board.arrive(board.add_station("Elko"), crew(7, 100), 100)

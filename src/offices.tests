@@ -47,6 +47,22 @@ test "a damaged file is refused, and left alone" {
   expect io.read_text("office/board.json") == contents
 }
 
+test "a file that can't be read isn't taken for an empty board" {
+  var office = Office.open("office")
+  office.add("Elko")
+  _ = take office
+  Fs.denied = ["office/board.json"]
+  expect Office.open("office") fails io.Error { reason: :denied, .. }
+}
+
+test "a file that breaks the board's rules is refused" {
+  var office = Office.open("office")
+  for name in ["Elko", "Ogden"] { office.add(name) }
+  _ = take office
+  io.save("office/board.json", io.read_text("office/board.json").replace("Ogden", "ELKO"))
+  expect Office.open("office") fails OpenError.damaged(_)
+}
+
 // Crews 1 and 2 are waiting at Elko.
 fn office_with_crews() -> Office {
   var office = Office.open("office")

@@ -1,0 +1,129 @@
+// A board as it's written in board.json.
+part of boards
+
+data SavedStation { name: Name, crews: List<Crew> }
+
+data Saved {
+  terms: Terms,
+  terminals: List<SavedStation>,
+  last_called: Map<CrewNumber, Minute>,
+  line_count: Size,
+  unsent: List<PayLine>,
+}
+
+Saved is Json { is_saved = true }
+
+pub fn Board.to_json(self) -> Text {
+  claim json.spells(result, @to_saved())
+
+  json.encode(@to_saved())
+}
+
+pub fn Board.from_json(bytes: [u8]) -> Board { Board.from_saved(json.decode_saved<Saved>(bytes)) }
+
+fn Board.to_saved(self) -> Saved {
+  claim has_same_pay(self, result) and has_same_terminals(self, result.terminals)
+
+  terminals = @stations.by_id.ids().map(station => @saved_station(station))
+  Saved {
+    terms: @terms,
+    terminals,
+    last_called: @last_called,
+    line_count: @line_count,
+    unsent: @unsent,
+  }
+}
+
+fn Board.saved_station(self, station: Id<Station>) -> SavedStation {
+  require @stations.has(station)
+
+  claim result.name == @stations.at(station).name
+  claim every id: Id<Crew> {
+    if @waiting.owner_of(id) == station { result.crews.has(@crews.at(id)) }
+  }
+
+  claim every crew in result.crews { is_waiting_at(self, crew, result.name) }
+
+  SavedStation { name: @stations.at(station).name, crews: @queue(station).map(id => @crews.at(id)) }
+}
+
+// A file may have been edited by hand, so its terminals and crews are entered again, and can be
+// refused.
+fn Board.from_saved(saved: Saved) -> Board {
+  claim if succeeds {
+    has_same_pay(result, saved) and has_same_terminals(result, saved.terminals)
+  }
+
+  Saved { terms, terminals, last_called, line_count, unsent } = saved
+  var board = Board { terms, last_called, line_count, unsent }
+  for at, terminal in terminals {
+    invariant has_same_pay(board, saved) and has_same_terminals(board, terminals[..at])
+
+    board.restore(terminal)
+  }
+
+  board
+}
+
+fn Board.restore(edit self, terminal: SavedStation) {
+  claim keeps_pay(old self, self)
+  claim if succeeds {
+    gains_terminal(old self, self, terminal.name, terminal.crews)
+  }
+
+  station = @add_station(terminal.name)
+  for at, crew in terminal.crews {
+    invariant keeps_pay(old self, self) and @stations.get(station)?.name == terminal.name
+    invariant gains_terminal(old self, self, terminal.name, terminal.crews[..at])
+
+    _ = @arrive(station, crew, now: crew.arrived)
+  }
+}
+
+// A board that's saved and loaded has lost nothing, and gained nothing.
+pub proof fn loads_as_it_was_saved(board: Board, crew: Crew, name: Name) {
+  claim if Board.from_saved(board.to_saved()) returns loaded {
+    keeps_pay(board, loaded)
+      and has_terminal(loaded, name) == has_terminal(board, name)
+      and is_waiting_at(loaded, crew, name) == is_waiting_at(board, crew, name)
+  }
+}
+
+// Ids aren't saved, so these know a terminal by its name.
+spec fn has_terminal(board: Board, name: Name) -> Bool {
+  any id: Id<Station> { board.stations.get(id)?.name == name }
+}
+
+spec fn is_waiting_at(board: Board, crew: Crew, name: Name) -> Bool {
+  board.crews.find(crew.number) is some(id)
+    and board.crews.get(id) == crew
+    and board.waiting.owner_of(id) is some(station)
+    and board.stations.get(station)?.name == name
+}
+
+spec fn gains_terminal(before: Board, after: Board, added: Name, crews: [Crew]) -> Bool {
+  every name: Name {
+    has_terminal(after, name) == (has_terminal(before, name) or name == added)
+      and every crew: Crew {
+        is_waiting_at(after, crew, name)
+          == (is_waiting_at(before, crew, name) or (name == added and crews.has(crew)))
+      }
+  }
+}
+
+spec fn has_same_terminals(board: Board, terminals: [SavedStation]) -> Bool {
+  every name: Name {
+    has_terminal(board, name) == terminals.any(terminal => terminal.name == name)
+      and every crew: Crew {
+        is_waiting_at(board, crew, name)
+          == terminals.any(terminal => terminal.name == name and terminal.crews.has(crew))
+      }
+  }
+}
+
+spec fn has_same_pay(board: Board, saved: Saved) -> Bool {
+  board.terms == saved.terms
+    and board.last_called == saved.last_called
+    and board.line_count == saved.line_count
+    and board.unsent == saved.unsent
+}
