@@ -61,6 +61,30 @@ test "a crew's row has its arrival, rest left, time held and pay" {
   expect desk.press("").contains("Ada 7 2027-01-07 08:00 rested 16:45 45\n")
 }
 
+test "the board, the search and payroll agree on pay, even once the threshold has changed" {
+  (threshold, title, pay) =
+    each((0, "0:00", 1020), (90, "1:30", 930), (1019, "16:59", 1), (1200, "20:00", 0))
+  var desk = Desk.new()
+  _ = desk.press("nElko\ra7\rAda\r")
+  desk.app.office.change(board => board.terms.threshold = threshold)
+  desk.now += 17 * 60
+
+  screen = desk.press("")
+  expect screen.contains("Pay starts after {title}") and screen.contains(" rested 17:00 {pay}\n")
+  expect desk.press("/").contains("Elko > Ada 7 rested 17:00 {pay} ")
+  expect desk.press("{escape}>").contains("Pay: {pay.with_commas()} minute")
+  expect io.read_text("office/payroll.csv").ends_with(",1020,{threshold},{pay}\n")
+}
+
+test "a new usual rest applies only to later arrivals" {
+  var desk = Desk.new()
+  _ = desk.press("nElko\ra7\rAda\r")
+  desk.app.office.change(board => board.terms.usual_rest = 90)
+  expect desk.press("a").contains("Rest 1:30")
+  expect desk.press("8\rBo\r")
+    .contains("Ada 7 2027-01-07 08:00 10:00 0:00 0\nBo 8 2027-01-07 08:00 1:30 0:00 0\n")
+}
+
 test "an arrival can have its own time and rest" {
   var desk = Desk.new()
   screen = desk.press("nElko\ra7\rAda\t6:30\t12:15\ra8\rBo\t2027-01-06 14:00\r")
@@ -106,6 +130,13 @@ test "a train takes the marked crew, which leaves the board" {
     and not after.contains("Cy 7")
 }
 
+test "a crew that was called can arrive again from then on, and is told so if it's earlier" {
+  var desk = Desk.new()
+  screen = desk.press("nElko\ra7\rAda\t6:00\t0\r>a7\rAda\t7:59\r")
+  expect screen.contains("can't arrive before its last call, at 2027-01-07 08:00.")
+  expect desk.press("{escape}a7\rAda\t8:00\r").contains("Ada (7) is waiting at Elko.")
+}
+
 test "a train with nobody to take says why" {
   var desk = Desk.new()
   expect desk.press("nElko\r>").contains("No crew is waiting at Elko.")
@@ -133,6 +164,20 @@ test "on a full disk nobody is called, and the warning goes when there's room" {
   expect desk.press(">").contains("Called Ada")
 }
 
+test "the warning stays until every pay line has been sent, which is tried every 5 seconds" {
+  var desk = Desk.new()
+  Fs.denied = ["office/payroll.csv"]
+  _ = desk.press("nElko\ra7\rAda\t\t0\ra8\rBo\t\t0\r>>")
+  desk.session.advance(5s)
+  expect desk.press("").contains("still have to be sent")
+
+  Fs.denied = []
+  desk.session.advance(5s)
+  expect not desk.press("").contains("still have to be sent")
+  paid = io.read_text("office/payroll.csv")
+  expect paid.contains("\n1,7,Ada,") and paid.contains("\n2,8,Bo,")
+}
+
 fn desk_with_crews() -> Desk {
   var desk = Desk.new()
   _ = desk.press("nElko\ra1\rJosé Martín\ra2\rAda King\rnOgden\ra3\rBo Martinez\ra4\rCy Young\r")
@@ -149,6 +194,18 @@ test "part of a name finds crews at every terminal, whatever its capitals and ac
   screen = desk.press("/{each("martin", "MART", "mrtn", "ARTÍN")}")
   expect desk.matching_numbers().sorted() == [1, 3]
   expect screen.contains("Ogden > Bo Martinez 3 rested 17:00 60")
+}
+
+test "the search marks only the crew that each terminal's next train will take" {
+  var desk = desk_with_crews()
+  _ = desk.press("a5\rDi Young\t2027-01-07 07:00\t30\r")
+  screen = desk.press("/")
+  for row in ["Elko > José", "Elko Ada", "Ogden Di", "Ogden > Bo", "Ogden Cy"] {
+    expect screen.contains(row)
+  }
+
+  // A crew isn't next just because it's the first of the matches.
+  expect desk.press("king").contains("Elko Ada King 2 rested")
 }
 
 test "Enter goes to the chosen match on the board" {
@@ -172,6 +229,12 @@ test "a mistaken arrival is removed only after y, with no pay, and can be typed 
   expect desk.press("\r{escape}y").contains("Ogden (2 waiting)")
   expect desk.press("xy").contains("Ogden (1 waiting)") and desk.app.office.board.line_count == 0
   expect desk.press("a4\rCy Young\t2027-01-07 07:00\r").contains("> Cy Young 4 2027-01-07 07:00")
+}
+
+test "no train leaves while a dialog is open" {
+  var desk = desk_with_crews()
+  _ = desk.press("{each("a", "n", "x", "/")}>")
+  expect desk.app.office.board.line_count == 0
 }
 
 test "only an empty terminal can be removed" {
