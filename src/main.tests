@@ -52,10 +52,43 @@ test "the board and its terms are there at the next start" {
   expect board.terms.threshold == 720 and board.crews.by_id.values.map(crew => crew.rest) == [510]
 }
 
+test "times are typed and shown in the computer's time zone, and paid in UTC" {
+  run_as_written()
+
+  // A test's clock starts at 2027-03-01 09:00 in UTC, which is 02:00 in this zone.
+  Env.vars["TZ"] = "MST7"
+  Stdin.after(1s, "nElko\ra7\rAda\t2027-02-28 09:15\r")
+  Stdin.after(2s, ">q")
+  expect main() == 0
+  expect Stdout.out.contains("02:00") and not Stdout.out.contains("16:15")
+  expect io.read_text("office/payroll.csv")
+    .ends_with("\n1,7,Ada,Elko,2027-02-28T16:15:00Z,2027-03-01T09:00:00Z,1005,960,45\n")
+}
+
+test "an unknown time zone isn't taken for UTC" {
+  run_as_written()
+  Env.vars["TZ"] = "Nowhere/Elko"
+  expect main() == 2 and Fs.files.is_empty()
+}
+
 test "a wrong option is refused before anything is written" {
   run_as_written()
   Env.arguments = ["office", each("--rest", "--threshold"), "1.5"]
   expect main() == 2 and Fs.files.is_empty()
+}
+
+test "an option changes only its own term" {
+  run_as_written()
+  Env.arguments = ["office", "--rest", "8:30", "--threshold", "12"]
+  Stdin.after(1s, "q")
+  expect main() == 0
+
+  (option, rest, threshold) = each(("--rest", 0, 720), ("--threshold", 510, 0))
+  Env.arguments = ["office", option, "0"]
+  Stdin.after(1s, "q")
+  expect main() == 0
+  office = Office.open("office")
+  expect office.board.terms.usual_rest == rest and office.board.terms.threshold == threshold
 }
 
 test "it says so if the board is damaged" {
