@@ -1,35 +1,8 @@
-// A Session runs the view with no terminal.
 import io
 import system { FakeDisk }
-import zone { Zone }
-import ./offices { Office }
+import ./desks { Desk, down, escape, left, right }
 
 with Fs, Disk, FileInfo, FileControl = FakeDisk.new()
-
-const escape = "\x1b"
-const down = "\x1b[B"
-const left = "\x1b[D"
-const right = "\x1b[C"
-
-// 2027-01-07 08:00 in UTC.
-const morning = 29_988_480
-
-type Desk { app: App, session: ui.Session, now: Minute = morning }
-
-fn Desk.new(size: (Int, Int) = (80, 24)) -> Desk {
-  app = App { office: Office.open("office"), local: Zone.new_utc() }
-  Desk { app, session: ui.Session.new(size) }
-}
-
-fn Desk.frame(edit self) -> tui.Frame {
-  @session.render((edit provider) => with ui.View = edit provider { show(edit @app, @now) })
-}
-
-// Returns the screen after these keys, with one space between words.
-fn Desk.press(edit self, keys: Str) -> Text {
-  @session.send_keys(keys, uses_alt: false)
-  @frame().text().lines().map(line => line.words().list().join(" ")).join("\n")
-}
 
 test "an empty board says how to begin" {
   var desk = Desk.new()

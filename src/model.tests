@@ -1,0 +1,174 @@
+// Compares the screen and the payroll file with a plain model, which is written from SPEC.md and
+// NOTES.md and calls none of the program's rules.
+import io
+import random
+import system { FakeDisk }
+import ./desks { Desk, down, escape, left, right }
+
+with Fs, Disk, FileInfo, FileControl = FakeDisk.new()
+
+// The ranges are small, so that ties and repeated numbers are common.
+type Few = Int where 0 <= it <= 3
+type Place = elko | ogden
+
+type Step =
+  | arrive(Place, number: Few, ago: Few, rest: Few)
+  | train(Place)
+  | remove_first(Place)
+  | set_clock(by: Few)
+  | set_threshold(Few)
+  | block_payroll(Bool)
+  | take_payroll
+  | power_cut(seed: Few)
+
+type Steps = List<Step> where it.size <= 24
+
+data Stay { place: Place, number: Int, arrived: Int, rest: Int }
+
+// Its times are minutes since midnight.
+type Model {
+  now: Int = 8 * 60,
+  threshold: Int = 1,
+  waiting: List<Stay> = [],
+  calls: List<(Int, Int)> = [],  // each crew's number, and when it was called
+  pay_lines: List<Text> = [],
+}
+
+fn hours(minutes: Int, width: Size = 1) -> Text {
+  "{(minutes / 60).zero_pad(width)}:{(minutes % 60).zero_pad(2)}"
+}
+
+fn Model.queue(self, place: Place) -> List<Stay> {
+  @waiting.filter(stay => stay.place == place).sorted_by(stay => (stay.arrived, stay.number))
+}
+
+fn Model.next(self, place: Place) -> Stay? {
+  copy @queue(place).first_where(stay => stay.arrived + stay.rest <= @now)
+}
+
+fn Model.pay(self, stay: Stay) -> Int { max(@now - stay.arrived - @threshold, 0) }
+
+fn Model.arrive(edit self, stay: Stay) {
+  if @waiting.any(other => other.number == stay.number) { return }
+  if @calls.any(((number, called)) => number == stay.number and called > stay.arrived) { return }
+  @waiting.push(stay)
+}
+
+fn Model.train(edit self, place: Place) {
+  stay = @next(place) else return
+  @waiting.retain(other => other != stay)
+  @calls.push((stay.number, @now))
+  times = [stay.arrived, @now].map(minute => "2027-01-07T{hours(minute, 2)}:00Z").join(",")
+  lengths = "{@now - stay.arrived},{@threshold},{@pay(stay)}"
+  @pay_lines.push("{@calls.size},{stay.number},Crew,{place.name},{times},{lengths}")
+}
+
+fn Model.rows(self) -> List<Text> {
+  Place.all.flat_map(place => {
+    queue = @queue(place)
+    ["{place.name} ({queue.size} waiting)"] + queue.map(stay => @row(stay))
+  })
+}
+
+fn Model.row(self, stay: Stay) -> Text {
+  mark = if @next(stay.place) == stay { "> " } else { "" }
+  rest_left = stay.arrived + stay.rest - @now
+  rest: Text = if rest_left > 0 { hours(rest_left) } else { "rested" }
+  held = hours(max(@now - stay.arrived, 0))
+  "{mark}Crew {stay.number} 2027-01-07 {hours(stay.arrived, 2)} {rest} {held} {@pay(stay)}"
+}
+
+// Returns the keys that select this terminal's heading, from any row.
+fn go_to(place: Place) -> Text {
+  match place {
+    :elko => "{right}{left}"
+    :ogden => "{left}{right}"
+  }
+}
+
+// The table's rows come after the title, a rule and the headings.
+fn rows_on(screen: Str) -> List<Text> {
+  rows = screen.lines()[3..]
+  rows[..rows.find("") else panic("the table has room to spare")].map(row => Text(row))
+}
+
+fn lines_in_file() -> List<Text> {
+  text = Fs.files.get("office/payroll.csv")?.utf8() else return []
+  text.lines()[1..].map(line => Text(line))
+}
+
+fn compare(steps: [Step]) {
+  var desk = Desk.new(), model = Model {}, taken = List<Text>()
+  midnight = desk.now - model.now
+  _ = desk.press("nogden\rnelko\r")
+  desk.app.office.change(board => board.terms.threshold = 1)
+
+  for step in steps {
+    match step {
+      :arrive(place, number, ago, rest) => {
+        arrived = model.now - ago
+        _ = desk.press("{go_to(place)}a{number}\rCrew\t{hours(arrived)}\t{hours(rest)}\r{escape}")
+        model.arrive(Stay { place, number, arrived, rest })
+      }
+      :train(place) => {
+        _ = desk.press("{go_to(place)}>")
+        model.train(place)
+      }
+      :remove_first(place) => if copy model.queue(place).first() is some(stay) {
+        _ = desk.press("{go_to(place)}{down}xy")
+        model.waiting.retain(other => other != stay)
+      }
+      :set_clock(by) => model.now += by - 1  // It sometimes goes back.
+      :set_threshold(threshold) => {
+        desk.app.office.change(board => board.terms.threshold = threshold)
+        model.threshold = threshold
+      }
+      :block_payroll(is_blocked) => {
+        Fs.denied = if is_blocked { ["office/payroll.csv"] } else { [] }
+        desk.session.advance(5s)
+      }
+      :take_payroll => if Fs.denied.is_empty() {
+        taken += lines_in_file()
+        io.remove("office/payroll.csv")
+      }
+      :power_cut(seed) => {
+        _ = take desk
+        Disk.restart(seed)
+        desk = Desk.new()
+        desk.app.office.catch_up()
+      }
+    }
+
+    desk.now = midnight + model.now
+    screen = desk.press("")
+    expect rows_on(screen) == model.rows()
+
+    // Payroll has every line, unless its file is blocked and the clerk has been warned.
+    sent = taken + lines_in_file()
+    expect model.pay_lines.starts_with(sent)
+    expect (sent != model.pay_lines) == screen.contains("still have to be sent")
+    expect sent == model.pay_lines or not Fs.denied.is_empty()
+  }
+}
+
+test "the screen and the payroll file agree with the model" (steps: Steps) { compare(steps) }
+
+// A generated shift seldom has many calls.
+test "they agree over a long, busy shift" (seed: u64) {
+  var rng = random.new(seed), steps = List<Step>()
+  for _ in 0..30 {
+    place = Place.all[rng.below(2)]
+    steps.push(:arrive(place, rng.below(4), rng.below(4), rng.below(4)))
+    steps.push(:set_clock(rng.below(4)))
+    steps.push(match rng.below(12) {
+      0 => :remove_first(place)
+      1 => :set_threshold(rng.below(4))
+      2 | 3 => :block_payroll(rng.below(2) == 0)
+      4 => :take_payroll
+      5 => :power_cut(rng.below(4))
+      else => :train(Place.all[rng.below(2)])
+    })
+  }
+
+  compare(steps)
+}
