@@ -5,13 +5,14 @@
 - **Is rest the same for every crew?** If it were, the earliest arrival would always be rested first. So each arrival has its own rest, which starts as the office's usual one.
 - **Is pay a sum of money?** The spec gives no rate, so pay is a number of minutes, and payroll prices it.
 - **Can a call be taken back?** Not here, since its pay line has gone to payroll. So its key is `>`, which a name typed in the wrong place can't press. The crew can be recorded again from the time of the call, and payroll has to settle the difference.
+- **What if board.json is lost, or an older copy is put back?** The board starts, since trains can't wait, and learns of the calls that it has missed from payroll.csv. It can't learn of lines that payroll has taken away, or that are in a file it can't read, and would use those numbers again. README.md says what to do.
 
 ## Rules that must always hold
 1. No crew is called before its rest is complete.
 2. Nobody jumps the queue: the crew called is the earliest-arrived rested crew at that terminal, and a tie goes to the lower crew number.
 3. A crew's pay is the whole minutes since it arrived, less the threshold, and is never negative.
 4. A crew is at exactly one terminal or is home. Once it's called, no terminal lists it, and nobody else has moved.
-5. Every crew that's called gets one pay line, and nobody is paid twice for the same time.
+5. Every crew that's called gets one pay line, with a number of its own, and nobody is paid twice for the same time.
 6. What the board has said it recorded is still there after a crash or a power cut.
 
 ## Other rules
@@ -21,6 +22,7 @@
 - A crew is known by its number, so 007 and 7 are the same crew. Two crews may share a name. Two terminals may not, whatever its capitals.
 - A train that finds no rested crew calls nobody, and isn't remembered. The clerk marks it again when a crew is rested.
 - A change that can't be saved isn't made, and the board says so. A damaged board.json stops the program from starting, and is left as it is.
+- At a start, a line in payroll.csv with a higher number than the board has given out counts as a call: numbering goes on after it, its crew is home unless it arrived later, and the clerk is told. If board.json is gone and payroll.csv is there but can't be read, the program doesn't start.
 - A new threshold applies to every later call, even of a crew that's already waiting. A new usual rest applies only to later arrivals.
 - A crew that's called before the threshold still gets a pay line, for 0 minutes.
 - If payroll.csv can't be written, the call stands. Its line is kept with the board, a warning stays on the screen, and the line is tried again every 5 seconds and at each start. Quitting in that state exits with 1.

@@ -33,6 +33,8 @@ Each call adds a line to `office/payroll.csv`, with its times in UTC:
 
 Payroll can move the file away, and the next call starts a new one. If it's moved just as a line is being sent, or between a crash and the next start, that line can be in both files. It has the same `line` number in each, so pay each number once.
 
+If board.json is lost, or an older copy is put back, the board catches up with payroll.csv as it starts. It numbers on from the highest line there, and doesn't pay those stays again. It knows only what it can read in that file, so if payroll has moved lines away since the copy was made, put them back first. Then check who is waiting, since later arrivals are gone, and a lost board takes `--rest` and `--threshold` with it.
+
 ## What's proved
 These hold for the board's rules, in src/boards.stet and src/crews.stet:
 - A train takes the earliest-arrived rested crew at its terminal, with a tie going to the lower number. It takes nobody only if nobody there is rested.

@@ -36,6 +36,15 @@ pub data App {
   notice: Notice? = none,
 }
 
+pub fn App.new(take office: Office, take local: Zone) -> App {
+  var app = App { office, local }
+  if app.office.was_behind {
+    app.refuse("board.json was lost or older than payroll.csv. Check who is waiting.")
+  }
+
+  app
+}
+
 // Lists the terminals by name, each followed by its queue.
 pub fn App.rows(self) -> List<Row> {
   var rows = List<Row>()

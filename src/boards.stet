@@ -64,7 +64,7 @@ pub type Board {
   claim every method {
     @line_count >= old @line_count and every number: CrewNumber {
       if (old @last_called).get(number) is some(called) {
-        @last_called.get(number) is some(latest) and latest >= called
+        remembers_call(@last_called, number, called)
       }
     }
   }
@@ -243,6 +243,41 @@ pub fn Board.mark_sent(edit self) {
   claim @unsent.is_empty() and identical(self, Board { ..old self, unsent: @unsent })
 
   @unsent.clear()
+}
+
+// Leaves out line numbers that payroll has, but that this board doesn't remember giving out.
+pub fn Board.skip_past_line(edit self, number: Size) {
+  claim @line_count == max(old @line_count, number)
+  claim identical(self, Board { ..old self, line_count: @line_count })
+
+  @line_count = max(@line_count, number)
+}
+
+// Takes in a call that payroll has a line for, but that this board doesn't remember.
+pub fn Board.note_past_call(edit self, number: CrewNumber, called: Minute) {
+  claim @terms == old @terms and @line_count == old @line_count and @unsent == old @unsent
+  claim remembers_call(@last_called, number, called)
+
+  // Only the stay that the call ended leaves the board.
+  claim every id: Id<Crew> {
+    if (old @crews).get(id) is some(crew) and crew.number == number and crew.arrived <= called {
+      not @crews.has(id)
+    } else {
+      @crews.get(id) == (old @crews).get(id)
+        and @waiting.owner_of(id) == (old @waiting).owner_of(id)
+    }
+  }
+
+  if @crews.find(number) is some(id) and @crews.at(id).arrived <= called { @strike(id) }
+  @last_called[number] = max(called, @last_called.get(number) else called)
+}
+
+pub spec fn remembers_call(
+  last_called: Map<CrewNumber, Minute>,
+  number: CrewNumber,
+  called: Minute,
+) -> Bool {
+  last_called.get(number) is some(latest) and latest >= called
 }
 
 // The claims' own wording of the spec, which doesn't use the code's rest or turn.

@@ -18,7 +18,7 @@ const morning = 29_988_480
 pub data Desk { app: App, session: ui.Session, now: Minute = morning }
 
 pub fn Desk.new(size: (Int, Int) = (80, 24)) -> Desk {
-  app = App { office: Office.open("office"), local: Zone.new_utc() }
+  app = App.new(Office.open("office"), Zone.new_utc())
   Desk { app, session: ui.Session.new(size) }
 }
 

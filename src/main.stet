@@ -72,7 +72,7 @@ fn main() -> u8 {
     return io.report(1, "pool-board: {e}")
   }
 
-  var app = App { office, local }
+  var app = App.new(office, local)
   ending = run_on_screen(edit app) catch e {
     return io.report(1, "pool-board: can't use the terminal: {e}")
   }

@@ -109,3 +109,14 @@ test "quitting with a pay line unsent is a failure, and the next start sends it"
   Stdin.after(1s, "q")
   expect main() == 0 and io.read_text("office/payroll.csv").contains("\n1,7,Ada,Elko,")
 }
+
+test "the clerk is told if board.json is gone, and payroll gets no second line 1" {
+  run_as_written()
+  Stdin.after(1s, "nElko\ra7\rAda\t\t0\r>q")
+  expect main() == 0 and not Stdout.out.contains("lost")
+
+  io.remove("office/board.json")
+  Stdin.after(1s, "nElko\ra8\rBo\t\t0\r>q")
+  expect main() == 0 and Stdout.out.contains("lost")
+  expect io.read_text("office/payroll.csv").contains("\n2,8,Bo,Elko,")
+}

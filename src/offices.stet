@@ -6,35 +6,74 @@
 import io
 import json
 import ./boards { Board }
-import ./payroll
+import ./payroll { SentLine }
 
 pub type Office {
   folder: Path,
   // Two boards on one folder would call and pay the same crew.
   lock: io.Lock,
   pub readonly board: Board,
+  // True if, when it was opened, payroll.csv had lines that board.json didn't know of.
+  pub readonly was_behind: Bool,
   // False if the file may differ from `board`, or may not survive a power cut.
   is_saved: Bool = false,
   // What the last `catch_up` couldn't do.
   pub readonly trouble: Text? = none,
 }
 
-pub type OpenError = in_use | damaged(LogLine)
+pub type OpenError = in_use | damaged(LogLine) | unknown_lines(LogLine)
 
 OpenError is Shown {
   fn text(self) -> LogLine {
     match self {
       :in_use => "another board is already open on that folder"
       :damaged(reason) => "board.json is damaged: {reason}"
+      :unknown_lines(reason) => "board.json is gone, and payroll.csv can't be read: {reason}"
     }
   }
 }
 
 // A folder that doesn't have a board yet starts with an empty one.
 pub fn Office.open(folder: Path) -> Office {
+  claim if succeeds {
+    any forgotten_lines(_, _) returned lines { knows_of(result.board, lines) }
+  }
+
   io.make_folders(folder)
   lock = io.lock("{folder}/", 0s) catch io.Error { reason: :busy, .. } { fail OpenError.in_use }
-  Office { folder, lock, board: load(folder) }
+  var board = load(folder)
+  lines = forgotten_lines(folder, board.line_count)
+  for at, line in lines {
+    invariant knows_of(board, lines[..at])
+
+    board.skip_past_line(line.number)
+    if line.call is some(call) { board.note_past_call(call.crew, call.called) }
+  }
+
+  Office { folder, lock, board, was_behind: not lines.is_empty() }
+}
+
+// There are some only if board.json was lost, or replaced by an older copy. Without them, the board
+// would use their numbers again, and could pay their crews again.
+fn forgotten_lines(folder: Path, line_count: Size) -> List<SentLine> {
+  payroll.read_after("{folder}/payroll.csv", line_count) catch e {
+    names = io.list_names(folder)
+    if names.has("payroll.csv") and not names.has("board.json") {
+      fail OpenError.unknown_lines("{e}")
+    }
+
+    // There's no sign of a loss, and trouble with payroll's file mustn't hold up the trains.
+    []
+  }
+}
+
+spec fn knows_of(board: Board, lines: [SentLine]) -> Bool {
+  every line in lines {
+    line.number <= board.line_count
+      and if line.call is some(call) {
+        boards.remembers_call(board.last_called, call.crew, call.called)
+      }
+  }
 }
 
 fn load(folder: Path) -> Board {

@@ -1,5 +1,7 @@
 import system { FakeDisk }
+import ./boards { Refusal }
 import ./crews { Crew }
+import ./minutes { Minute }
 
 with Fs, Disk, FileInfo, FileControl = FakeDisk.new()
 
@@ -136,6 +138,7 @@ test "wherever the power fails in a call, the crew is either waiting or paid onc
   next.catch_up()
   is_home = next.board.station_of(1) is none
   expect is_home or not is_called
+  expect not next.was_behind  // No line reaches payroll before its call is on the disk.
   expect paid_crews() == if is_home { ["1"] } else { [] }
 }
 
@@ -165,4 +168,61 @@ test "wherever the power fails as waiting lines are sent, each is sent once" {
   var next = Office.open("office")
   next.catch_up()
   expect paid_crews() == ["1", "2"]
+}
+
+fn line_numbers() -> List<Text> {
+  io.read_text("office/payroll.csv").lines()[1..].map(row => Text(row.cut(',').0))
+}
+
+fn Office.arrive(edit self, number: Size, arrived: Minute) {
+  crew = Crew { number, name: "Ada", arrived, rest: 0 }
+  _ = @change(board => board.arrive(board.stations.by_id.id_at(0), crew, 1000))
+}
+
+test "with board.json gone, lines are numbered on, and time that was paid can't be entered again" {
+  var office = office_with_crews()
+  office.call()
+  office.call()
+  _ = take office
+  io.remove("office/board.json")
+
+  var next = Office.open("office")
+  next.add("Elko")
+  expect next.arrive(each(1, 2), 999) fails Refusal.before_last_call(1000)
+  next.arrive(1, 1000)
+  next.call()
+  expect line_numbers() == ["1", "2", "3"] and next.was_behind
+}
+
+test "with an older board.json put back, a crew that was paid isn't called again" {
+  var office = office_with_crews()
+  backup = io.read("office/board.json")
+  office.call()
+  _ = take office
+  io.save("office/board.json", backup)
+
+  var next = Office.open("office")
+  next.call()
+  expect paid_crews() == ["1", "2"] and line_numbers() == ["1", "2"]
+}
+
+test "a crew that came back in the minute of its call is still waiting at the next start" {
+  var office = office_with_crews()
+  office.call()
+  office.arrive(1, 1000)
+  _ = take office
+
+  next = Office.open("office")
+  expect next.board.station_of(1) is not none and not next.was_behind
+}
+
+test "a payroll file that can't be read stops the start only if board.json is gone" {
+  var office = office_with_crews()
+  office.call()
+  _ = take office
+  Fs.denied = ["office/payroll.csv"]
+  _ = Office.open("office")
+
+  io.remove("office/board.json")
+  expect Office.open("office") fails OpenError.unknown_lines(_)
 }

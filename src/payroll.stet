@@ -1,8 +1,10 @@
 // The CSV file that payroll reads.
 import csv
 import io
+import time
 import zone
 import ./boards { PayLine }
+import ./crews { CrewNumber }
 import ./minutes { Minute }
 
 const header = "line,crew,name,terminal,arrived,called,held_minutes,threshold_minutes,pay_minutes\n"
@@ -74,4 +76,32 @@ pub fn send(path: Path, lines: [PayLine]) {
   claim before with_lines(_, given) { given == lines }
 
   io.update(path, wait: 1s, before => with_lines(before else [], lines))
+}
+
+pub data Call { crew: CrewNumber, called: Minute }
+
+// A line that's read back from the file. Payroll may have edited it, and its number is used up even
+// if the rest can't be read.
+pub data SentLine { number: Size, call: Call? }
+
+// Returns the lines with numbers above `known`. A missing file has none.
+pub fn read_after(path: Path, known: Size) -> List<SentLine> {
+  contents = io.read(path) catch io.Error { reason: :missing, .. } { return [] }
+  lines_after(contents, known)
+}
+
+fn lines_after(contents: [u8], known: Size) -> List<SentLine> {
+  contents.split('\n').filter_map(row => {
+    number = try Size.of(try row.cut(',').0.trim_chars("\"").parse_digits(10))
+    if number > known { SentLine { number, call: call_in(row) } } else { none }
+  })
+}
+
+fn call_in(row: [u8]) -> Call? {
+  rows = csv.rows(row.trim().utf8_lossy(), ',') catch _ { return none }
+  [_, crew, _, _, _, called, ..] = try rows.first() else return none
+  Call {
+    crew: try CrewNumber.of(try crew.parse_digits(10)),
+    called: try minutes.minute_of(try time.parse(called)),
+  }
 }

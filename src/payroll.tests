@@ -38,3 +38,30 @@ test "no name disturbs the other cells" (name: Name) {
   [cells] = csv.rows(row_of(line_for(1, name)), ',') else panic("a line is one row")
   expect cells.size == 9 and csv.unescape_formula(cells[2]) == name and cells[8] == "45"
 }
+
+test "a line's number, crew and call are read back" (line: PayLine) {
+  sent = SentLine {
+    number: line.number,
+    call: Call { crew: line.crew.number, called: line.called },
+  }
+
+  expect lines_after(with_lines([], [line]), 0) == if line.number > 0 { [sent] } else { [] }
+  expect lines_after(with_lines([], [line]), line.number).is_empty()
+}
+
+test "lines are still read back once payroll has edited the file" {
+  row = each(
+    "4,7,Ada,Elko,2027-01-07T08:00:00Z,2027-01-08T00:45:00Z\r",
+    `"4","7","King, Ada","Elko","2027-01-07T08:00:00Z","2027-01-08T00:45:00Z","1005","960","45"`,
+    "4,7,Ada,Elko,2027-01-07T08:00:00Z,2027-01-08T00:45:00Z,1005,960,45,paid",
+  )
+  expect lines_after("{header}checked by Jo\n\n{row}\n{ada_row}", 1)
+    == [SentLine { number: 4, call: Call { crew: 7, called: 29_988_480 + 1005 } }]
+}
+
+test "a line that can't be read still has its number" {
+  row = each("4", "4,7,Ada,Elko,1/7/27 8:00,1/8/27 0:45,1005,960,45", `4,7,"Ada`)
+  expect lines_after("{header}{row}\n", 0) == [SentLine { number: 4, call: none }]
+}
+
+test "no file causes a panic" (contents: List<u8>) { _ = lines_after(concat(["4,", contents]), 0) }

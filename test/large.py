@@ -69,6 +69,13 @@ with tempfile.TemporaryDirectory() as folder:
     with open(f"{folder}/board.json") as file:
         waiting = [crew["number"] for each in json.load(file)["terminals"] for crew in each["crews"]]
 
+    # With no board, the program has to read every old line.
+    os.remove(f"{folder}/board.json")
+    type_into_program(folder, b"nElko\ra10001\rBo\t\t0\r>q")
+    with open(f"{folder}/payroll.csv") as file:
+        numbers = [int(line["line"]) for line in csv.DictReader(file)]
+    assert numbers == list(range(1, OLD_LINES + TRAINS + 2)), numbers[-3:]
+
 rested = [crew for crew in terminals[42]["crews"] if crew["rest"] != NEVER_RESTED]
 expected = sorted(rested, key=lambda crew: (crew["arrived"], crew["number"]))[:TRAINS]
 assert [int(line["crew"]) for line in lines] == [crew["number"] for crew in expected], lines
