@@ -36,6 +36,7 @@ test "what isn't a time is refused" {
 
 test "an hour that the clocks repeat is its latest so far, and one that they skip is refused" {
   expect read_time("1:30", utc("2026-11-01T08:00"), denver()) == utc("2026-11-01T07:30")
+  expect read_time("1:30", utc("2026-11-01T08:30"), denver()) == utc("2026-11-01T08:30")
   expect read_time("1:30", utc("2026-11-01T09:00"), denver()) == utc("2026-11-01T08:30")
   expect read_time("2:30", utc("2027-03-14T12:00"), denver()) is none
 }

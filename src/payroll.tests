@@ -39,6 +39,18 @@ test "no name disturbs the other cells" (name: Name) {
   expect cells.size == 9 and csv.unescape_formula(cells[2]) == name and cells[8] == "45"
 }
 
+test "each cell has its own value, however large" (line: PayLine) {
+  [cells] = csv.rows(row_of(line), ',') else panic("a line is one row")
+  held = max(line.called - line.crew.arrived, 0)
+  expect [0, 1, 6, 7, 8].map(at => cells[at].to_int())
+    == [line.number, line.crew.number, held, line.threshold, line.pay].map(
+      value => some(Int(value))
+    )
+  expect csv.unescape_formula(cells[3]) == line.station
+  expect time.parse(cells[4])?.seconds() == line.crew.arrived * 60
+  expect time.parse(cells[5])?.seconds() == line.called * 60
+}
+
 test "a line's number, crew and call are read back" (line: PayLine) {
   sent = SentLine {
     number: line.number,

@@ -1,6 +1,6 @@
 // These tests run copies of the real program on one simulated machine.
 import extra/tui
-import server/scenarios { HostProcess, becomes_true, read_file, start_command, wait }
+import server/scenarios { HostProcess, becomes_true, main_host, read_file, start_command, wait }
 import ./main
 
 fn shows(board: HostProcess, text: Str) -> Bool {
@@ -28,6 +28,32 @@ test "the board keeps time with no key pressed" with scenarios {
     expect shows(board, "> Ada")
     board.type_text(">q")
     expect board.wait_for_exit(1s) == 0 and paid_minutes() == [2]
+  })
+}
+
+test "seconds are dropped, and the screen turns over with the minute" with scenarios {
+  scenarios.run(main.main, autostart: false, () => {
+    // A test's clock starts just after 09:00.
+    board = start_board()
+    board.type_text("nElko\ra7\rAda\t\t0:01\r")
+    wait(58s)
+    board.type_text(">")
+    expect shows(board, "No crew at Elko is rested")
+    wait(2s)
+    expect shows(board, "> Ada")
+  })
+}
+
+test "a waiting pay line gets one more try as the board stops" with scenarios {
+  scenarios.run(main.main, autostart: false, () => {
+    board = start_board()
+    main_host().edit_disk(disk => disk.denied = ["office/payroll.csv"])
+    board.type_text("nElko\ra7\rAda\t\t0\r>")
+    expect shows(board, "still have to be sent")
+
+    main_host().edit_disk(disk => disk.denied = [])
+    if each(false, true) { board.signal(:term) } else { board.type_text("q") }
+    expect board.wait_for_exit(1s) is not none and paid_minutes() == [0]
   })
 }
 

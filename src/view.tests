@@ -1,5 +1,6 @@
 import io
 import system { FakeDisk }
+import zone
 import ./desks { Desk, down, escape, left, right }
 
 with Fs, Disk, FileInfo, FileControl = FakeDisk.new()
@@ -66,6 +67,12 @@ test "an arrival can have its own time and rest" {
   )
 }
 
+test "spaces around what's typed are dropped" {
+  var desk = Desk.new()
+  _ = desk.press("n Elko \ra 7 \r Ada \t 7:00 \t 1 \r>")
+  expect io.read_text("office/payroll.csv").contains("\n1,7,Ada,Elko,2027-01-07T07:00:00Z,")
+}
+
 test "an arrival goes to the selected terminal, which Left and Right change" {
   var desk = Desk.new()
   screen = desk.press("nElko\rnOgden\ra1\rAda\r{left}{left}a2\rBo\r{right}{right}a3\rCy\r")
@@ -105,9 +112,10 @@ test "a train takes the marked crew, which leaves the board" {
 
 test "a crew that was called can arrive again from then on, and is told so if it's earlier" {
   var desk = Desk.new()
-  screen = desk.press("nElko\ra7\rAda\t6:00\t0\r>a7\rAda\t7:59\r")
-  expect screen.contains("can't arrive before its last call, at 2027-01-07 08:00.")
-  expect desk.press("{escape}a7\rAda\t8:00\r").contains("Ada (7) is waiting at Elko.")
+  desk.app.local = zone.parse_posix("MST7") else panic("that's a zone")
+  screen = desk.press("nElko\ra7\rAda\t0:30\t0\r>a7\rAda\t0:59\r")
+  expect screen.contains("can't arrive before its last call, at 2027-01-07 01:00.")
+  expect desk.press("{escape}a7\rAda\t1:00\r").contains("Ada (7) is waiting at Elko.")
 }
 
 test "a train with nobody to take says why" {
@@ -145,7 +153,9 @@ test "the warning stays until every pay line has been sent, which is tried every
   expect desk.press("").contains("still have to be sent")
 
   Fs.denied = []
-  desk.session.advance(5s)
+  desk.session.advance(4s)
+  expect desk.press("").contains("still have to be sent")
+  desk.session.advance(1s)
   expect not desk.press("").contains("still have to be sent")
   paid = io.read_text("office/payroll.csv")
   expect paid.contains("\n1,7,Ada,") and paid.contains("\n2,8,Bo,")
@@ -181,6 +191,20 @@ test "the search marks only the crew that each terminal's next train will take" 
   expect desk.press("king").contains("Elko Ada King 2 rested")
 }
 
+test "the search finds more crews than it has room to show" {
+  var desk = desk_with_crews()
+  for number in 10..22 { _ = desk.press("a{number}\rDi Quinn\r") }
+  _ = desk.press("/quinn")
+  expect desk.matching_numbers().size == 12
+}
+
+test "typing more goes back to the best match" {
+  var desk = desk_with_crews()
+  _ = desk.press("/{down}")
+  _ = desk.press("mart")
+  expect desk.app.form.selected_match == 0 and desk.matching_numbers().size == 2
+}
+
 test "Enter goes to the chosen match on the board" {
   var desk = desk_with_crews()
   expect not desk.press("/{down}{down}king\r").contains("Find a crew")
@@ -202,6 +226,11 @@ test "a mistaken arrival is removed only after y, with no pay, and can be typed 
   expect desk.press("\r{escape}y").contains("Ogden (2 waiting)")
   expect desk.press("xy").contains("Ogden (1 waiting)") and desk.app.office.board.line_count == 0
   expect desk.press("a4\rCy Young\t2027-01-07 07:00\r").contains("> Cy Young 4 2027-01-07 07:00")
+}
+
+test "removing a terminal's last crew doesn't send the next train from another terminal" {
+  var desk = desk_with_crews()
+  expect desk.press("{left}{down}{down}xy>").contains("Called José Martín (1) home from Elko.")
 }
 
 test "no train leaves while a dialog is open" {
