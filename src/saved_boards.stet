@@ -19,7 +19,15 @@ pub fn Board.to_json(self) -> Text {
   json.encode(@to_saved())
 }
 
-pub fn Board.from_json(bytes: [u8]) -> Board { Board.from_saved(json.decode_saved<Saved>(bytes)) }
+pub fn Board.from_json(bytes: [u8]) -> Board {
+  claim every saved: Saved {
+    if succeeds and json.spells(bytes, saved) {
+      has_same_pay(result, saved) and has_same_terminals(result, saved.terminals)
+    }
+  }
+
+  Board.from_saved(json.decode_saved<Saved>(bytes))
+}
 
 fn Board.to_saved(self) -> Saved {
   claim has_same_pay(self, result) and has_same_terminals(self, result.terminals)
