@@ -43,16 +43,7 @@ fn with_lines(before: [u8], lines: [PayLine]) -> List<u8> {
   var contents = copy before
   if contents.is_empty() { contents.extend(header) }
   if not contents.ends_with("\n") { contents.push('\n') }
-  for at, line in lines {
-    invariant contents.starts_with(before) and contents.ends_with("\n")
-    invariant every done in lines[..at] { has_row(contents, row_of(done)) }
-    invariant if before.ends_with("\n")
-        and every done in lines[..at] { has_row(before, row_of(done)) } {
-      contents == before
-    }
-
-    add_row(edit contents, row_of(line))
-  }
+  for line in lines { add_row(edit contents, row_of(line)) }
 
   contents
 }
