@@ -36,14 +36,31 @@ Payroll can move the file away, and the next call starts a new one. If it's move
 If board.json is lost, or an older copy is put back, the board catches up with payroll.csv as it starts. It numbers on from the highest line there, and doesn't pay those stays again. It knows only what it can read in that file, so if payroll has moved lines away since the copy was made, put them back first. Then check who is waiting, since later arrivals are gone, and a lost board takes `--rest` and `--threshold` with it.
 
 ## What's proved
-These hold for the board's rules, in src/boards.stet and src/crews.stet:
+A proof covers the calls that don't panic, and trusts the claims of Stet's own libraries.
+
+**The board's rules** (src/boards.stet and src/crews.stet). These take the terminal, the time and the crew's details as given.
 - A train takes the earliest-arrived rested crew at its terminal, with a tie going to the lower number. It takes nobody only if nobody there is rested.
 - A pay line's pay is the minutes since arrival less the threshold, and is never negative.
 - A crew that's on the board is at exactly one terminal. After a call no terminal lists it, and no other crew has changed or moved.
-- A call makes one pay line, with the next number. A crew's next stay can't begin before that call, so two lines never pay it for the same minute.
+- An arrival, a call or the removal of an arrival changes no terminal. Adding or removing a terminal changes no other terminal, and no crew.
+- A call makes one pay line, with the next number, and the numbers never go back. A crew's next stay can't begin before that call, so two lines from one board never pay it for the same minute.
+
+**Saving** (src/saved_boards.stet and src/offices.stet). These stop at the call that reads or writes a file.
+- A board that loads from what was saved has the same terminals, crews, terms, past calls and unsent lines. That it does load is only tested.
+- A change succeeds only after the board has been saved durably. One that fails leaves the running board's terminals, crews, terms and past calls as they were.
+- A board that has opened numbers on past every line that it read back from payroll.csv, and remembers those lines' calls. Finding and reading the lines is only tested.
+
+**Payroll** (src/payroll.stet and src/offices.stet).
+- The board lets go of its pay lines only after a send of all of them has succeeded. If a try leaves any unsent, the office records a warning.
+- The new contents worked out for payroll.csv begin with the old, and have a row for every line that's sent. If every row is there already, in a file that ends with a line ending, nothing is added. What's in a row's cells is only tested.
+
+## What's checked as it runs
+- A name is one line and isn't blank, and numbers and times are in range, whether they're typed or loaded.
+- board.json's terminals and crews are entered again at each start, so a file that has a crew twice, or in a stay that was already paid, is refused. Its unsent lines and its count of lines are taken as they are, apart from catching up with payroll.csv.
 
 ## What's only tested
-- The screen, the keys, the search, and reading the clock and typed times.
-- Saving and loading the board, and writing payroll.csv. That includes that a kill, a power cut or a full disk loses nothing that the screen confirmed and repeats no line, and that two clerks can't call the same crew.
+- What the screen shows, the keys, and that they give the rules the right terminal, time and threshold. Generated shifts compare the board's rows and payroll.csv with a plain model (src/model.tests).
+- The search, the options, the clock, the time zone and typed times.
+- What ends up on the disk. That includes that a kill, a power cut or a full disk loses nothing that the screen confirmed and repeats no line, and that two clerks can't call the same crew.
 
 Rest and pay go by the computer's clock, so setting it changes them.
