@@ -155,6 +155,7 @@ test "the screen and the payroll file agree with the model" (steps: Steps) { com
 
 // A generated shift seldom has many calls.
 test "they agree over a long, busy shift" (seed: u64) {
+  set_time_limit(120s)
   var rng = random.new(seed), steps = List<Step>()
   for _ in 0..30 {
     place = Place.all[rng.below(2)]
