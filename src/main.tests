@@ -120,3 +120,17 @@ test "the clerk is told if board.json is gone, and payroll gets no second line 1
   expect main() == 0 and Stdout.out.contains("lost")
   expect io.read_text("office/payroll.csv").contains("\n2,8,Bo,Elko,")
 }
+
+test "the clerk is still told of the loss if the first start had no terminal" {
+  run_as_written()
+  Stdin.after(1s, "nElko\ra7\rAda\t\t0\r>q")
+  expect main() == 0
+
+  io.remove("office/board.json")
+  Terminal.attached = false
+  expect main() == 1
+
+  Terminal.attached = true
+  Stdin.after(1s, "q")
+  expect main() == 0 and Stdout.out.contains("lost")
+}
