@@ -1,6 +1,8 @@
 // These tests run copies of the real program on one simulated machine.
 import extra/tui
-import server/scenarios { HostProcess, becomes_true, main_host, read_file, start_command, wait }
+import server/scenarios {
+  HostProcess, becomes_true, main_host, read_file, start_command, wait, write_file,
+}
 import ./main
 
 fn shows(board: HostProcess, text: Str) -> Bool {
@@ -91,5 +93,35 @@ test "whatever fails during a call, the crew is waiting or is paid once" with sc
     is_home = shows(next, "Elko (0 waiting)")
     expect is_home or (not was_called and shows(next, "Elko (1 waiting)"))
     expect paid_minutes().size == Int(is_home)
+  })
+}
+
+test "whatever becomes of a start, a loss is shown until the clerk changes the board"
+    with scenarios {
+  scenarios.run(main.main, autostart: false, () => {
+    setup = start_board()
+    setup.type_text("nElko\ra7\rAda\t\t0\rq")
+    expect setup.wait_for_exit(1s) == 0
+    backup = read_file("office/board.json") else panic("the board was saved")
+    shift = start_board()
+    shift.type_text(">a8\rBo\rq")
+    expect shift.wait_for_exit(1s) == 0
+    write_file("office/board.json", backup)
+
+    (command, has_terminal) = (each("office", "office --threshold 12"), each(true, false))
+    simulate(() => {
+      board = start_command(command, has_terminal: has_terminal)
+      _ = shows(board, "Elko")
+      board.signal(:kill)
+      _ = board.wait_for_exit(1s)
+    })
+
+    next = start_board()
+    expect shows(next, "Check who is waiting")
+    next.type_text("a8\rBo\rq")
+    expect next.wait_for_exit(1s) == 0
+
+    last = start_board()
+    expect shows(last, "Elko (1 waiting)") and not shows(last, "Check who is waiting")
   })
 }
