@@ -38,7 +38,7 @@ pub data App {
 
 pub fn App.new(take office: Office, take local: Zone) -> App {
   var app = App { office, local }
-  if app.office.was_behind {
+  if app.office.board.was_behind {
     app.refuse("board.json was lost or older than payroll.csv. Check who is waiting.")
   }
 
@@ -121,7 +121,10 @@ fn App.explain(self, refusal: Refusal) -> Text {
 
 // Returns none, and tells the clerk why, if the change wasn't made.
 fn App.change<R: Owned>(edit self, make: fn(edit Board) -> R fails Refusal) -> R? {
-  @office.change(make) catch e {
+  @office.change(board => {
+    board.was_behind = false  // The clerk has had the warning on the screen.
+    make(edit board)
+  }) catch e {
     @refuse(match e {
       Refusal(refusal) => @explain(refusal)
       io.Error(reason) => "Not done, since the board can't be saved: {reason}"

@@ -40,6 +40,9 @@ pub type Board {
   pub readonly line_count: Size = 0,
   // The pay lines that may not have reached payroll yet.
   pub readonly unsent: List<PayLine> = [],
+  // True from when payroll is found to have lines that the board didn't know of, until the clerk
+  // next changes it. Arrivals may be missing too.
+  pub was_behind: Bool = false,
 }
   // A terminal lists only crews that are away, and each of those is listed by one terminal.
   claim @waiting.joins(@stations.by_id, @crews.by_id)
@@ -256,6 +259,7 @@ pub fn Board.skip_past_line(edit self, number: Size) {
 // Takes in a call that payroll has a line for, but that this board doesn't remember.
 pub fn Board.note_past_call(edit self, number: CrewNumber, called: Minute) {
   claim @terms == old @terms and @line_count == old @line_count and @unsent == old @unsent
+  claim @was_behind == old @was_behind
   claim remembers_call(@last_called, number, called)
 
   // Only the stay that the call ended leaves the board.
@@ -304,6 +308,7 @@ spec fn keeps_pay(before: Board, after: Board) -> Bool {
     and after.last_called == before.last_called
     and after.line_count == before.line_count
     and after.unsent == before.unsent
+    and after.was_behind == before.was_behind
 }
 
 spec fn keeps_other_crews(before: Board, after: Board, changed: Id<Crew>) -> Bool {

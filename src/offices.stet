@@ -13,8 +13,6 @@ pub type Office {
   // Two boards on one folder would call and pay the same crew.
   lock: io.Lock,
   pub readonly board: Board,
-  // True if, when it was opened, payroll.csv had lines that board.json didn't know of.
-  pub readonly was_behind: Bool,
   // False if the file may differ from `board`, or may not survive a power cut.
   is_saved: Bool = false,
   // What the last `catch_up` couldn't do.
@@ -36,7 +34,9 @@ OpenError is Shown {
 // A folder that doesn't have a board yet starts with an empty one.
 pub fn Office.open(folder: Path) -> Office {
   claim if succeeds {
-    any forgotten_lines(_, _) returned lines { knows_of(result.board, lines) }
+    any forgotten_lines(_, _) returned lines {
+      knows_of(result.board, lines) and (lines.is_empty() or result.board.was_behind)
+    }
   }
 
   io.make_folders(folder)
@@ -50,7 +50,8 @@ pub fn Office.open(folder: Path) -> Office {
     if line.call is some(call) { board.note_past_call(call.crew, call.called) }
   }
 
-  Office { folder, lock, board, was_behind: not lines.is_empty() }
+  if not lines.is_empty() { board.was_behind = true }
+  Office { folder, lock, board }
 }
 
 // There are some only if board.json was lost, or replaced by an older copy. Without them, the board
@@ -129,6 +130,7 @@ spec fn is_same_but_unsent(board: Board, other: Board) -> Bool {
     and identical(board.last_called, other.last_called)
     and board.terms == other.terms
     and board.line_count == other.line_count
+    and board.was_behind == other.was_behind
 }
 
 // Does whatever a failure or a crash has left undone, or else says why not in `trouble`.

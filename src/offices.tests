@@ -138,7 +138,7 @@ test "wherever the power fails in a call, the crew is either waiting or paid onc
   next.catch_up()
   is_home = next.board.station_of(1) is none
   expect is_home or not is_called
-  expect not next.was_behind  // No line reaches payroll before its call is on the disk.
+  expect not next.board.was_behind  // No line reaches payroll before its call is on the disk.
   expect paid_crews() == if is_home { ["1"] } else { [] }
 }
 
@@ -191,7 +191,7 @@ test "with board.json gone, lines are numbered on, and time that was paid can't 
   expect next.arrive(each(1, 2), 999) fails Refusal.before_last_call(1000)
   next.arrive(1, 1000)
   next.call()
-  expect line_numbers() == ["1", "2", "3"] and next.was_behind
+  expect line_numbers() == ["1", "2", "3"] and next.board.was_behind
 }
 
 test "with an older board.json put back, a crew that was paid isn't called again" {
@@ -213,7 +213,7 @@ test "a crew that came back in the minute of its call is still waiting at the ne
   _ = take office
 
   next = Office.open("office")
-  expect next.board.station_of(1) is not none and not next.was_behind
+  expect next.board.station_of(1) is not none and not next.board.was_behind
 }
 
 test "a payroll file that can't be read stops the start only if board.json is gone" {

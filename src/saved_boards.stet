@@ -9,9 +9,13 @@ data Saved {
   last_called: Map<CrewNumber, Minute>,
   line_count: Size,
   unsent: List<PayLine>,
+  was_behind: Bool = false,
 }
 
-Saved is Json { is_saved = true }
+Saved is Json {
+  is_saved = true
+  omits_defaults = true
+}
 
 pub fn Board.to_json(self) -> Text {
   claim json.spells(result, @to_saved())
@@ -39,6 +43,7 @@ fn Board.to_saved(self) -> Saved {
     last_called: @last_called,
     line_count: @line_count,
     unsent: @unsent,
+    was_behind: @was_behind,
   }
 }
 
@@ -62,8 +67,8 @@ fn Board.from_saved(saved: Saved) -> Board {
     has_same_pay(result, saved) and has_same_terminals(result, saved.terminals)
   }
 
-  Saved { terms, terminals, last_called, line_count, unsent } = saved
-  var board = Board { terms, last_called, line_count, unsent }
+  Saved { terms, terminals, last_called, line_count, unsent, was_behind } = saved
+  var board = Board { terms, last_called, line_count, unsent, was_behind }
   for at, terminal in terminals {
     invariant has_same_pay(board, saved) and has_same_terminals(board, terminals[..at])
 
@@ -134,4 +139,5 @@ spec fn has_same_pay(board: Board, saved: Saved) -> Bool {
     and board.last_called == saved.last_called
     and board.line_count == saved.line_count
     and board.unsent == saved.unsent
+    and board.was_behind == saved.was_behind
 }
