@@ -226,3 +226,14 @@ test "a payroll file that can't be read stops the start only if board.json is go
   io.remove("office/board.json")
   expect Office.open("office") fails OpenError.unknown_lines(_)
 }
+
+test "with board.json gone, lines are numbered on from a file that was saved with semicolons" {
+  var office = office_with_crews()
+  office.call()
+  _ = take office
+  io.save("office/payroll.csv", io.read_text("office/payroll.csv").replace(",", ";"))
+  io.remove("office/board.json")
+
+  next = Office.open("office")
+  expect next.board.line_count == 1 and next.board.was_behind
+}
