@@ -1,7 +1,9 @@
+import codec
 import system { FakeDisk }
 import ./boards { Refusal }
 import ./crews { Crew }
 import ./minutes { Minute }
+import ./spreadsheets { Resave }
 
 with Fs, Disk, FileInfo, FileControl = FakeDisk.new()
 
@@ -236,4 +238,43 @@ test "with board.json gone, lines are numbered on from a file that was saved wit
 
   next = Office.open("office")
   expect next.board.line_count == 1 and next.board.was_behind
+}
+
+// Calls crews 1 and 2, loses board.json, and returns the payroll file.
+fn lose_the_board() -> Text {
+  var office = office_with_crews()
+  office.call()
+  office.call()
+  io.remove("office/board.json")
+  io.read_text("office/payroll.csv")
+}
+
+test "a lost board learns of every call, however a spreadsheet has saved the file" (
+  resave: Resave,
+) {
+  io.save("office/payroll.csv", resave.apply(lose_the_board()))
+  next = Office.open("office")
+  expect next.board.line_count == 2 and next.board.was_behind
+  expect next.board.last_called == Map.of_pairs([(1, 1000), (2, 1000)])
+}
+
+test "a lost board doesn't take a file that it can't make out for one with no lines" (
+  resave: Resave,
+) {
+  file = lose_the_board()
+  changed: List<u8> = match each(0..3) {
+    0 => resave.apply(file).bytes.flat_map(byte => [byte, 0])  // much as UTF-16 is
+    1 => resave.apply(file.lines().map(row => "1,{row}\n").join("")).into_bytes()
+    else => concat(["PK\x03\x04", codec.base64(resave.apply(file))])  // a workbook
+  }
+
+  io.save("office/payroll.csv", changed)
+  expect Office.open("office") fails OpenError.unknown_lines(_)
+}
+
+test "a payroll file that has been emptied doesn't stop a new board" {
+  header = lose_the_board().lines()[0]
+  io.save("office/payroll.csv", each("", "\r\n", "\u{feff}", header, "\u{feff}{header}\r\n"))
+  next = Office.open("office")
+  expect next.board.line_count == 0
 }
