@@ -75,22 +75,62 @@ pub data Call { crew: CrewNumber, called: Minute }
 // if the rest can't be read.
 pub data SentLine { number: Size, call: Call? }
 
+// Nothing in the file is the board's header or one of its lines, so its lines can't be told.
+pub type Unrecognized {}
+
+Unrecognized is Shown {
+  fn text(self) -> LogLine { "it isn't UTF-8 CSV with the board's columns" }
+}
+
 // Returns the lines with numbers above `known`. A missing file has none.
 pub fn read_after(path: Path, known: Size) -> List<SentLine> {
   contents = io.read(path) catch io.Error { reason: :missing, .. } { return [] }
+  if not is_recognized(contents) { fail Unrecognized {} }
   lines_after(contents, known)
 }
 
+fn is_recognized(contents: [u8]) -> Bool {
+  text = contents.utf8_lossy()
+  rows = rows_in(text)
+  rows.is_empty() or rows.any(row => is_header(row) or call_in(row) is not none)
+}
+
 fn lines_after(contents: [u8], known: Size) -> List<SentLine> {
-  contents.split('\n').filter_map(row => {
-    number = try Size.of(try row.cut(',').0.trim_chars("\"").parse_digits(10))
+  text = contents.utf8_lossy()
+  rows_in(text).filter_map(row => {
+    first_cell = row.first_bytes(row.find_in(separators) else row.size)
+    number = try Size.of(try first_cell.trim_chars("\"").parse_digits(10))
     if number > known { SentLine { number, call: call_in(row) } } else { none }
   })
 }
 
-fn call_in(row: [u8]) -> Call? {
-  rows = csv.rows(row.trim().utf8_lossy(), ',') catch _ { return none }
-  [_, crew, _, _, _, called, ..] = try rows.first() else return none
+// A spreadsheet saves the file with its own computer's separator and line ending.
+const separators = ascii_set(",;\t")
+const line_endings = ascii_set("\r\n")
+
+// Leaves out blank rows and byte-order marks.
+fn rows_in(text: Str) -> List<Str> {
+  text.split_in(line_endings)
+    .map(row => row.trim_prefix("\u{feff}").trim())
+    .filter(row => not row.is_empty())
+}
+
+// Each row has its own separator, since the board adds its rows with commas whatever is above them.
+fn cells_in(row: Str) -> List<Text>? {
+  separator = try csv.Separator.of(row[try row.find_in(separators)])
+  rows = csv.rows(row, separator) catch _ { return none }
+  copy rows.first()
+}
+
+fn is_header(row: Str) -> Bool {
+  cells_in(row) is some(["line", "crew", _, _, _, "called", ..])
+}
+
+fn call_in(row: Str) -> Call? {
+  [_, crew, _, _, arrived, called, ..] = try cells_in(row) else return none
+
+  // If the columns have been moved, the arrival mustn't be taken for the call.
+  if time.parse(arrived) is none { return none }
   Call {
     crew: try CrewNumber.of(try crew.parse_digits(10)),
     called: try minutes.minute_of(try time.parse(called)),

@@ -2,15 +2,15 @@
 import csv
 
 pub table Separator | text: Str {
-  comma     | ","
-  semicolon | ";"
-  tab       | "\t"
+  comma             | ","
+  semicolon         | ";"
+  tab               | "\t"
 }
 
 pub table LineEnding | text: Str {
-  lf   | "\n"
-  crlf | "\r\n"
-  cr   | "\r"
+  lf                 | "\n"
+  crlf               | "\r\n"
+  cr                 | "\r"
 }
 
 // The board's own cells stay where they were.
@@ -32,7 +32,8 @@ pub fn Resave.apply(self, file: Str) -> Text {
   }
 
   quote: Str = if @quotes_cells { "\"" } else { "" }
-  var saved = rows.map(row => row.map(cell => "{quote}{cell}{quote}").join(@separator.text))
+  var saved = rows
+    .map(row => row.map(cell => "{quote}{cell}{quote}").join(@separator.text))
     .join(@line_ending.text)
   if @has_byte_order_mark { saved.insert(0, "\u{feff}") }
   if @has_last_line_ending { saved.add(@line_ending.text) }
