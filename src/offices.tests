@@ -278,3 +278,19 @@ test "a payroll file that has been emptied doesn't stop a new board" {
   next = Office.open("office")
   expect next.board.line_count == 0
 }
+
+test "a line that's sent again isn't repeated in a file that payroll has saved with CR LF" {
+  var office = office_with_crews()
+  Fs.denied = ["office/payroll.csv"]
+  office.call()
+  backup = io.read("office/board.json")
+  Fs.denied = []
+  office.catch_up()
+  _ = take office
+  io.save("office/board.json", backup)
+  io.save("office/payroll.csv", io.read_text("office/payroll.csv").replace("\n", "\r\n"))
+
+  var next = Office.open("office")
+  next.catch_up()
+  expect paid_crews() == ["1"]
+}
