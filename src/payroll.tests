@@ -1,4 +1,5 @@
 import ./crews { Crew, Name }
+import ./spreadsheets { Resave }
 
 fn line_for(number: Size, name: Name) -> PayLine {
   crew = Crew { number: 7, name, arrived: 29_988_480, rest: 600 }
@@ -77,3 +78,28 @@ test "a line that can't be read still has its number" {
 }
 
 test "no file causes a panic" (contents: List<u8>) { _ = lines_after(concat(["4,", contents]), 0) }
+
+test "however payroll has saved the file, it gains just the lines that it didn't have" (
+  resave: Resave,
+) {
+  lines = [1, 2, 3].map(number => line_for(number, "Ada"))
+  sent = each(1..=3)
+  saved = resave.apply(with_lines([], lines[..sent]).utf8_lossy())
+  contents = with_lines(saved, lines)
+  expect contents.starts_with(saved)
+  expect contents[saved.size..].trim_start() == lines[sent..].map(row_of).join("")
+}
+
+test "a line isn't left out for another that has its number" {
+  line = line_for(1, "Ada")
+  other = each(
+    PayLine { ..line, crew: Crew { ..line.crew, number: 8 } },
+    PayLine { ..line, called: line.called + 1 },
+  )
+  expect with_lines(with_lines([], [other]), [line]) == "{header}{row_of(other)}{ada_row}"
+}
+
+test "a line that was cut short is sent again, whole" {
+  cut = ada_row.first_bytes(each(1..ada_row.size - 1))
+  expect with_lines("{header}{cut}", [line_for(1, "Ada")]) == "{header}{cut}\n{ada_row}"
+}
