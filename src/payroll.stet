@@ -35,7 +35,10 @@ fn row_of(line: PayLine) -> Text {
 // Leaves out a line that's there already, so it's safe to send one again after a crash.
 fn with_lines(before: [u8], lines: [PayLine]) -> List<u8> {
   claim result.starts_with(before)
-  claim every line in lines { has_row(result, row_of(line)) }
+  claim every line in lines {
+    has_row(result, row_of(line)) or is_among(rows_for(before, lines), line)
+  }
+
   claim if before.ends_with("\n") and every line in lines { has_row(before, row_of(line)) } {
     result == before
   }
@@ -43,9 +46,27 @@ fn with_lines(before: [u8], lines: [PayLine]) -> List<u8> {
   var contents = copy before
   if contents.is_empty() { contents.extend(header) }
   if not contents.ends_with("\n") { contents.push('\n') }
-  for line in lines { add_row(edit contents, row_of(line)) }
+
+  found = rows_for(before, lines)
+  for line in lines {
+    if not is_among(found, line) { add_row(edit contents, row_of(line)) }
+  }
 
   contents
+}
+
+// Returns the cells of each row that has the number of one of these lines.
+fn rows_for(contents: [u8], lines: [PayLine]) -> List<List<Text>> {
+  numbers = Set.of(lines.map(line => line.number))
+  text = contents.utf8_lossy()
+  rows_in(text)
+    .filter_map(row => if numbers.has(try number_in(row)) { cells_in(row) } else { none })
+}
+
+// Payroll may have saved a row with other quotes or separators, or added cells to its end.
+fn is_among(rows: [List<Text>], line: PayLine) -> Bool {
+  cells = cells_in(row_of(line)) else panic("the board can read its own rows")
+  rows.any(row => row.starts_with(cells))
 }
 
 spec fn has_row(contents: [u8], row: [u8]) -> Bool { contents.contains(['\n'] + row) }
@@ -98,8 +119,7 @@ fn is_recognized(contents: [u8]) -> Bool {
 fn lines_after(contents: [u8], known: Size) -> List<SentLine> {
   text = contents.utf8_lossy()
   rows_in(text).filter_map(row => {
-    first_cell = row.first_bytes(row.find_in(separators) else row.size)
-    number = try Size.of(try first_cell.trim_chars("\"").parse_digits(10))
+    number = try number_in(row)
     if number > known { SentLine { number, call: call_in(row) } } else { none }
   })
 }
@@ -113,6 +133,11 @@ fn rows_in(text: Str) -> List<Str> {
   text.split_in(line_endings)
     .map(row => row.trim_prefix("\u{feff}").trim())
     .filter(row => not row.is_empty())
+}
+
+fn number_in(row: Str) -> Size? {
+  first_cell = row.first_bytes(row.find_in(separators) else row.size)
+  Size.of(try first_cell.trim_chars("\"").parse_digits(10))
 }
 
 // Each row has its own separator, since the board adds its rows with commas whatever is above them.
