@@ -276,3 +276,20 @@ test "the help names the terminal that a train would leave from, and a dialog's 
   expect desk.press(left).contains("> train ready at Elko")
   expect desk.press("a").contains("Tab next field Enter record Esc cancel")
 }
+
+// Returns a desk whose board.json is from before Ada was called, once `damage` has had payroll.csv.
+fn desk_with_older_board(damage: fn() fails io.Error) -> Desk {
+  var desk = Desk.new()
+  _ = desk.press("nElko\ra7\rAda\t\t0\r")
+  backup = io.read("office/board.json")
+  _ = desk.press(">")
+  _ = take desk
+  io.save("office/board.json", backup)
+  damage()
+  Desk.new()
+}
+
+test "the clerk is told if payroll.csv can't be checked for missed calls" {
+  var desk = desk_with_older_board(() => Fs.denied = ["office/payroll.csv"])
+  expect desk.press("").contains("payroll.csv can't be read")
+}
