@@ -293,3 +293,23 @@ test "the clerk is told if payroll.csv can't be checked for missed calls" {
   var desk = desk_with_older_board(() => Fs.denied = ["office/payroll.csv"])
   expect desk.press("").contains("payroll.csv can't be read")
 }
+
+test "whatever has become of payroll.csv's lines, an older board never starts without a warning" {
+  path: Path = "office/payroll.csv"
+  var desk = desk_with_older_board(() => {
+    file = io.read_text(path)
+    match each(0..6) {
+      0 => {}
+      1 => Fs.denied = ["office/payroll.csv"]
+      2 => {
+        io.remove(path)
+        io.make_folders(path)
+      }
+      3 => io.save(path, file.bytes.flat_map(byte => [byte, 0]))
+      4 => io.save(path, file.lines().map(row => "paid,{row}\n").join(""))
+      else => io.save(path, file.replace("2027-01-07T08:00:00Z", "1/7/27 8:00"))
+    }
+  })
+
+  expect desk.press("").contains("Check who is waiting.")
+}
