@@ -40,6 +40,8 @@ pub fn App.new(take office: Office, take local: Zone) -> App {
   var app = App { office, local }
   if app.office.board.was_behind {
     app.refuse("board.json was lost or older than payroll.csv. Check who is waiting.")
+  } else if app.office.unchecked is some(reason) {
+    app.refuse("Check who is waiting. Calls may be missed, as payroll.csv can't be read: {reason}")
   }
 
   app

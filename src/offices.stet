@@ -13,6 +13,8 @@ pub type Office {
   // Two boards on one folder would call and pay the same crew.
   lock: io.Lock,
   pub readonly board: Board,
+  // Why payroll.csv couldn't be checked for missed calls, when the office was opened.
+  pub readonly unchecked: Text? = none,
   // False if the file may differ from `board`, or may not survive a power cut.
   is_saved: Bool = false,
   // What the last `catch_up` couldn't do.
@@ -33,8 +35,8 @@ OpenError is Shown {
 
 // A folder that doesn't have a board yet starts with an empty one.
 pub fn Office.open(folder: Path) -> Office {
-  claim if succeeds {
-    any forgotten_lines(_, _) returned lines {
+  claim if succeeds and result.unchecked is none {
+    any payroll.read_after(_, _) returned lines {
       knows_of(result.board, lines) and (lines.is_empty() or result.board.was_behind)
     }
   }
@@ -42,7 +44,19 @@ pub fn Office.open(folder: Path) -> Office {
   io.make_folders(folder)
   lock = io.lock("{folder}/", 0s) catch io.Error { reason: :busy, .. } { fail OpenError.in_use }
   var board = load(folder)
-  lines = forgotten_lines(folder, board.line_count)
+
+  // There are some only if board.json was lost, or replaced by an older copy. Without them, the
+  // board would use their numbers again, and could pay their crews again.
+  lines = payroll.read_after("{folder}/payroll.csv", board.line_count) catch e {
+    names = io.list_names(folder)
+    if names.has("payroll.csv") and not names.has("board.json") {
+      fail OpenError.unknown_lines("{e}")
+    }
+
+    // There's no sign of a loss, and trouble with payroll's file mustn't hold up the trains.
+    return Office { folder, lock, board, unchecked: "{e}" }
+  }
+
   for at, line in lines {
     invariant knows_of(board, lines[..at])
 
@@ -52,20 +66,6 @@ pub fn Office.open(folder: Path) -> Office {
 
   if not lines.is_empty() { board.was_behind = true }
   Office { folder, lock, board }
-}
-
-// There are some only if board.json was lost, or replaced by an older copy. Without them, the board
-// would use their numbers again, and could pay their crews again.
-fn forgotten_lines(folder: Path, line_count: Size) -> List<SentLine> {
-  payroll.read_after("{folder}/payroll.csv", line_count) catch e {
-    names = io.list_names(folder)
-    if names.has("payroll.csv") and not names.has("board.json") {
-      fail OpenError.unknown_lines("{e}")
-    }
-
-    // There's no sign of a loss, and trouble with payroll's file mustn't hold up the trains.
-    []
-  }
 }
 
 spec fn knows_of(board: Board, lines: [SentLine]) -> Bool {
