@@ -294,3 +294,15 @@ test "a line that's sent again isn't repeated in a file that payroll has saved w
   next.catch_up()
   expect paid_crews() == ["1"]
 }
+
+test "a board whose folder was replaced doesn't save over the board that's open there now" {
+  var first = office_with_crews()
+  io.rename("office", "old")
+  io.make_folders("office")
+  io.copy_file("old/board.json", "office/board.json")
+
+  var second = Office.open("office")
+  second.add("Ogden")
+  first.add("Sparks") catch _ {}
+  expect saved_names() == ["Elko", "Ogden"]
+}
