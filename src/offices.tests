@@ -306,3 +306,31 @@ test "a board whose folder was replaced doesn't save over the board that's open 
   first.add("Sparks") catch _ {}
   expect saved_names() == ["Elko", "Ogden"]
 }
+
+test "a board writes nothing in a folder that isn't the one that it locked" {
+  var first = office_with_crews()
+  if each(false, true) {
+    Fs.denied = ["office/payroll.csv"]
+    first.call()  // So it has a line to send.
+    Fs.denied = []
+  }
+
+  saved = io.read("office/board.json")
+  if each(false, true) { io.rename("office", "old") } else { io.remove_tree("office") }
+  io.make_folders("office")
+  if each(false, true) { io.save("office/board.json", saved) }
+
+  files = copy Fs.files
+  first.catch_up()
+  expect first.call() fails io.Error { reason: :changed, .. }
+  expect Fs.files == files and first.trouble is not none
+}
+
+test "a board carries on once its own folder is put back" {
+  var office = office_with_crews()
+  io.rename("office", "old")
+  expect office.call() fails io.Error { .. }
+  io.rename("old", "office")
+  office.call()
+  expect paid_crews() == ["1"] and office.trouble is none
+}
