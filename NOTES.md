@@ -24,6 +24,7 @@
 - A change that can't be saved isn't made, and the board says so. A damaged board.json stops the program from starting, and is left as it is.
 - At a start, a line in payroll.csv with a higher number than the board has given out counts as a call: numbering goes on after it, its crew is home unless it arrived later, and the clerk is told at every start until they next change the board. If board.json is gone and payroll.csv is there but can't be read, the program doesn't start. If board.json is there, it starts with a warning.
 - payroll.csv is read with commas, semicolons or tabs, and any line ending. A file that isn't blank, but has neither the board's header nor a whole pay line, counts as one that can't be read. The board's own lines always have commas.
+- If the board's folder is moved or replaced while it's open, changes are refused until that folder is back. Start the board again to use the new one.
 - A new threshold applies to every later call, even of a crew that's already waiting. A new usual rest applies only to later arrivals.
 - A crew that's called before the threshold still gets a pay line, for 0 minutes.
 - If payroll.csv can't be written, the call stands. Its line is kept with the board, a warning stays on the screen, and the line is tried again every 5 seconds and at each start. Quitting in that state exits with 1.

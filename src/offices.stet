@@ -6,12 +6,11 @@
 import io
 import json
 import ./boards { Board }
+import ./locked_folders { LockedFolder }
 import ./payroll { SentLine }
 
 pub type Office {
-  folder: Path,
-  // Two boards on one folder would call and pay the same crew.
-  lock: io.Lock,
+  folder: LockedFolder,
   pub readonly board: Board,
   // Why payroll.csv couldn't be checked for missed calls, when the office was opened.
   pub readonly unchecked: Text? = none,
@@ -34,27 +33,26 @@ OpenError is Shown {
 }
 
 // A folder that doesn't have a board yet starts with an empty one.
-pub fn Office.open(folder: Path) -> Office {
+pub fn Office.open(path: Path) -> Office {
   claim if succeeds and result.unchecked is none {
     any payroll.read_after(_, _) returned lines {
       knows_of(result.board, lines) and (lines.is_empty() or result.board.was_behind)
     }
   }
 
-  io.make_folders(folder)
-  lock = io.lock("{folder}/", 0s) catch io.Error { reason: :busy, .. } { fail OpenError.in_use }
-  var board = load(folder)
+  folder = LockedFolder.open(path) catch io.Error { reason: :busy, .. } { fail OpenError.in_use }
+  var board = load(path)
 
   // There are some only if board.json was lost, or replaced by an older copy. Without them, the
   // board would use their numbers again, and could pay their crews again.
-  lines = payroll.read_after("{folder}/payroll.csv", board.line_count) catch e {
-    names = io.list_names(folder)
+  lines = payroll.read_after("{path}/payroll.csv", board.line_count) catch e {
+    names = io.list_names(path)
     if names.has("payroll.csv") and not names.has("board.json") {
       fail OpenError.unknown_lines("{e}")
     }
 
     // There's no sign of a loss, and trouble with payroll's file mustn't hold up the trains.
-    return Office { folder, lock, board, unchecked: "{e}" }
+    return Office { folder, board, unchecked: "{e}" }
   }
 
   for at, line in lines {
@@ -65,7 +63,7 @@ pub fn Office.open(folder: Path) -> Office {
   }
 
   if not lines.is_empty() { board.was_behind = true }
-  Office { folder, lock, board }
+  Office { folder, board }
 }
 
 spec fn knows_of(board: Board, lines: [SentLine]) -> Bool {
@@ -90,14 +88,14 @@ fn load(folder: Path) -> Board {
   }
 }
 
-fn save(folder: Path, board: Board) {
+fn save(folder: LockedFolder, board: Board) {
   claim if succeeds {
     any io.save(_, contents, is_durable) returned _ {
       contents == board.to_json().bytes and is_durable
     }
   }
 
-  io.save("{folder}/board.json", board.to_json())
+  io.save("{folder.path()}/board.json", board.to_json())
 }
 
 // If `make` or the save fails, the board stays as it was.
@@ -158,7 +156,7 @@ fn Office.send_pay_lines(edit self) {
   proved require @is_saved
 
   if @board.unsent.is_empty() { return }
-  payroll.send("{@folder}/payroll.csv", @board.unsent)
+  payroll.send("{@folder.path()}/payroll.csv", @board.unsent)
   @board.mark_sent()
   @is_saved = false
   @ensure_saved()
