@@ -31,7 +31,7 @@ Each call adds a line to `office/payroll.csv`, with its times in UTC:
     line,crew,name,terminal,arrived,called,held_minutes,threshold_minutes,pay_minutes
     1,1042,José Martín,Elko,2027-01-06T09:10:00Z,2027-01-07T08:26:00Z,1396,960,436
 
-Payroll can move the file away, and the next call starts a new one. If it's moved just as a line is being sent, or between a crash and the next start, that line can be in both files. It has the same `line` number in each, so pay each number once.
+Payroll can move the file away, and the next call starts a new one. If it's moved just as a line is being sent, all of its lines can be in the new file too. If it's moved between a crash and the next start, the last lines can. A line has the same `line` number in each, so pay each number once. Move the file before editing it, since saving an open copy wipes out the lines that were added meanwhile.
 
 If board.json is lost, or an older copy is put back, the board catches up with payroll.csv as it starts. It numbers on from the highest line there, and doesn't pay those stays again. It knows only what it can read in that file, so if payroll has moved lines away since the copy was made, put them back first. Then check who is waiting, since later arrivals are gone, and a lost board takes `--rest` and `--threshold` with it.
 
@@ -48,7 +48,7 @@ A proof covers the calls that don't panic, and trusts the claims of Stet's own l
 **Saving** (src/saved_boards.stet and src/offices.stet). These stop at the call that reads or writes a file.
 - A board that loads from what was saved has the same terminals, crews, terms, past calls and unsent lines. That it does load is only tested.
 - A change succeeds only after the board has been saved durably. One that fails leaves the running board's terminals, crews, terms and past calls as they were.
-- A board that has opened numbers on past every line that it read back from payroll.csv, and remembers those lines' calls. Finding and reading the lines is only tested.
+- A board that has opened numbers on past every line that it read back from payroll.csv, remembers those lines' calls, and is marked as having been behind. Finding and reading the lines, and showing the warning, are only tested.
 
 **Payroll** (src/payroll.stet and src/offices.stet).
 - The board lets go of its pay lines only after a send of all of them has succeeded. If a try leaves any unsent, the office records a warning.
@@ -61,6 +61,6 @@ A proof covers the calls that don't panic, and trusts the claims of Stet's own l
 ## What's only tested
 - What the screen shows, the keys, and that they give the rules the right terminal, time and threshold. Generated shifts compare the board's rows and payroll.csv with a plain model (src/model.tests).
 - The search, the options, the clock, the time zone and typed times.
-- What ends up on the disk. That includes that a kill, a power cut or a full disk loses nothing that the screen confirmed and repeats no line, and that two clerks can't call the same crew.
+- What ends up on the disk. That includes that a kill, a power cut or a full disk loses nothing that the screen confirmed and repeats no line, and that two clerks can't call the same crew, even if the folder is replaced.
 
 Rest and pay go by the computer's clock, so setting it changes them.
