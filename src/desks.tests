@@ -31,3 +31,23 @@ pub fn Desk.press(edit self, keys: Str) -> Text {
   @session.send_keys(keys, uses_alt: false)
   @frame().text().lines().map(line => line.words().list().join(" ")).join("\n")
 }
+
+// Pat Huxley (1), Cy Young (2) and Ada King (3) arrived 1499, 1498 and 1497 minutes ago, with the
+// usual rest. Ada King is selected.
+pub fn Desk.at_elko() -> Desk {
+  var desk = Desk.new()
+  _ = desk.press("nElko\r")
+  for at, name in ["Pat Huxley", "Cy Young", "Ada King"] {
+    _ = desk.press("a{at + 1}\r{name}\t2027-01-06 7:0{at + 1}\r")
+  }
+
+  desk
+}
+
+// Returns the numbers of the crews on the board, from the top.
+pub fn Desk.waiting(self) -> List<Int> {
+  @app.rows().filter_map(row => {
+    :crew(id) = row else return none
+    @app.office.board.crews.at(id).number
+  })
+}

@@ -228,6 +228,12 @@ test "a mistaken arrival is removed only after y, with no pay, and can be typed 
   expect desk.press("a4\rCy Young\t2027-01-07 07:00\r").contains("> Cy Young 4 2027-01-07 07:00")
 }
 
+test "a name with an x and then a y, typed without /, removes nobody" {
+  var desk = Desk.at_elko()
+  _ = desk.press("{each("Huxley", "Roxy", "Dixon-Gray")}\r{escape}")
+  expect desk.waiting() == [1, 2, 3]
+}
+
 test "removing a terminal's last crew doesn't send the next train from another terminal" {
   var desk = desk_with_crews()
   expect desk.press("{left}{down}{down}xy>").contains("Called José Martín (1) home from Elko.")
