@@ -234,6 +234,25 @@ test "a name with an x and then a y, typed without /, removes nobody" {
   expect desk.waiting() == [1, 2, 3]
 }
 
+const name_keys = "abcdefghijklmnopqrstuvwxyzABCDEFGHIJKLMNOPQRSTUVWXYZéñÖ -'’\r"
+
+test "no name that's typed on the board removes or calls a crew" (choices: List<u8>) {
+  var desk = Desk.at_elko()
+  keys = name_keys.char_list()
+  name = choices.first_items(30).map(choice => "{keys[choice % keys.size]}").join("")
+
+  // These start the name on the board, or in each of the dialogs that a letter opens.
+  _ = desk.press("{each("", "a", "n", "x")}{name}{each("", "\r")}")
+  expect desk.waiting().sorted() == [1, 2, 3] and desk.app.office.board.line_count == 0
+}
+
+test "no key of a name answers the question about a removal" {
+  var desk = Desk.at_elko()
+  question = desk.press("{each("", "nOgden\r")}x")
+  for key in name_keys.chars { expect desk.press("{key}") == question }
+  expect not desk.session.has_quit()
+}
+
 test "removing a terminal's last crew doesn't send the next train from another terminal" {
   var desk = desk_with_crews()
   expect desk.press("{left}{down}{down}xy>").contains("Called José Martín (1) home from Elko.")
