@@ -22,7 +22,7 @@ A full-screen board of the crews that are held at away terminals. It sends them 
 | `a` | Records an arrival at that terminal: number, Enter, name, Enter. Tab reaches an earlier time (`6:30` for today, or `2027-01-06 23:50`) and a different rest |
 | `>` | Marks a train ready there, which calls the next crew home at once |
 | `/` | Finds a waiting crew by part of its name, and shows its terminal and its pay so far |
-| `x` | Removes an arrival that was a mistake, or an empty terminal, after asking |
+| `x` | Removes an arrival that was a mistake, or an empty terminal. It asks first: `!` confirms, and Esc cancels. The message then gives the arrival's terminal, time and rest, so that it can be typed again |
 | `q` | Quits. Each change has already been saved |
 
 ## For payroll
@@ -60,6 +60,7 @@ A proof covers the calls that don't panic, and trusts the claims of Stet's own l
 
 ## What's only tested
 - What the screen shows, the keys, and that they give the rules the right terminal, time and threshold. Generated shifts compare the board's rows and payroll.csv with a plain model (src/model.tests).
+- That a name typed on the board removes and calls nobody.
 - The search, the options, the clock, the time zone and typed times.
 - What ends up on the disk. That includes that a kill, a power cut or a full disk loses nothing that the screen confirmed and repeats no line, and that two clerks can't call the same crew, even if the folder is replaced.
 

@@ -184,8 +184,17 @@ pub fn App.describe(self, row: Row) -> Text {
   }
 }
 
+// For an arrival, this has all that's needed to type it again.
+fn App.removal_message(self, row: Row) -> Text {
+  :crew(id) = row else return "Removed {@describe(row)}."
+  crew = @office.board.crews.at(id)
+  station = @office.board.waiting.owner_of(id) else panic("a crew on the board is at a terminal")
+  times = "Arrived {time_text(crew.arrived, @local)}, rest {length_text(crew.rest)}."
+  "Removed {@describe(row)} at {@station_name(station)}.\n{times}"
+}
+
 pub fn App.remove(edit self, row: Row) {
-  description = @describe(row)
+  message = @removal_message(row)
   outcome = @change(board => match row {
     :heading(station) => board.remove_station(station)
     :crew(id) => board.strike(id)
@@ -195,7 +204,7 @@ pub fn App.remove(edit self, row: Row) {
 
   // The row above a crew belongs to the same terminal, where its arrival may be typed again.
   if @selected > 0 { @selected -= 1 }
-  @finish("Removed {description}.")
+  @finish(message)
 }
 
 table Mistake | message: Str {

@@ -115,7 +115,7 @@ fn compare(steps: [Step]) {
         model.train(place)
       }
       :remove_first(place) => if copy model.queue(place).first() is some(stay) {
-        _ = desk.press("{go_to(place)}{down}xy")
+        _ = desk.press("{go_to(place)}{down}x!")
         model.waiting.retain(other => other != stay)
       }
       :set_clock(by) => model.now += by - 1  // It sometimes goes back.

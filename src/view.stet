@@ -199,10 +199,12 @@ fn match_table(app: App, now: Minute) -> Size {
 }
 
 fn removal_dialog(edit app: App, row: Row) {
-  dialog(edit app, "Remove a mistake", "y remove", (edit inside) => {
+  dialog(edit app, "Remove a mistake", "! remove", (edit inside) => {
     ui.text("Remove {inside.describe(row)}?")
     if row is :crew(_) { ui.text("The crew gets no pay line for it.") }
-    if ui.is_pressed(:char('y')) { inside.remove(row) }
+
+    // No name has this key, so one that's typed in the wrong place can't confirm.
+    if ui.is_pressed(:char('!')) { inside.remove(row) }
   })
 }
 

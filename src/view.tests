@@ -220,12 +220,27 @@ test "a crew that has gone home isn't found, and keys typed in the search call n
   expect desk.app.office.board.line_count == 1 and not desk.session.has_quit()
 }
 
-test "a mistaken arrival is removed only after y, with no pay, and can be typed again" {
+test "a mistaken arrival is removed only after !, with no pay, and can be typed again" {
   var desk = desk_with_crews()
   expect desk.press("x").contains("Remove the arrival of Cy Young (4)?")
-  expect desk.press("\r{escape}y").contains("Ogden (2 waiting)")
-  expect desk.press("xy").contains("Ogden (1 waiting)") and desk.app.office.board.line_count == 0
+  expect desk.press("\r{escape}!").contains("Ogden (2 waiting)")
+  expect desk.press("x!").contains("Ogden (1 waiting)") and desk.app.office.board.line_count == 0
   expect desk.press("a4\rCy Young\t2027-01-07 07:00\r").contains("> Cy Young 4 2027-01-07 07:00")
+}
+
+test "the message after a removal has all that's needed to type the arrival again" {
+  var desk = Desk.at_elko()
+  expect desk.press("x").contains("! remove Esc cancel")
+  expect desk.press("!")
+    .contains("Removed the arrival of Ada King (3) at Elko.\nArrived 2027-01-06 07:03, rest 10:00.")
+  expect desk.waiting() == [1, 2] and not io.exists("office/payroll.csv")
+}
+
+test "that message has the crew's own terminal and rest, and its local time" {
+  var desk = Desk.at_elko()
+  desk.app.local = zone.parse_posix("MST7") else panic("that's a zone")
+  expect desk.press("nOgden\ra4\rBo\t0:30\t8:15\rx!")
+    .contains("Bo (4) at Ogden.\nArrived 2027-01-07 00:30, rest 8:15.")
 }
 
 test "a name with an x and then a y, typed without /, removes nobody" {
@@ -255,7 +270,7 @@ test "no key of a name answers the question about a removal" {
 
 test "removing a terminal's last crew doesn't send the next train from another terminal" {
   var desk = desk_with_crews()
-  expect desk.press("{left}{down}{down}xy>").contains("Called José Martín (1) home from Elko.")
+  expect desk.press("{left}{down}{down}x!>").contains("Called José Martín (1) home from Elko.")
 }
 
 test "no train leaves while a dialog is open" {
@@ -266,9 +281,9 @@ test "no train leaves while a dialog is open" {
 
 test "only an empty terminal can be removed" {
   var desk = desk_with_crews()
-  expect desk.press("{left}xy").contains("still has crews waiting")
-  expect desk.press("{escape}>>xy").contains("Removed the terminal Elko.")
-  expect desk.press(">>xy").contains("There are no terminals yet")
+  expect desk.press("{left}x!").contains("still has crews waiting")
+  expect desk.press("{escape}>>x!").contains("Removed the terminal Elko.")
+  expect desk.press(">>x!").contains("There are no terminals yet")
 }
 
 test "whatever is pressed, the board lists each crew once and matches its file" (
