@@ -1,12 +1,15 @@
 // What the clerk finds at the next start, once people have edited the board's files.
+import csv
 import io
 import system { FakeDisk }
 import ./desks { Desk }
+import ./spreadsheets { Resave, TimeForm }
 
 with Fs, Disk, FileInfo, FileControl = FakeDisk.new()
 
 const board_file: Path = "office/board.json"
 const payroll_file: Path = "office/payroll.csv"
+const header = "line,crew,name,terminal,arrived,called,held_minutes,threshold_minutes,pay_minutes\n"
 const loss_warning = "board.json was lost or older"
 
 // Quits, lets `meanwhile` change the files, and starts again.
@@ -37,4 +40,65 @@ test "a crew whose line has reformatted times isn't paid again by an older board
   expect desk.press("").contains(loss_warning) and desk.waiting() == [2, 3]
   _ = desk.press(">")
   expect last_row().starts_with("2,2,Cy Young,")
+}
+
+type Calls = Int where 0 <= it <= 2
+
+// The copy of board.json is made after the `sent` calls, and before the `missed` ones.
+data Backup { sent: Calls, missed: Calls }
+
+test "however payroll has saved its file, an older board gives each crew one line" (
+  backup: Backup,
+  resave: Resave,
+  form: TimeForm,
+) {
+  // Two crews share a name, and the file has to quote or mark the others.
+  names = ["King, Ada", "José", "José", "=Bo", `Cy "Red" Young`, "-Di; Jr", "Ed"]
+  var desk = Desk.new()
+  _ = desk.press("nElko\r")
+  for at, name in names { _ = desk.press("a{at + 1}\r{name}\t7:00\t0\r") }
+
+  _ = desk.press(">".repeat(backup.sent))
+  older = io.read(board_file)
+  _ = desk.press(">".repeat(backup.missed + 1))
+
+  saved = resave.apply(form.apply(io.read_text(payroll_file)))
+  desk = restart(desk, () => {
+    io.save(payroll_file, saved)
+    io.save(board_file, older)
+  })
+
+  paid = backup.sent + backup.missed + 1
+  unpaid = List.filled_by(names.size - paid, at => paid + at + 1)
+  expect desk.press("").contains(loss_warning) and desk.waiting() == unpaid
+
+  _ = desk.press(">".repeat(names.size))
+  added = io.read_text(payroll_file).strip_prefix(saved) else panic("payroll's rows are kept")
+  expect csv.rows(added, ',').map(row => row[..2].join(",")) == unpaid.map(n => "{n},{n}")
+}
+
+test "a line whose times can't be read sends home only a crew with its number and name" {
+  (row, waiting) = each(
+    ("1,2,Cy Young", "1 3"),
+    ("1,002, CY YOUNG ,Ogden,noon,2027-01-07T08:00:00Z", "1 3"),
+    ("1,2,Cy Young,Elko,2027-01-06T07:02:00Z,noon", "1 3"),
+    ("1,2,Ada King,Elko,noon,noon", "1 2 3"),
+    ("1,4,Cy Young,Elko,noon,noon", "1 2 3"),
+    ("1,2,Cy,Elko,noon,noon", "1 2 3"),
+    ("1,2", "1 2 3"),
+    // These times can be read, and are of an earlier stay.
+    ("1,2,Cy Young,Elko,2027-01-01T07:00:00Z,2027-01-02T07:00:00Z", "1 2 3"),
+  )
+  var desk = restart(Desk.at_elko(), () => io.save(payroll_file, "{header}{row}\n"))
+  expect desk.press("").contains(loss_warning)
+  expect desk.waiting().map(number => "{number}").join(" ") == waiting
+}
+
+test "reformatting a line that the board knows of doesn't end its crew's next stay" (
+  form: TimeForm,
+) {
+  var desk = Desk.at_elko()
+  _ = desk.press(">a1\rPat Huxley\r")
+  desk = restart(desk, () => io.save(payroll_file, form.apply(io.read_text(payroll_file))))
+  expect not desk.press("").contains(loss_warning) and desk.waiting() == [2, 3, 1]
 }

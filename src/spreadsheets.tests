@@ -1,5 +1,7 @@
 // What payroll's own programs may make of payroll.csv when they save it.
 import csv
+import time
+import zone
 
 pub table Separator | text: Str {
   comma             | ","
@@ -31,11 +33,36 @@ pub fn Resave.apply(self, file: Str) -> Text {
     for edit row in rows { row.push("paid") }
   }
 
-  quote: Str = if @quotes_cells { "\"" } else { "" }
   var saved = rows
-    .map(row => row.map(cell => "{quote}{cell}{quote}").join(@separator.text))
+    .map(row => row.map(cell => @written(cell)).join(@separator.text))
     .join(@line_ending.text)
   if @has_byte_order_mark { saved.insert(0, "\u{feff}") }
   if @has_last_line_ending { saved.add(@line_ending.text) }
+  saved
+}
+
+fn Resave.written(self, cell: Str) -> Text {
+  needs_quotes = cell.contains(@separator.text) or cell.has('"') or cell.has('\n')
+  if @quotes_cells or needs_quotes { "\"{cell.replace("\"", "\"\"")}\"" } else { cell }
+}
+
+pub table TimeForm | pattern: Str {
+  unchanged | "%Y-%m-%dT%H:%M:%SZ"
+  with_offset | "%Y-%m-%dT%H:%M:%S+00:00"
+  no_zone | "%Y-%m-%d %H:%M:%S"
+  american | "%-m/%-d/%Y %H:%M"
+  spelled | "%b %-d, %Y %I:%M %p"
+  hidden | "########"
+  cleared | ""
+}
+
+// Rewrites each time in a file that the board wrote.
+pub fn TimeForm.apply(self, file: Str) -> Text {
+  var saved = ""
+  for row in csv.rows(file, ',') {
+    cells = row.map(cell => time.parse(cell).map(moment => zone.format(@pattern, moment)) else cell)
+    csv.add_exact_row(edit saved, cells, ',', line_ending: :lf)
+  }
+
   saved
 }
