@@ -5,7 +5,7 @@
 - **Is rest the same for every crew?** If it were, the earliest arrival would always be rested first. So each arrival has its own rest, which starts as the office's usual one.
 - **Is pay a sum of money?** The spec gives no rate, so pay is a number of minutes, and payroll prices it.
 - **Can a call be taken back?** Not here, since its pay line has gone to payroll. So its key is `>`, which a name typed in the wrong place can't press. The crew can be recorded again from the time of the call, and payroll has to settle the difference.
-- **What if board.json is lost, or an older copy is put back?** The board starts, since trains can't wait, and learns of the calls that it has missed from payroll.csv. It can't learn of lines that payroll has taken away, or that are in a file it can't read, and would use those numbers again. It warns of a file that it can't read, but not of one that was taken away, which is routine. If a line's times were reformatted, its number counts but its crew stays on the board, and could be paid again. README.md says what to do. Numbers that can't repeat, such as ones that include the time of the call, would close part of this, but change payroll's file.
+- **What if board.json is lost, or an older copy is put back?** The board starts, since trains can't wait, and learns of the calls that it has missed from payroll.csv. It can't learn of lines that payroll has taken away, or that are in a file it can't read, and would use those numbers again. It warns of a file that it can't read, but not of one that was taken away, which is routine. README.md says what to do. Numbers that can't repeat, such as ones that include the time of the call, would close part of this, but change payroll's file.
 - **What if the clock was ahead when a crew was called?** Its pay is too high, and it can't arrive again until the time of that call comes. Only editing `last_called` in board.json frees it. The board could ask before it accepts a large jump in time.
 - **Are people meant to write in the two files?** The board trusts them. A note in payroll.csv that begins with a number, such as `20270107,checked`, counts as a line, so numbering jumps and the clerk gets a false warning. At 2^56 the next call panics. A `line_count` in board.json that's lowered below an unsent line's number makes the board use that number twice.
 
@@ -25,7 +25,7 @@
 - A crew is known by its number, so 007 and 7 are the same crew. Two crews may share a name. Two terminals may not, whatever its capitals.
 - A train that finds no rested crew calls nobody, and isn't remembered. The clerk marks it again when a crew is rested.
 - A change that can't be saved isn't made, and the board says so. A damaged board.json stops the program from starting, and is left as it is.
-- At a start, a line in payroll.csv with a higher number than the board has given out counts as a call: numbering goes on after it, its crew is home unless it arrived later, and the clerk is told at every start until they next change the board. If board.json is gone and payroll.csv is there but can't be read, the program doesn't start. If board.json is there, it starts with a warning.
+- At a start, a line in payroll.csv with a higher number than the board has given out counts as a call: numbering goes on after it, its crew is home unless it arrived later, and the clerk is told at every start until they next change the board. If the line's times can't be read, a waiting crew with its crew number and name, whatever the capitals, is home. If board.json is gone and payroll.csv is there but can't be read, the program doesn't start. If board.json is there, it starts with a warning.
 - payroll.csv is read with commas, semicolons or tabs, and any line ending. A file that isn't blank, but has neither the board's header nor a whole pay line, counts as one that can't be read. The board's own lines always have commas.
 - If the board's folder is moved or replaced while it's open, changes are refused until that folder is back. Start the board again to use the new one.
 - A new threshold applies to every later call, even of a crew that's already waiting. A new usual rest applies only to later arrivals.

@@ -276,6 +276,28 @@ pub fn Board.note_past_call(edit self, number: CrewNumber, called: Minute) {
   @last_called[number] = max(called, @last_called.get(number) else called)
 }
 
+// The same, when the time of the call isn't known. Nothing then says which stay it ended, so the
+// name has to match too.
+pub fn Board.note_undated_call(edit self, number: CrewNumber, name: Str) {
+  claim keeps_pay(old self, self) and not has_crew(self, number, name)
+  claim every id: Id<Crew> {
+    if (old @crews).get(id) is some(crew) and crew.number == number and crew.has_name(name) {
+      not @crews.has(id)
+    } else {
+      @crews.get(id) == (old @crews).get(id)
+        and @waiting.owner_of(id) == (old @waiting).owner_of(id)
+    }
+  }
+
+  if @crews.find(number) is some(id) and @crews.at(id).has_name(name) { @strike(id) }
+}
+
+pub spec fn has_crew(board: Board, number: CrewNumber, name: Str) -> Bool {
+  any id: Id<Crew> {
+    board.crews.get(id) is some(crew) and crew.number == number and crew.has_name(name)
+  }
+}
+
 pub spec fn remembers_call(
   last_called: Map<CrewNumber, Minute>,
   number: CrewNumber,

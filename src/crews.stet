@@ -1,4 +1,5 @@
 // One crew's stay at an away terminal: its rest, its pay and its place in the queue.
+import unicode
 import ./minutes { Minute, Minutes }
 
 pub type CrewNumber = Int where it >= 0
@@ -12,6 +13,8 @@ fn is_name(text: Str) -> Bool {
 
 // `rest` is how long the crew has to rest, counted from its arrival.
 pub data Crew { number: CrewNumber, name: Name, arrived: Minute, rest: Minutes }
+
+pub fn Crew.has_name(self, name: Str) -> Bool { unicode.name_key(@name) == unicode.name_key(name) }
 
 // This is 0 if the computer's clock has been set back to before the arrival.
 pub fn Crew.held(self, now: Minute) -> Minutes {

@@ -59,7 +59,11 @@ pub fn Office.open(path: Path) -> Office {
     invariant knows_of(board, lines[..at])
 
     board.skip_past_line(line.number)
-    if line.call is some(call) { board.note_past_call(call.crew, call.called) }
+    match line.call {
+      some(:dated(crew, called)) => board.note_past_call(crew, called)
+      some(:undated(crew, name)) => board.note_undated_call(crew, name)
+      none => {}
+    }
   }
 
   if not lines.is_empty() { board.was_behind = true }
@@ -68,10 +72,11 @@ pub fn Office.open(path: Path) -> Office {
 
 spec fn knows_of(board: Board, lines: [SentLine]) -> Bool {
   every line in lines {
-    line.number <= board.line_count
-      and if line.call is some(call) {
-        boards.remembers_call(board.last_called, call.crew, call.called)
-      }
+    line.number <= board.line_count and match line.call {
+      some(:dated(crew, called)) => boards.remembers_call(board.last_called, crew, called)
+      some(:undated(crew, name)) => not boards.has_crew(board, crew, name)
+      none => true
+    }
   }
 }
 

@@ -90,7 +90,8 @@ pub fn send(path: Path, lines: [PayLine]) {
   io.update(path, wait: 1s, before => with_lines(before else [], lines))
 }
 
-pub data Call { crew: CrewNumber, called: Minute }
+// A call is undated if its line's times can't be read, as when a spreadsheet has reformatted them.
+pub type Call = dated(crew: CrewNumber, called: Minute) | undated(crew: CrewNumber, name: Text)
 
 // A line that's read back from the file. Payroll may have edited it, and its number is used up even
 // if the rest can't be read.
@@ -113,7 +114,7 @@ pub fn read_after(path: Path, known: Size) -> List<SentLine> {
 fn is_recognized(contents: [u8]) -> Bool {
   text = contents.utf8_lossy()
   rows = rows_in(text)
-  rows.is_empty() or rows.any(row => is_header(row) or call_in(row) is not none)
+  rows.is_empty() or rows.any(row => is_header(row) or is_whole_line(row))
 }
 
 fn lines_after(contents: [u8], known: Size) -> List<SentLine> {
@@ -151,13 +152,26 @@ fn is_header(row: Str) -> Bool {
   cells_in(row) is some(["line", "crew", _, _, _, "called", ..])
 }
 
+// The lengths show that the columns are in place, even if the times have been reformatted.
+fn is_whole_line(row: Str) -> Bool {
+  if call_in(row) is some(:dated(_, _)) { return true }
+  some([number, crew, _, _, _, _, held, threshold, pay, ..]) = cells_in(row) else return false
+  [number, crew, held, threshold, pay].all(cell => cell.parse_digits(10) is not none)
+}
+
+fn minute_in(cell: Str) -> Minute? { minutes.minute_of(try time.parse(cell)) }
+
 fn call_in(row: Str) -> Call? {
-  [_, crew, _, _, arrived, called, ..] = try cells_in(row) else return none
+  cells = try cells_in(row)
+  [_, digits, name, ..] = cells else return none
+  crew = try CrewNumber.of(try digits.parse_digits(10))
 
   // If the columns have been moved, the arrival mustn't be taken for the call.
-  if time.parse(arrived) is none { return none }
-  Call {
-    crew: try CrewNumber.of(try crew.parse_digits(10)),
-    called: try minutes.minute_of(try time.parse(called)),
+  if cells is [_, _, _, _, arrived, called, ..]
+      and minute_in(arrived) is not none
+      and minute_in(called) is some(minute) {
+    return :dated(crew, minute)
   }
+
+  :undated(crew, csv.unescape_formula(name))
 }

@@ -1,5 +1,5 @@
 import ./crews { Crew, Name }
-import ./spreadsheets { Resave }
+import ./spreadsheets { Resave, TimeForm }
 
 fn line_for(number: Size, name: Name) -> PayLine {
   crew = Crew { number: 7, name, arrived: 29_988_480, rest: 600 }
@@ -53,10 +53,7 @@ test "each cell has its own value, however large" (line: PayLine) {
 }
 
 test "a line's number, crew and call are read back" (line: PayLine) {
-  sent = SentLine {
-    number: line.number,
-    call: Call { crew: line.crew.number, called: line.called },
-  }
+  sent = SentLine { number: line.number, call: :dated(line.crew.number, line.called) }
 
   expect lines_after(with_lines([], [line]), 0) == if line.number > 0 { [sent] } else { [] }
   expect lines_after(with_lines([], [line]), line.number).is_empty()
@@ -69,12 +66,17 @@ test "lines are still read back once payroll has edited the file" {
     "4,7,Ada,Elko,2027-01-07T08:00:00Z,2027-01-08T00:45:00Z,1005,960,45,paid",
   )
   expect lines_after("{header}checked by Jo\n\n{row}\n{ada_row}", 1)
-    == [SentLine { number: 4, call: Call { crew: 7, called: 29_988_480 + 1005 } }]
+    == [SentLine { number: 4, call: :dated(7, 29_988_480 + 1005) }]
 }
 
 test "a line that can't be read still has its number" {
-  row = each("4", "4,7,Ada,Elko,1/7/27 8:00,1/8/27 0:45,1005,960,45", `4,7,"Ada`)
+  row = each("4", `4,7,"Ada`)
   expect lines_after("{header}{row}\n", 0) == [SentLine { number: 4, call: none }]
+}
+
+test "a line whose times can't be read still has its crew's number and name" (name: Name) {
+  row = TimeForm.american.apply(row_of(line_for(4, name)))
+  expect lines_after("{header}{row}", 0) == [SentLine { number: 4, call: :undated(7, name) }]
 }
 
 test "no file causes a panic" (contents: List<u8>) { _ = lines_after(concat(["4,", contents]), 0) }

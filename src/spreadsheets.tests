@@ -33,9 +33,8 @@ pub fn Resave.apply(self, file: Str) -> Text {
     for edit row in rows { row.push("paid") }
   }
 
-  var saved = rows
-    .map(row => row.map(cell => @written(cell)).join(@separator.text))
-    .join(@line_ending.text)
+  var saved =
+    rows.map(row => row.map(cell => @written(cell)).join(@separator.text)).join(@line_ending.text)
   if @has_byte_order_mark { saved.insert(0, "\u{feff}") }
   if @has_last_line_ending { saved.add(@line_ending.text) }
   saved
@@ -47,13 +46,13 @@ fn Resave.written(self, cell: Str) -> Text {
 }
 
 pub table TimeForm | pattern: Str {
-  unchanged | "%Y-%m-%dT%H:%M:%SZ"
-  with_offset | "%Y-%m-%dT%H:%M:%S+00:00"
-  no_zone | "%Y-%m-%d %H:%M:%S"
-  american | "%-m/%-d/%Y %H:%M"
-  spelled | "%b %-d, %Y %I:%M %p"
-  hidden | "########"
-  cleared | ""
+  unchanged        | "%Y-%m-%dT%H:%M:%SZ"
+  with_offset      | "%Y-%m-%dT%H:%M:%S+00:00"
+  no_zone          | "%Y-%m-%d %H:%M:%S"
+  american         | "%-m/%-d/%Y %H:%M"
+  spelled          | "%b %-d, %Y %I:%M %p"
+  hidden           | "########"
+  cleared          | ""
 }
 
 // Rewrites each time in a file that the board wrote.
