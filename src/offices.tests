@@ -3,7 +3,7 @@ import system { FakeDisk }
 import ./boards { Refusal }
 import ./crews { Crew }
 import ./minutes { Minute }
-import ./spreadsheets { Resave }
+import ./spreadsheets { Resave, TimeForm }
 
 with Fs, Disk, FileInfo, FileControl = FakeDisk.new()
 
@@ -289,6 +289,22 @@ test "a line that's sent again isn't repeated in a file that payroll has saved w
   _ = take office
   io.save("office/board.json", backup)
   io.save("office/payroll.csv", io.read_text("office/payroll.csv").replace("\n", "\r\n"))
+
+  var next = Office.open("office")
+  next.catch_up()
+  expect paid_crews() == ["1"]
+}
+
+test "a line that's sent again isn't repeated once payroll has reformatted its times" {
+  var office = office_with_crews()
+  Fs.denied = ["office/payroll.csv"]
+  office.call()
+  backup = io.read("office/board.json")
+  Fs.denied = []
+  office.catch_up()
+  _ = take office
+  io.save("office/board.json", backup)
+  io.save("office/payroll.csv", TimeForm.american.apply(io.read_text("office/payroll.csv")))
 
   var next = Office.open("office")
   next.catch_up()
