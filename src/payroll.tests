@@ -83,10 +83,11 @@ test "no file causes a panic" (contents: List<u8>) { _ = lines_after(concat(["4,
 
 test "however payroll has saved the file, it gains just the lines that it didn't have" (
   resave: Resave,
+  form: TimeForm,
 ) {
   lines = [1, 2, 3].map(number => line_for(number, "Ada"))
   sent = each(1..=3)
-  saved = resave.apply(with_lines([], lines[..sent]).utf8_lossy())
+  saved = resave.apply(form.apply(with_lines([], lines[..sent]).utf8_lossy()))
   contents = with_lines(saved, lines)
   expect contents.starts_with(saved)
   expect contents[saved.size..].trim_start() == lines[sent..].map(row_of).join("")
@@ -99,6 +100,17 @@ test "a line isn't left out for another that has its number" {
     PayLine { ..line, called: line.called + 1 },
   )
   expect with_lines(with_lines([], [other]), [line]) == "{header}{row_of(other)}{ada_row}"
+}
+
+test "a line isn't left out for a row that differs in one cell" (form: TimeForm) {
+  at = each(0..9)
+  var cells = ada_row.trim().split(',').map(cell => Text(cell))
+  cells[at].add("0")
+
+  // Once both times have been reformatted, nothing can be told from them.
+  row = "{cells.join(",")}\n"
+  saved = if at is 4 | 5 { row } else { form.apply(row) }
+  expect with_lines("{header}{saved}", [line_for(1, "Ada")]) == "{header}{saved}{ada_row}"
 }
 
 test "a line that was cut short is sent again, whole" {

@@ -44,8 +44,8 @@ test "a crew whose line has reformatted times isn't paid again by an older board
 
 type Calls = Int where 0 <= it <= 2
 
-// The copy of board.json is made after the `sent` calls, and before the `missed` ones.
-data Backup { sent: Calls, missed: Calls }
+// The copy of board.json is made after the `sent` and `unsent` calls, and before the `missed` ones.
+data Backup { sent: Calls, unsent: Calls, missed: Calls }
 
 test "however payroll has saved its file, an older board gives each crew one line" (
   backup: Backup,
@@ -59,7 +59,10 @@ test "however payroll has saved its file, an older board gives each crew one lin
   for at, name in names { _ = desk.press("a{at + 1}\r{name}\t7:00\t0\r") }
 
   _ = desk.press(">".repeat(backup.sent))
+  Fs.denied = ["office/payroll.csv"]
+  _ = desk.press(">".repeat(backup.unsent))
   older = io.read(board_file)
+  Fs.denied = []
   _ = desk.press(">".repeat(backup.missed + 1))
 
   saved = resave.apply(form.apply(io.read_text(payroll_file)))
@@ -68,7 +71,7 @@ test "however payroll has saved its file, an older board gives each crew one lin
     io.save(board_file, older)
   })
 
-  paid = backup.sent + backup.missed + 1
+  paid = backup.sent + backup.unsent + backup.missed + 1
   unpaid = List.filled_by(names.size - paid, at => paid + at + 1)
   expect desk.press("").contains(loss_warning) and desk.waiting() == unpaid
 
