@@ -63,10 +63,17 @@ fn rows_for(contents: [u8], lines: [PayLine]) -> List<List<Text>> {
     .filter_map(row => if numbers.has(try number_in(row)) { cells_in(row) } else { none })
 }
 
-// Payroll may have saved a row with other quotes or separators, or added cells to its end.
+// Payroll may have saved a row with other quotes or separators, added cells to its end, or
+// reformatted both of its times.
 fn is_among(rows: [List<Text>], line: PayLine) -> Bool {
   cells = cells_in(row_of(line)) else panic("the board can read its own rows")
-  rows.any(row => row.starts_with(cells))
+  rows.any(row => {
+    [_, _, _, _, arrived, called, ..] = row else return false
+    times = (minute_in(arrived), minute_in(called))
+    row.starts_with(cells[..4])
+      and row[6..].starts_with(cells[6..])
+      and (times is (none, none) or times == (some(line.crew.arrived), some(line.called)))
+  })
 }
 
 spec fn has_row(contents: [u8], row: [u8]) -> Bool { contents.contains(['\n'] + row) }
