@@ -105,3 +105,12 @@ test "reformatting a line that the board knows of doesn't end its crew's next st
   desk = restart(desk, () => io.save(payroll_file, form.apply(io.read_text(payroll_file))))
   expect not desk.press("").contains(loss_warning) and desk.waiting() == [2, 3, 1]
 }
+
+test "a line reaches payroll though another crew's line has its number" {
+  var desk = Desk.at_elko()
+  file = "{header}1,8,Bo,Elko,2027-01-06T07:01:00Z,2027-01-07T08:00:00Z,1499,960,539\n"
+  io.save(payroll_file, file)
+  _ = desk.press(">")
+  expect io.read_text(payroll_file)
+    == "{file}1,1,Pat Huxley,Elko,2027-01-06T07:01:00Z,2027-01-07T08:00:00Z,1499,960,539\n"
+}
