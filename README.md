@@ -54,7 +54,7 @@ A proof covers the calls that don't panic, and trusts the claims of Stet's own l
 
 **Payroll** (src/payroll.stet and src/offices.stet).
 - The board lets go of its pay lines only after a send of all of them has succeeded. If a try leaves any unsent, the office records a warning.
-- The new contents worked out for payroll.csv begin with the old, and have a row for every line that's sent, unless its cells were found there as a spreadsheet saved them. If every row is there already, in a file that ends with a line ending, nothing is added. Finding those cells, and what's in a row's cells, are only tested.
+- The new contents worked out for payroll.csv begin with the old, and have a row for every line that's sent. A line is left out only if a row read from the old contents has its number, crew, name, terminal and three lengths, and either has both of its times or has neither in a form that can be read. If every row is there already, in a file that ends with a line ending, nothing is added. Splitting the file into rows and cells, reading a time, and what's in the cells of a new row are only tested.
 
 ## What's checked as it runs
 - A name is one line and isn't blank, and numbers and times are in range, whether they're typed or loaded.

@@ -14,11 +14,8 @@ fn timestamp(minute: Minute) -> Text {
   zone.format("%Y-%m-%dT%H:%M:%SZ", minutes.moment_of(minute))
 }
 
-fn row_of(line: PayLine) -> Text {
-  claim result.ends_with("\n")
-
-  var writer = csv.Writer.for_people(',', line_ending: :lf)
-  writer.write_row([
+fn cells_of(line: PayLine) -> [Text; 9] {
+  [
     "{line.number}",
     "{line.crew.number}",
     line.crew.name,
@@ -28,7 +25,14 @@ fn row_of(line: PayLine) -> Text {
     "{line.crew.held(line.called)}",
     "{line.threshold}",
     "{line.pay}",
-  ])
+  ]
+}
+
+fn row_of(line: PayLine) -> Text {
+  claim result.ends_with("\n")
+
+  var writer = csv.Writer.for_people(',', line_ending: :lf)
+  writer.write_row(cells_of(line))
   writer.take_text()
 }
 
@@ -36,7 +40,9 @@ fn row_of(line: PayLine) -> Text {
 fn with_lines(before: [u8], lines: [PayLine]) -> List<u8> {
   claim result.starts_with(before)
   claim every line in lines {
-    has_row(result, row_of(line)) or is_among(rows_for(before, lines), line)
+    has_row(result, row_of(line)) or any row in rows_in(before.utf8_lossy()) {
+      cells_in(row) is some(cells) and stands_for(cells, line)
+    }
   }
 
   claim if before.ends_with("\n") and every line in lines { has_row(before, row_of(line)) } {
@@ -57,6 +63,10 @@ fn with_lines(before: [u8], lines: [PayLine]) -> List<u8> {
 
 // Returns the cells of each row that has the number of one of these lines.
 fn rows_for(contents: [u8], lines: [PayLine]) -> List<List<Text>> {
+  claim every cells in result {
+    any row in rows_in(contents.utf8_lossy()) { cells_in(row) == cells }
+  }
+
   numbers = Set.of(lines.map(line => line.number))
   text = contents.utf8_lossy()
   rows_in(text)
@@ -66,14 +76,30 @@ fn rows_for(contents: [u8], lines: [PayLine]) -> List<List<Text>> {
 // Payroll may have saved a row with other quotes or separators, added cells to its end, or
 // reformatted both of its times.
 fn is_among(rows: [List<Text>], line: PayLine) -> Bool {
-  cells = cells_in(row_of(line)) else panic("the board can read its own rows")
+  claim result == any row in rows { stands_for(row, line) }
+
+  cells = cells_of(line)
   rows.any(row => {
-    [_, _, _, _, arrived, called, ..] = row else return false
-    times = (minute_in(arrived), minute_in(called))
-    row.starts_with(cells[..4])
-      and row[6..].starts_with(cells[6..])
+    if row.size < cells.size { return false }
+    times = (minute_in(row[4]), minute_in(row[5]))
+    [0, 1, 2, 3, 6, 7, 8].all(at => csv.unescape_formula(row[at]) == cells[at])
       and (times is (none, none) or times == (some(line.crew.arrived), some(line.called)))
   })
+}
+
+// The claim's own wording of when a row is this line. It mustn't call `is_among` or `cells_of`, or
+// a slip there that dropped a line would change the claim too.
+spec fn stands_for(cells: [Text], line: PayLine) -> Bool {
+  cells is [number, crew, name, station, arrived, called, held, threshold, pay, ..]
+    and csv.unescape_formula(number) == "{line.number}"
+    and csv.unescape_formula(crew) == "{line.crew.number}"
+    and csv.unescape_formula(name) == line.crew.name
+    and csv.unescape_formula(station) == line.station
+    and csv.unescape_formula(held) == "{line.crew.held(line.called)}"
+    and csv.unescape_formula(threshold) == "{line.threshold}"
+    and csv.unescape_formula(pay) == "{line.pay}"
+    and ((minute_in(arrived) == line.crew.arrived and minute_in(called) == line.called)
+      or (minute_in(arrived) is none and minute_in(called) is none))
 }
 
 spec fn has_row(contents: [u8], row: [u8]) -> Bool { contents.contains(['\n'] + row) }
