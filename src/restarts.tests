@@ -114,3 +114,21 @@ test "a line reaches payroll though another crew's line has its number" {
   expect io.read_text(payroll_file)
     == "{file}1,1,Pat Huxley,Elko,2027-01-06T07:01:00Z,2027-01-07T08:00:00Z,1499,960,539\n"
 }
+
+test "payroll's notes aren't taken for lines, and are kept" {
+  notes = "2027,Total,,,,,,,539\n20270107,checked\n72057594037927936,x\n"
+  var desk = Desk.at_elko()
+  _ = desk.press(">")
+  desk = restart(desk, () => io.append_lines(payroll_file, notes))
+  expect desk.app.notice is none
+
+  _ = desk.press(">")
+  expect last_row().starts_with("2,2,Cy Young,") and io.read_text(payroll_file).contains(notes)
+}
+
+test "a note that begins with two whole numbers does count as a line" {
+  var desk = restart(Desk.at_elko(), () => io.save(payroll_file, "{header}2027,3,checked\n"))
+  expect desk.press("").contains(loss_warning) and desk.waiting() == [1, 2, 3]
+  _ = desk.press(">")
+  expect last_row().starts_with("2028,1,Pat Huxley,")
+}
