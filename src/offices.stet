@@ -40,6 +40,11 @@ pub fn Office.open(path: Path) -> Office {
     }
   }
 
+  // Only a line in payroll.csv can make the board differ from the one that was saved.
+  claim if succeeds and not (any payroll.read_after(_, _) returned lines { not lines.is_empty() }) {
+    any load(_) returned loaded { identical(result.board, loaded) }
+  }
+
   folder = LockedFolder.open(path) catch io.Error { reason: :busy, .. } { fail OpenError.in_use }
   var board = load(path)
 

@@ -74,6 +74,13 @@ test "a line that can't be read still has its number" {
   expect lines_after("{header}{row}\n", 0) == [SentLine { number: 4, call: none }]
 }
 
+test "a note with a stray quote, or with several lines in a cell, hides no line" {
+  note = each(`Jo,"checked`, `5" of snow`, "Jo,\"checked\r\nagain\"")
+  name = each("Ada", "King, Ada")
+  file = "{header}{note}\n{row_of(line_for(1, name))}{note}\n{row_of(line_for(2, name))}"
+  expect lines_after(file, 0).map(line => line.number) == [1, 2]
+}
+
 test "a line whose times can't be read still has its crew's number and name" (name: Name) {
   row = TimeForm.american.apply(row_of(line_for(4, name)))
   expect lines_after("{header}{row}", 0) == [SentLine { number: 4, call: :undated(7, name) }]

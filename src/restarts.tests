@@ -132,3 +132,52 @@ test "a note that begins with two whole numbers does count as a line" {
   _ = desk.press(">")
   expect last_row().starts_with("2028,1,Pat Huxley,")
 }
+
+// None of these is a whole number, though most have one in them.
+table Remark    | text: Str {
+  empty         | ""
+  word          | "Total"
+  date          | "2027-01-07"
+  negative      | "-5"
+  fraction      | "5.5"
+  counted       | "5 crews"
+  decimal_comma | "5,2"
+  commas        | `5,2,"Cy"`
+  semicolons    | `5;2;"Cy"`
+  quoted        | "\"5\""
+  several_lines | "Checked, so far:\n5,2,Cy Young,\n6;3;Ada King;\nJo"
+}
+
+// The note is a row that would send Cy Young home, but for a remark in its first or second cell.
+data Note { number: Size, remark: Remark, is_in_first_cell: Bool, size: NoteSize }
+type NoteSize = Int where 2 <= it <= 6
+
+fn Note.cells(self) -> List<Text> {
+  var cells: List<Text> = [
+    "{@number}",
+    "2",
+    "Cy Young",
+    "Elko",
+    "2027-01-06T07:02:00Z",
+    "2027-01-07T08:00:00Z",
+  ]
+  cells[if @is_in_first_cell { 0 } else { 1 }] = @remark.text
+  cells.truncate(@size)
+  cells
+}
+
+test "a row that isn't a line changes nothing on the board" (note: Note, resave: Resave) {
+  var desk = Desk.at_elko()
+  _ = desk.press(">")
+  board = io.read_text(board_file)
+
+  var rows = csv.rows(io.read_text(payroll_file), ','), file = ""
+  rows.insert(each(1, 2), note.cells())
+  for row in rows { csv.add_exact_row(edit file, row, ',') }
+  saved = resave.apply(file)
+
+  desk = restart(desk, () => io.save(payroll_file, saved))
+  expect desk.app.notice is none and io.read_text(board_file) == board
+  _ = desk.press(">")
+  expect io.read_text(payroll_file).starts_with(saved) and last_row().starts_with("2,2,Cy Young,")
+}
