@@ -7,7 +7,6 @@
 - **Can a call be taken back?** Not here, since its pay line has gone to payroll. So its key is `>`, which a name typed in the wrong place can't press. The crew can be recorded again from the time of the call, and payroll has to settle the difference.
 - **What if board.json is lost, or an older copy is put back?** The board starts, since trains can't wait, and learns of the calls that it has missed from payroll.csv. It can't learn of lines that payroll has taken away, or that are in a file it can't read, and would use those numbers again. It warns of a file that it can't read, but not of one that was taken away, which is routine. README.md says what to do. Numbers that can't repeat, such as ones that include the time of the call, would close part of this, but change payroll's file.
 - **What if the clock was ahead when a crew was called?** Its pay is too high, and it can't arrive again until the time of that call comes. Only editing `last_called` in board.json frees it. The board could ask before it accepts a large jump in time.
-- **Are people meant to write in the two files?** The board trusts them. A note in payroll.csv that begins with a number, such as `20270107,checked`, counts as a line, so numbering jumps and the clerk gets a false warning. At 2^56 the next call panics. A `line_count` in board.json that's lowered below an unsent line's number makes the board use that number twice.
 
 ## Rules that must always hold
 1. No crew is called before its rest is complete.
@@ -17,6 +16,7 @@
 5. Every crew that's called gets one pay line, with a number of its own, and nobody is paid twice for the same time.
 6. What the board has said it recorded is still there after a crash or a power cut.
 7. No name typed on the board, in letters, spaces, hyphens and apostrophes, with or without Enter, removes or calls a waiting crew.
+8. A row of payroll.csv that isn't a line changes nothing on the board, and causes no warning of a lost board.
 
 ## Other rules
 - The board keeps time by the minute, and drops the seconds. Crews that arrive in the same minute are tied.

@@ -33,6 +33,8 @@ Each call adds a line to `office/payroll.csv`, with its times in UTC:
 
 Payroll can move the file away, and the next call starts a new one. If it's moved just as a line is being sent, all of its lines can be in the new file too. If it's moved between a crash and the next start, the last lines can. A line has the same `line` number in each, so pay each number once. Move the file before editing it, since saving an open copy wipes out the lines that were added meanwhile.
 
+A row counts as a line only if its first two cells are whole numbers. Any other row, such as `2027,Total`, is kept and ignored. The limit is that a note such as `2027,3,checked` can't be told from a line, so the board warns of a loss and numbers on from 2028. Begin each note with a word. A line whose first two cells are no longer plain digits isn't a line.
+
 If board.json is lost, or an older copy is put back, the board catches up with payroll.csv as it starts. It numbers on from the highest line there, and doesn't pay those stays again. It knows only what it can read in that file, so if payroll has moved lines away since the copy was made, put them back first. Then check who is waiting, since later arrivals are gone, and a lost board takes `--rest` and `--threshold` with it.
 
 If a line that the board missed has times that can't be read, as when a spreadsheet has reformatted them, a waiting crew with that line's crew number and name counts as home. The limit is that the board can't tell when that call was. So it takes the crew off even if it's waiting for a later stay, and it won't refuse a new arrival in the time that was paid. If the name was changed too, other than in its capitals, the crew stays on the board and can be paid again. Compare the board with those lines by hand.
@@ -50,7 +52,7 @@ A proof covers the calls that don't panic, and trusts the claims of Stet's own l
 **Saving** (src/saved_boards.stet and src/offices.stet). These stop at the call that reads or writes a file.
 - A board that loads from what was saved has the same terminals, crews, terms, past calls and unsent lines. That it does load is only tested.
 - A change succeeds only after the board has been saved durably. One that fails leaves the running board's terminals, crews, terms and past calls as they were.
-- A board that has opened numbers on past every line that it read back from payroll.csv, remembers those lines' calls, and is marked as having been behind. For a line whose times couldn't be read, no crew with its crew number and name is waiting. Finding and reading the lines, and showing the warning, are only tested.
+- A board that has opened numbers on past every line that it read back from payroll.csv, remembers those lines' calls, and is marked as having been behind. For a line whose times couldn't be read, no crew with its crew number and name is waiting. If it read no such lines, it's the board that was loaded. Telling lines from notes, reading them, and showing the warning, are only tested.
 
 **Payroll** (src/payroll.stet and src/offices.stet).
 - The board lets go of its pay lines only after a send of all of them has succeeded. If a try leaves any unsent, the office records a warning.

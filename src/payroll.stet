@@ -159,19 +159,54 @@ fn lines_after(contents: [u8], known: Size) -> List<SentLine> {
 }
 
 // A spreadsheet saves the file with its own computer's separator and line ending.
-const separators = ascii_set(",;\t")
+const separator_bytes: [csv.Separator; 3] = [',', ';', '\t']
+const separators = ascii_set_where(byte => separator_bytes.any(separator => separator == byte))
 const line_endings = ascii_set("\r\n")
 
-// Leaves out blank rows and byte-order marks.
+// Leaves out blank rows and byte-order marks. A tab at the start stays, as it ends an empty cell.
 fn rows_in(text: Str) -> List<Str> {
-  text.split_in(line_endings)
-    .map(row => row.trim_prefix("\u{feff}").trim())
-    .filter(row => not row.is_empty())
+  var rows = List<Str>(), rest = text
+  while not rest.is_empty() {
+    row = first_row(rest)
+    trimmed = row.trim_prefix("\u{feff}").trim_end().trim_chars(" ")
+    if not trimmed.is_empty() { rows.push(trimmed) }
+    rest = rest[rest.skip(row.size, line_endings)..]
+  }
+
+  rows
 }
 
+// A quoted cell may have line breaks, but a stray quote mustn't hide the rows below it.
+fn first_row(text: Str) -> Str {
+  first_line = text[..text.find_in(line_endings) else text.size]
+  if first_line.count("\"") % 2 == 0 { return first_line }
+
+  var end = 0, is_quoted = false
+  while end < text.size and (is_quoted or not line_endings.has(text[end])) {
+    if text[end] == '"' { is_quoted = not is_quoted }
+    end += 1
+  }
+
+  is_csv = separator_bytes.any(separator => {
+    _ = csv.rows(text[..end], separator) catch _ { return false }
+    true
+  })
+
+  if is_csv { text[..end] } else { first_line }
+}
+
+// Returns none unless the row is a line, which takes whole numbers in its first two cells. The rest
+// isn't read, and may be damaged.
 fn number_in(row: Str) -> Size? {
-  first_cell = row.first_bytes(row.find_in(separators) else row.size)
-  Size.of(try first_cell.trim_chars("\"").parse_digits(10))
+  separator = row[try row.find_in(separators)]
+  (number, some(rest)) = row.cut(separator) else return none
+  if digits_in(rest.cut(separator).0) is none { return none }
+  Size.of(try digits_in(number)?.parse_digits(10))
+}
+
+fn digits_in(cell: Str) -> Str? {
+  digits = (cell.strip_prefix("\"")?.strip_suffix("\"") else cell).trim()
+  if not digits.is_empty() and digits.bytes.all(byte => byte.is_digit()) { digits } else { none }
 }
 
 // Each row has its own separator, since the board adds its rows with commas whatever is above them.
@@ -187,9 +222,10 @@ fn is_header(row: Str) -> Bool {
 
 // The lengths show that the columns are in place, even if the times have been reformatted.
 fn is_whole_line(row: Str) -> Bool {
+  if number_in(row) is none { return false }
   if call_in(row) is some(:dated(_, _)) { return true }
-  some([number, crew, _, _, _, _, held, threshold, pay, ..]) = cells_in(row) else return false
-  [number, crew, held, threshold, pay].all(cell => cell.parse_digits(10) is not none)
+  some([_, _, _, _, _, _, held, threshold, pay, ..]) = cells_in(row) else return false
+  [held, threshold, pay].all(cell => digits_in(cell) is not none)
 }
 
 fn minute_in(cell: Str) -> Minute? { minutes.minute_of(try time.parse(cell)) }
@@ -197,7 +233,7 @@ fn minute_in(cell: Str) -> Minute? { minutes.minute_of(try time.parse(cell)) }
 fn call_in(row: Str) -> Call? {
   cells = try cells_in(row)
   [_, digits, name, ..] = cells else return none
-  crew = try CrewNumber.of(try digits.parse_digits(10))
+  crew = try CrewNumber.of(try digits.trim().parse_digits(10))
 
   // If the columns have been moved, the arrival mustn't be taken for the call.
   if cells is [_, _, _, _, arrived, called, ..]

@@ -70,7 +70,7 @@ test "lines are still read back once payroll has edited the file" {
 }
 
 test "a line that can't be read still has its number" {
-  row = each("4", `4,7,"Ada`)
+  row = each("4,7", "4, 7", "4,99999999999999999999,Ada", `4,7,"Ada`)
   expect lines_after("{header}{row}\n", 0) == [SentLine { number: 4, call: none }]
 }
 
@@ -86,7 +86,9 @@ test "a line whose times can't be read still has its crew's number and name" (na
   expect lines_after("{header}{row}", 0) == [SentLine { number: 4, call: :undated(7, name) }]
 }
 
-test "no file causes a panic" (contents: List<u8>) { _ = lines_after(concat(["4,", contents]), 0) }
+test "no file causes a panic" (contents: List<u8>) {
+  _ = lines_after(concat([each("4,", "4,7,", "4,7,\""), contents]), 0)
+}
 
 test "however payroll has saved the file, it gains just the lines that it didn't have" (
   resave: Resave,
