@@ -181,3 +181,13 @@ test "a row that isn't a line changes nothing on the board" (note: Note, resave:
   _ = desk.press(">")
   expect io.read_text(payroll_file).starts_with(saved) and last_row().starts_with("2,2,Cy Young,")
 }
+
+const last_number = 72_057_594_037_927_936
+
+test "a call is refused when no line number is left, and nothing changes" {
+  file = "{header}{last_number},8\n"
+  var desk = restart(Desk.at_elko(), () => io.save(payroll_file, file))
+  files = copy Fs.files
+  expect desk.press(">").contains("No pay line number is left")
+  expect desk.waiting() == [1, 2, 3] and Fs.files == files
+}
