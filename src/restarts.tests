@@ -191,3 +191,17 @@ test "a call is refused when no line number is left, and nothing changes" {
   expect desk.press(">").contains("No pay line number is left")
   expect desk.waiting() == [1, 2, 3] and Fs.files == files
 }
+
+test "whatever line payroll has reached, a train gets the next number or calls nobody" (
+  drawn: Size,
+) {
+  highest = each(drawn, last_number - 1, last_number - 2)
+  file = "{header}{highest},8\n"
+  var desk = restart(Desk.at_elko(), () => io.save(payroll_file, file))
+  _ = desk.press(">>>")
+
+  calls = min(last_number - highest, 3)
+  expect desk.waiting() == [1, 2, 3][calls..]
+  expect csv.rows(io.read_text(payroll_file), ',')[2..].map(row => row[..2].join(","))
+    == List.filled_by(calls, at => "{highest + at + 1},{at + 1}")
+}
