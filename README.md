@@ -35,6 +35,8 @@ Payroll can move the file away, and the next call starts a new one. If it's move
 
 A row counts as a line only if its first two cells are whole numbers. Any other row, such as `2027,Total`, is kept and ignored. The limit is that a note such as `2027,3,checked` can't be told from a line, so the board warns of a loss and numbers on from 2028. Begin each note with a word. A line whose first two cells are no longer plain digits isn't a line.
 
+Line numbers end at 72057594037927936 (2^56), and a row with a higher one is ignored. If no number is left, a call is refused and nothing changes. To undo a jump in the numbers before a call has used one, quit, mend the row, and set `line_count` in board.json to the number of the last real line.
+
 If board.json is lost, or an older copy is put back, the board catches up with payroll.csv as it starts. It numbers on from the highest line there, and doesn't pay those stays again. It knows only what it can read in that file, so if payroll has moved lines away since the copy was made, put them back first. Then check who is waiting, since later arrivals are gone, and a lost board takes `--rest` and `--threshold` with it.
 
 If a line that the board missed has times that can't be read, as when a spreadsheet has reformatted them, a waiting crew with that line's crew number and name counts as home. The limit is that the board can't tell when that call was. So it takes the crew off even if it's waiting for a later stay, and it won't refuse a new arrival in the time that was paid. If the name was changed too, other than in its capitals, the crew stays on the board and can be paid again. Compare the board with those lines by hand.
@@ -43,7 +45,7 @@ If a line that the board missed has times that can't be read, as when a spreadsh
 A proof covers the calls that don't panic, and trusts the claims of Stet's own libraries.
 
 **The board's rules** (src/boards.stet and src/crews.stet). These take the terminal, the time and the crew's details as given.
-- A train takes the earliest-arrived rested crew at its terminal, with a tie going to the lower number. It takes nobody only if nobody there is rested.
+- A train takes the earliest-arrived rested crew at its terminal, with a tie going to the lower number. It takes nobody only if nobody there is rested or no line number is left, and then nothing changes.
 - A pay line's pay is the minutes since arrival less the threshold, and is never negative.
 - A crew that's on the board is at exactly one terminal. After a call no terminal lists it, and no other crew has changed or moved.
 - An arrival, a call or the removal of an arrival changes no terminal. Adding or removing a terminal changes no other terminal, and no crew.

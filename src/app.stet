@@ -118,6 +118,7 @@ fn App.explain(self, refusal: Refusal) -> Text {
     :before_last_call(called) => {
       "That crew can't arrive before its last call, at {time_text(called, @local)}."
     }
+    :no_line_number => "No pay line number is left, so nobody was called. Check payroll.csv."
   }
 }
 

@@ -29,6 +29,7 @@ pub type Refusal =
   | already_away(Id<Station>)
   | arrives_in_future
   | before_last_call(Minute)
+  | no_line_number
 
 // An away terminal is called a Station in the code, since Terminal is the computer's.
 pub type Board {
@@ -185,12 +186,18 @@ pub fn Board.next_to_call(self, station: Id<Station>, now: Minute) -> Id<Crew>? 
 pub fn Board.call(edit self, station: Id<Station>, now: Minute) -> PayLine? {
   claim @terms == old @terms
 
+  // A call is refused only if it couldn't have a line of its own.
+  claim fails
+    == (old @line_count == Size.largest()
+      and any id: Id<Crew> { can_go(old self, id, station, now) })
+  claim if fails { identical(self, old self) }
+
   // A train never leaves a rested crew behind and goes empty.
-  claim if result is none {
+  claim if succeeds and result is none {
     identical(self, old self) and every id: Id<Crew> { not can_go(self, id, station, now) }
   }
 
-  claim if result is some(line) {
+  claim if succeeds and result is some(line) {
     (old @crews).find(line.crew.number) is some(id)
       and (old @crews).get(id) == line.crew
       and is_first(old self, id, station, now)
@@ -198,7 +205,7 @@ pub fn Board.call(edit self, station: Id<Station>, now: Minute) -> PayLine? {
       and every any_station: Id<Station> { not @waiting.members_of(any_station).has(id) }
   }
 
-  claim if result is some(line) {
+  claim if succeeds and result is some(line) {
     @station_of(line.crew.number) is none
       and @stations.get(station)?.name == line.station
       and line.called == now
@@ -207,14 +214,14 @@ pub fn Board.call(edit self, station: Id<Station>, now: Minute) -> PayLine? {
   }
 
   // The line is queued once, under a new number.
-  claim if result is some(line) {
+  claim if succeeds and result is some(line) {
     @unsent == old @unsent + [line]
       and line.number == old @line_count + 1
       and @line_count == line.number
   }
 
   // It pays for no time that an earlier line paid for, and no later line can pay for its time.
-  claim if result is some(line) {
+  claim if succeeds and result is some(line) {
     not overlaps_last_stay(old @last_called, line.crew)
       and line.crew.arrived <= now
       and @last_called.get(line.crew.number) == now
@@ -224,13 +231,14 @@ pub fn Board.call(edit self, station: Id<Station>, now: Minute) -> PayLine? {
   }
 
   id = try @next_to_call(station, now)
+  number = Size.of(@line_count + 1) else fail Refusal.no_line_number
   _ = @waiting.remove_member(id)
   crew = @crews.remove(id) else panic("a terminal lists only crews that are on the board")
   @last_called[crew.number] = now
-  @line_count += 1
+  @line_count = number
 
   line = PayLine {
-    number: @line_count,
+    number,
     crew,
     station: @stations.at(station).name,
     called: now,
