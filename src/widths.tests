@@ -1,6 +1,7 @@
 // What the board and the search show in windows of different widths.
 import system { FakeDisk }
 import ./desks { Desk }
+import ./minutes { length_text, time_text }
 
 with Fs, Disk, FileInfo, FileControl = FakeDisk.new()
 
@@ -19,4 +20,62 @@ test "names show at 50 columns, and a long one leaves a heading its count" {
   desk.session.resize((each(50, 80), 24))
   expect has_row(desk.press(""), "Elko", " (3 waiting)")
   expect has_row(desk.press(""), "North Platte", " (1 waiting)")
+}
+
+type Width = Int where 50 <= it <= 100
+type SixDigits = Int where 0 <= it <= 999_999
+type Under100Hours = Int where 0 <= it < 6000
+type NameSize = Int where 1 <= it <= 60
+
+// Each of the second kind takes two columns.
+table Script | letters: Str {
+  latin      | "Éabcdefghij"
+  japanese   | "山田太郎佐藤花子"
+}
+
+data DrawnName { script: Script, size: NameSize }
+
+fn DrawnName.first(self, count: Size) -> Text {
+  letters = @script.letters.char_list()
+  List.filled_by(min(count, @size), at => "{letters[at % letters.size]}").join("")
+}
+
+data Stay { name: DrawnName, number: SixDigits, held: Under100Hours, rest: Under100Hours }
+
+test "from 50 columns up, the board and the search show each name and its figures" (
+  width: Width,
+  terminal: DrawnName,
+  stay: Stay,
+  follows_mistake: Bool,
+) {
+  var desk = Desk.new((each(50, width), 24))
+  desk.app.office.change(board => board.terms.threshold = 0)
+  _ = desk.press("n1{terminal.first(60)}\r")
+  if follows_mistake {
+    _ = desk.press("a{Int.max_value()}\rBo\t1970-01-01 0:00\r")
+    _ = desk.press("x!")
+  }
+
+  arrived = time_text(desk.now - stay.held, desk.app.local)
+  _ = desk.press("a{stay.number}\r2{stay.name.first(60)}\t{arrived}\t{length_text(stay.rest)}\r")
+  rest_left = if stay.rest > stay.held { length_text(stay.rest - stay.held) } else { "rested" }
+
+  // Only what's inside the search's box counts for it.
+  board = desk.press("")
+  search = desk.press("/").lines().filter_map(row => row.split_text("│").get(1)).join("\n")
+  for screen in [board, search] {
+    expect screen.contains("1{terminal.first(11)}") and screen.contains("2{stay.name.first(11)}")
+    expect screen.replace(" {arrived}", "")
+      .contains("{stay.number} {rest_left} {length_text(stay.held)} {stay.held}")
+  }
+
+  expect has_row(board, "1{terminal.first(11)}", " (1 waiting)")
+  expect desk.frame().columns < 80 or board.contains(arrived)
+}
+
+test "a heading shows its count, however wide the figures below it" (terminal: DrawnName) {
+  var desk = Desk.new((each(20, 50, 80), 40))
+  _ = desk.press("n{terminal.first(60)}\ra{Int.max_value()}\rBo\t1970-01-01 0:00\r")
+  for number in 1..10 { _ = desk.press("a{number}\rBo\r") }
+  expect has_row(desk.press(""), terminal.first(1), " (10 waiting)")
 }
