@@ -13,7 +13,7 @@ A full-screen board of the crews that are held at away terminals. It sends them 
     > José Martín                   1042 2027-01-06 09:10    rested 23:16       436
       Ada King                        77 2027-01-07 02:00      3:34  6:26         0
 
-`>` marks the crew that the next train will take.
+`>` marks the crew that the next train will take. Below 80 columns the arrival time is left out. From 50 up, the board and the search show at least the first 12 characters of each name, with the other figures if crew numbers have up to six digits and stays are under 100 hours.
 
 | Key | What it does |
 |-|-|

@@ -9,6 +9,7 @@ import ./view
 
 pub const escape = "\x1b"
 pub const down = "\x1b[B"
+pub const home = "\x1b[H"
 pub const left = "\x1b[D"
 pub const right = "\x1b[C"
 

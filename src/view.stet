@@ -4,21 +4,8 @@ import extra/term_ui as ui
 import extra/tui { Style }
 import ./app { App, Notice, Row }
 import ./boards { Station }
-import ./crews { Crew }
+import ./layouts { Layout }
 import ./minutes { Minute, length_text, time_text }
-
-table Column | title: Str  | width: ui.Length | align: ui.Align {
-  name       | "Crew"      | :fill            | :left
-  number     | "Number"    | :fit             | :right
-  arrived    | "Arrived"   | :fixed(16)       | :left
-  rest_left  | "Rest left" | :fit             | :right
-  held       | "Held"      | :fit             | :right
-  pay        | "Pay (min)" | :fit             | :right
-}
-
-fn Column.heading(self) -> ui.TableColumn {
-  ui.TableColumn { title: @title, width: @width, align: @align }
-}
 
 // This runs again after every key or timer, so change the state only inside a handler, such as
 // `if ui.is_pressed(…)` or `if ui.every(…)`.
@@ -95,44 +82,15 @@ fn crew_table(edit app: App, now: Minute) {
   next_out = Set.of(
     app.office.board.stations.by_id.ids().filter_map(id => app.office.board.next_to_call(id, now))
   )
-  headings = Column.all.map(column => column.heading())
 
-  app.selected = ui.table_list("board", headings, rows.size, app.selected, (row, column) => {
-    match rows[row] {
-      :heading(station) => heading_cell(app, station, Column.all[column])
-      :crew(id) => crew_cell(app, id, Column.all[column], next_out.has(id), now)
-    }
+  ui.with_size((width, _) => {
+    layout = Layout.for_board(app, width, now)
+    layout.titles()
+    app.selected = ui.list("board", rows.size, app.selected, at => match rows[at] {
+      :heading(station) => layout.heading(app, station)
+      :crew(id) => layout.crew(app, id, next_out.has(id), now)
+    })
   })
-}
-
-fn heading_cell(app: App, station: Id<Station>, column: Column) {
-  if column is not :name { return ui.label("") }
-  count = app.office.board.waiting.members_of(station).size
-  ui.label("{app.station_name(station)} ({count} waiting)", style: Style {
-    bold: true,
-    color: :cyan,
-  })
-}
-
-fn crew_cell(app: App, id: Id<Crew>, column: Column, is_next: Bool, now: Minute) {
-  crew = app.office.board.crews.at(id)
-  pay = crew.pay(now, app.office.board.terms.threshold)
-  text: Text = match column {
-    :name => if is_next { "> {crew.name}" } else { "  {crew.name}" }
-    :number => "{crew.number}"
-    :arrived => time_text(crew.arrived, app.local)
-    :rest_left => if crew.is_rested(now) { "rested" } else { length_text(crew.rest_left(now)) }
-    :held => length_text(crew.held(now))
-    :pay => "{pay}"
-  }
-
-  color: tui.Color = match column {
-    :rest_left if crew.is_rested(now) => :green
-    :pay if pay > 0 => :yellow
-    else => :usual
-  }
-
-  ui.label(text, style: Style { color }, align: column.align)
 }
 
 fn station_dialog(edit app: App) {
@@ -167,9 +125,6 @@ fn find_dialog(edit app: App, now: Minute) {
   })
 }
 
-// A match has its terminal, followed by these columns of the board.
-const match_columns: [Column; 5] = [:name, :number, :rest_left, :held, :pay]
-
 // Returns the position of the selected match.
 fn match_table(app: App, now: Minute) -> Size {
   matches = app.matches()
@@ -178,24 +133,25 @@ fn match_table(app: App, now: Minute) -> Size {
     return 0
   }
 
-  headings = [ui.TableColumn { title: "Terminal", width: :at_most(16) }]
-    + match_columns.map(column => column.heading())
-  selected = app.form.selected_match
-  ui.table_list(
-    "matches",
-    headings,
-    matches.size,
-    selected,
-    takes_focus: false,
-    height: :fixed(9),
-    (row, column) => {
-      id = matches[row]
-      station = app.office.board.waiting.owner_of(id) else panic("a match is waiting somewhere")
-      if column == 0 { return ui.label(app.station_name(station)) }
-      is_next = app.office.board.next_to_call(station, now) == id
-      crew_cell(app, id, match_columns[column - 1], is_next, now)
-    },
-  )
+  var selected = app.form.selected_match
+  ui.with_size(height: :fit, (width, _) => {
+    layout = Layout.for_search(app, width, now)
+    layout.titles()
+    selected = ui.list(
+      "matches",
+      matches.size,
+      selected,
+      takes_focus: false,
+      height: :fixed(8),
+      at => {
+        id = matches[at]
+        station = app.office.board.waiting.owner_of(id) else panic("a match is waiting somewhere")
+        layout.crew(app, id, app.office.board.next_to_call(station, now) == id, now)
+      },
+    )
+  })
+
+  selected
 }
 
 fn removal_dialog(edit app: App, row: Row) {

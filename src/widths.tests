@@ -1,12 +1,16 @@
 // What the board and the search show in windows of different widths.
 import system { FakeDisk }
-import ./desks { Desk }
+import extra/term_ui as ui
+import ./desks { Desk, down, home }
 import ./minutes { length_text, time_text }
 
 with Fs, Disk, FileInfo, FileControl = FakeDisk.new()
 
+const scrollbar = "┃"
+
 fn has_row(screen: Str, start: Str, end: Str) -> Bool {
-  screen.lines().any(row => row.starts_with(start) and row.ends_with(end))
+  screen.lines()
+    .any(row => row.starts_with(start) and row.trim_suffix(scrollbar).trim_end().ends_with(end))
 }
 
 test "names show at 50 columns, and a long one leaves a heading its count" {
@@ -77,5 +81,13 @@ test "a heading shows its count, however wide the figures below it" (terminal: D
   var desk = Desk.new((each(20, 50, 80), 40))
   _ = desk.press("n{terminal.first(60)}\ra{Int.max_value()}\rBo\t1970-01-01 0:00\r")
   for number in 1..10 { _ = desk.press("a{number}\rBo\r") }
-  expect has_row(desk.press(""), terminal.first(1), " (10 waiting)")
+  expect has_row(desk.press(home), terminal.first(1), " (10 waiting)")
+}
+
+test "a resize keeps the selection, and a narrow search goes to the chosen match" {
+  var desk = Desk.at_elko()
+  desk.session.resize((50, 24))
+  expect ui.highlighted_text(desk.frame()).contains("Ada King")
+  _ = desk.press("/{down}\r")
+  expect ui.highlighted_text(desk.frame()).contains("Cy Young")
 }
