@@ -251,14 +251,17 @@ test "a name with an x and then a y, typed without /, removes nobody" {
 
 const name_keys = "abcdefghijklmnopqrstuvwxyzABCDEFGHIJKLMNOPQRSTUVWXYZéñÖ -'’\r"
 
-test "no name that's typed on the board removes or calls a crew" (choices: List<u8>) {
+test "no name that's typed on the board removes or calls a crew" (choices: List<u8>, start: u8) {
   var desk = Desk.at_elko()
   keys = name_keys.char_list()
   name = choices.first_items(30).map(choice => "{keys[choice % keys.size]}").join("")
 
   // These start the name on the board, or in each of the dialogs that a letter opens.
-  _ = desk.press("{each("", "a", "n", "x")}{name}{each("", "\r")}")
-  expect desk.waiting().sorted() == [1, 2, 3] and desk.app.office.board.line_count == 0
+  first_key = ["", "a", "n", "x"][start % 4]
+  for typed in ["{first_key}{name}", "\r"] {
+    _ = desk.press(typed)
+    expect desk.waiting().sorted() == [1, 2, 3] and desk.app.office.board.line_count == 0
+  }
 }
 
 test "no key of a name answers the question about a removal" {
