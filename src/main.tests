@@ -110,6 +110,22 @@ test "quitting with a pay line unsent is a failure, and the next start sends it"
   expect main() == 0 and io.read_text("office/payroll.csv").contains("\n1,7,Ada,Elko,")
 }
 
+test "a board whose count of lines is below an unsent line's number is damaged" {
+  run_as_written()
+  Stdin.after(1s, "nElko\ra7\rAda\t\t0\rq")
+  expect main() == 0
+  io.make_folders("office/payroll.csv")
+  Stdin.after(1s, ">q")
+  expect main() == 1
+
+  lowered = io.read_text("office/board.json").replace(`"line_count":1`, `"line_count":0`)
+  io.save("office/board.json", lowered)
+  Stdin.after(1s, "q")
+  expect main() == 1
+    and Log.lines.any(line => line.starts_with("pool-board: board.json is damaged"))
+  expect io.read_text("office/board.json") == lowered
+}
+
 test "the clerk is told if board.json is gone, and payroll gets no second line 1" {
   run_as_written()
   Stdin.after(1s, "nElko\ra7\rAda\t\t0\r>q")
