@@ -64,6 +64,12 @@ pub type Board {
     if @crews.get(id) is some(crew) { not overlaps_last_stay(@last_called, crew) }
   }
 
+  // Each unsent line has a number of its own, which the next call won't get.
+  claim every line in @unsent { line.number <= @line_count }
+  claim every later in 0..@unsent.size {
+    every earlier in 0..later { @unsent[earlier].number != @unsent[later].number }
+  }
+
   // No line number is given out twice, and no call is forgotten.
   claim every method {
     @line_count >= old @line_count and every number: CrewNumber {

@@ -165,6 +165,20 @@ test "a file that an earlier version wrote is read, and is written back the same
   expect Board.from_json(saved).to_json() == saved
 }
 
+test "a file loads just when its next call and its unsent lines have numbers of their own" (
+  line_count: Few,
+  numbers: List<Few>,
+) {
+  unsent = numbers.first_items(3).map(number => {
+    PayLine { number, crew: crew(7, 100), station: "Elko", called: 800, threshold: 960, pay: 0 }
+  })
+
+  file = json.encode(Saved { ..Board.new().to_saved(), line_count, unsent })
+  used = unsent.map(line => Int(line.number)) + List.filled_by(6, at => line_count + 1 + at)
+  loaded = some(Board.from_json(file)) catch _ { none }
+  expect (loaded is not none) == (Set.of(used).size == used.size)
+}
+
 test "a file that has one crew at two terminals is refused" {
   var board = Board.new()
   _ = board.arrive(board.add_station("Elko"), crew(7, 100), 100)
