@@ -49,7 +49,7 @@ A proof covers the calls that don't panic, and trusts the claims of Stet's own l
 - A pay line's pay is the minutes since arrival less the threshold, and is never negative.
 - A crew that's on the board is at exactly one terminal. After a call no terminal lists it, and no other crew has changed or moved.
 - An arrival, a call or the removal of an arrival changes no terminal. Adding or removing a terminal changes no other terminal, and no crew.
-- A call makes one pay line, with the next number, and the numbers never go back. A crew's next stay can't begin before that call, so two lines from one board never pay it for the same minute.
+- A call makes one pay line, with the next number, and the numbers never go back. No two unsent lines share a number, or have one that a later call will get. A crew's next stay can't begin before that call, so two lines from one board never pay it for the same minute.
 
 **Saving** (src/saved_boards.stet and src/offices.stet). These stop at the call that reads or writes a file.
 - A board that loads from what was saved has the same terminals, crews, terms, past calls and unsent lines. That it does load is only tested.
@@ -62,7 +62,7 @@ A proof covers the calls that don't panic, and trusts the claims of Stet's own l
 
 ## What's checked as it runs
 - A name is one line and isn't blank, and numbers and times are in range, whether they're typed or loaded.
-- board.json's terminals and crews are entered again at each start, so a file that has a crew twice, or in a stay that was already paid, is refused. Its unsent lines and its count of lines are taken as they are, apart from catching up with payroll.csv.
+- board.json's terminals and crews are entered again at each start, so a file that has a crew twice, or in a stay that was already paid, is refused. So is one with an unsent line whose number is above its count of lines, or is there twice. The rest of an unsent line is taken as it is.
 
 ## What's only tested
 - What the screen shows, the keys, and that they give the rules the right terminal, time and threshold. Generated shifts compare the board's rows and payroll.csv with a plain model (src/model.tests).

@@ -65,10 +65,7 @@ pub type Board {
   }
 
   // Each unsent line has a number of its own, which the next call won't get.
-  claim every line in @unsent { line.number <= @line_count }
-  claim every later in 0..@unsent.size {
-    every earlier in 0..later { @unsent[earlier].number != @unsent[later].number }
-  }
+  claim have_own_numbers(@unsent, @line_count)
 
   // No line number is given out twice, and no call is forgotten.
   claim every method {
@@ -87,6 +84,13 @@ pub type Board {
 
 spec fn overlaps_last_stay(last_called: Map<CrewNumber, Minute>, crew: Crew) -> Bool {
   last_called.get(crew.number) is some(called) and crew.arrived < called
+}
+
+spec fn have_own_numbers(lines: [PayLine], line_count: Size) -> Bool {
+  every at in 0..lines.size {
+    lines[at].number <= line_count
+      and every earlier in 0..at { lines[earlier].number != lines[at].number }
+  }
 }
 
 pub fn Board.new() -> Board { Board {} }

@@ -94,6 +94,9 @@ fn load(folder: Path) -> Board {
     fail OpenError.damaged(match e {
       json.Error(problem) => "{problem}"
       boards.Refusal(refusal) => "it has an entry that the board refuses ({refusal})"
+      boards.SharedNumber(shared) => {
+        "unsent line {shared.number} is above line_count, or is there twice"
+      }
     })
   }
 }

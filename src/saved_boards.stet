@@ -17,6 +17,9 @@ Saved is Json {
   omits_defaults = true
 }
 
+// An unsent line has a number that another has, or that a later call would get.
+pub type SharedNumber { pub number: Size }
+
 pub fn Board.to_json(self) -> Text {
   claim json.spells(result, @to_saved())
 
@@ -68,6 +71,7 @@ fn Board.from_saved(saved: Saved) -> Board {
   }
 
   Saved { terms, terminals, last_called, line_count, unsent, was_behind } = saved
+  check_numbers(unsent, line_count)
   var board = Board { terms, last_called, line_count, unsent, was_behind }
   for at, terminal in terminals {
     invariant has_same_pay(board, saved) and has_same_terminals(board, terminals[..at])
@@ -76,6 +80,22 @@ fn Board.from_saved(saved: Saved) -> Board {
   }
 
   board
+}
+
+fn check_numbers(unsent: [PayLine], line_count: Size) {
+  claim succeeds == have_own_numbers(unsent, line_count)
+
+  var seen = Set<Size>()
+  for at, line in unsent {
+    invariant have_own_numbers(unsent[..at], line_count)
+    invariant every number: Size {
+      seen.has(number) == any i in 0..at { unsent[i].number == number }
+    }
+
+    if line.number > line_count or not seen.add(line.number) {
+      fail SharedNumber { number: line.number }
+    }
+  }
 }
 
 fn Board.restore(edit self, terminal: SavedStation) {
