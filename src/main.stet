@@ -32,6 +32,11 @@ claim never uses files except [files.read, Office.open, Office.change, Office.ca
 claim never uses payroll.send except [Office.catch_up]
 claim never uses Board.mark_sent except [Office.catch_up]
 
+// Only a plain file is read, since a pipe or a device could hold up the board for ever.
+claim before io.read(path, _) {
+  any io.stat(checked) returned found { checked == path and found?.kind == :file }
+}
+
 // How long the program has to finish after a signal such as SIGTERM.
 const time_to_stop = 5s
 

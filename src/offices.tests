@@ -1,4 +1,5 @@
 import codec
+import file_details
 import system { FakeDisk }
 import ./boards { Refusal }
 import ./crews { Crew }
@@ -227,6 +228,18 @@ test "a payroll file that can't be read stops the start only if board.json is go
 
   io.remove("office/board.json")
   expect Office.open("office") fails OpenError.unknown_lines(_)
+}
+
+test "a pipe in place of either file counts as a file that can't be read" {
+  _ = office_with_crews()
+  file_details.make_pipe("office/payroll.csv", 0x1a4)
+  expect Office.open("office").unchecked is not none
+
+  io.remove("office/board.json")
+  expect Office.open("office") fails OpenError.unknown_lines(_)
+
+  file_details.make_pipe("office/board.json", 0x1a4)
+  expect Office.open("office") fails io.Error { reason: :not_file, .. }
 }
 
 test "with board.json gone, lines are numbered on from a file that was saved with semicolons" {
