@@ -27,6 +27,7 @@
 - A change that can't be saved isn't made, and the board says so. A damaged board.json stops the program from starting, and is left as it is. That includes one whose `line_count` is below an unsent line's number, or that has two unsent lines with one number.
 - At a start, a line in payroll.csv with a higher number than the board has given out counts as a call: numbering goes on after it, its crew is home unless it arrived later, and the clerk is told at every start until they next change the board. If the line's times can't be read, a waiting crew with its crew number and name, whatever the capitals, is home. If board.json is gone and payroll.csv is there but can't be read, the program doesn't start. If board.json is there, it starts with a warning.
 - payroll.csv is read with commas, semicolons or tabs, and any line ending. A file that isn't blank, but has neither the board's header nor a whole pay line, counts as one that can't be read. The board's own lines always have commas.
+- A named pipe or a device in place of payroll.csv or board.json counts as a file that can't be read or written.
 - A line that's sent again isn't added if payroll.csv has a row with all of its cells. If neither of that row's times can be read, the other seven cells are enough.
 - If the board's folder is moved or replaced while it's open, changes are refused until that folder is back. Start the board again to use the new one.
 - A new threshold applies to every later call, even of a crew that's already waiting. A new usual rest applies only to later arrivals.

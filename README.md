@@ -51,8 +51,9 @@ A proof covers the calls that don't panic, and trusts the claims of Stet's own l
 - An arrival, a call or the removal of an arrival changes no terminal. Adding or removing a terminal changes no other terminal, and no crew.
 - A call makes one pay line, with the next number, and the numbers never go back. No two unsent lines share a number, or have one that a later call will get. A crew's next stay can't begin before that call, so two lines from one board never pay it for the same minute.
 
-**Saving** (src/saved_boards.stet and src/offices.stet). These stop at the call that reads or writes a file.
+**Saving** (src/saved_boards.stet, src/offices.stet and src/main.stet). These stop at the call that reads or writes a file.
 - A board that loads from what was saved has the same terminals, crews, terms, past calls and unsent lines. That it does load is only tested.
+- A file is read at a start only after it has been found to be a plain file, and not a pipe. A swap between the two steps isn't covered.
 - A change succeeds only after the board has been saved durably. One that fails leaves the running board's terminals, crews, terms and past calls as they were.
 - A board that has opened numbers on past every line that it read back from payroll.csv, remembers those lines' calls, and is marked as having been behind. For a line whose times couldn't be read, no crew with its crew number and name is waiting. If it read no such lines, it's the board that was loaded. Telling lines from notes, reading them, and showing the warning, are only tested.
 

@@ -8,6 +8,7 @@ import json
 import ./boards { Board }
 import ./locked_folders { LockedFolder }
 import ./payroll { SentLine }
+import ./plain_files
 
 pub type Office {
   folder: LockedFolder,
@@ -86,7 +87,7 @@ spec fn knows_of(board: Board, lines: [SentLine]) -> Bool {
 }
 
 fn load(folder: Path) -> Board {
-  bytes = io.read("{folder}/board.json") catch io.Error { reason: :missing, .. } {
+  bytes = plain_files.read("{folder}/board.json") catch io.Error { reason: :missing, .. } {
     return Board.new()
   }
 

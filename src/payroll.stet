@@ -6,6 +6,7 @@ import zone
 import ./boards { PayLine }
 import ./crews { CrewNumber }
 import ./minutes { Minute }
+import ./plain_files
 
 const header = "line,crew,name,terminal,arrived,called,held_minutes,threshold_minutes,pay_minutes\n"
 
@@ -139,7 +140,7 @@ Unrecognized is Shown {
 
 // Returns the lines with numbers above `known`. A missing file has none.
 pub fn read_after(path: Path, known: Size) -> List<SentLine> {
-  contents = io.read(path) catch io.Error { reason: :missing, .. } { return [] }
+  contents = plain_files.read(path) catch io.Error { reason: :missing, .. } { return [] }
   if not is_recognized(contents) { fail Unrecognized {} }
   lines_after(contents, known)
 }
