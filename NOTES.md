@@ -1,12 +1,9 @@
 # Notes
 
 ## Open questions
-- **How long are rest and the threshold?** The spec gives neither. A new board uses 10 hours of rest and a 16-hour threshold, and the office can set its own.
-- **Is rest the same for every crew?** If it were, the earliest arrival would always be rested first. So each arrival has its own rest, which starts as the office's usual one.
-- **Is pay a sum of money?** The spec gives no rate, so pay is a number of minutes, and payroll prices it.
 - **Can a call be taken back?** Not here, since its pay line has gone to payroll. So its key is `>`, which a name typed in the wrong place can't press. The crew can be recorded again from the time of the call, and payroll has to settle the difference.
-- **What if board.json is lost, or an older copy is put back?** The board starts, since trains can't wait, and learns of the calls that it has missed from payroll.csv. It can't learn of lines that payroll has taken away, or that are in a file it can't read, and would use those numbers again. It warns of a file that it can't read, but not of one that was taken away, which is routine. README.md says what to do. Numbers that can't repeat, such as ones that include the time of the call, would close part of this, but change payroll's file.
-- **What if the clock was ahead when a crew was called?** Its pay is too high, and it can't arrive again until the time of that call comes. Only editing `last_called` in board.json frees it. The board could ask before it accepts a large jump in time.
+- **Does a row with reformatted times stand for a line that's sent again?** Here it does, if its other seven cells are that line's. Otherwise an older board.json that still holds the line would give its crew a second row. Asking for the times too would make the proof stricter, and allow that repeat.
+- **Is a payroll.csv that has only notes, and no header, a file with no lines?** Here it counts as one that can't be read, since it looks like a file whose columns were moved. So the clerk is told that calls may be missed, and with no board.json the program doesn't start.
 
 ## Rules that must always hold
 1. No crew is called before its rest is complete.
@@ -20,13 +17,14 @@
 
 ## Other rules
 - The board keeps time by the minute, and drops the seconds. Crews that arrive in the same minute are tied.
+- Each arrival has its own rest, which starts as the office's usual one. Pay is a number of minutes, and payroll prices it.
 - An arrival can't be in the future, or before that crew was last called home.
 - Times on the board are in the computer's time zone. A typed time that the clocks showed twice means the latest one that has passed, and one that they skipped is refused.
 - A crew is known by its number, so 007 and 7 are the same crew. Two crews may share a name. Two terminals may not, whatever its capitals.
 - A train that finds no rested crew calls nobody, and isn't remembered. The clerk marks it again when a crew is rested.
 - A change that can't be saved isn't made, and the board says so. A damaged board.json stops the program from starting, and is left as it is. That includes one whose `line_count` is below an unsent line's number, or that has two unsent lines with one number.
-- At a start, a line in payroll.csv with a higher number than the board has given out counts as a call: numbering goes on after it, its crew is home unless it arrived later, and the clerk is told at every start until they next change the board. If the line's times can't be read, a waiting crew with its crew number and name, whatever the capitals, is home. If board.json is gone and payroll.csv is there but can't be read, the program doesn't start. If board.json is there, it starts with a warning.
-- payroll.csv is read with commas, semicolons or tabs, and any line ending. A file that isn't blank, but has neither the board's header nor a whole pay line, counts as one that can't be read. The board's own lines always have commas.
+- At a start, a line in payroll.csv with a higher number than the board has given out counts as a call: numbering goes on after it, its crew is home unless it arrived later, and the clerk is told at every start until they next change the board. If the line's times can't be read, a waiting crew with its crew number and name, whatever the capitals, is home. If board.json is gone and payroll.csv is there but can't be read, the program doesn't start. If board.json is there, it starts with a warning. A payroll.csv that's missing gives no warning.
+- payroll.csv is read with commas, semicolons or tabs, and any line ending. A line break inside a quoted cell doesn't end its row. A file that isn't blank, but has neither the board's header nor a whole pay line, counts as one that can't be read. The board's own lines always have commas.
 - A named pipe or a device in place of payroll.csv or board.json counts as a file that can't be read or written.
 - A line that's sent again isn't added if payroll.csv has a row with all of its cells. If neither of that row's times can be read, the other seven cells are enough.
 - If the board's folder is moved or replaced while it's open, changes are refused until that folder is back. Start the board again to use the new one.

@@ -6,7 +6,7 @@ A full-screen board of the crews that are held at away terminals. It sends them 
     tmp/main office
     tmp/main office --rest 10:00 --threshold 16:00
 
-`office` is a folder, which is made if it's missing. It keeps the board and the two options from one run to the next. `--rest` is the usual rest for a new arrival, and `--threshold` is how long a crew is held before its pay starts. Only one board can be open on a folder.
+`office` is a folder, which is made if it's missing. It keeps the board and the two options from one run to the next. `--rest` is the usual rest for a new arrival, and `--threshold` is how long a crew is held before its pay starts. A new board has 10:00 and 16:00. Only one board can be open on a folder.
 
     Crew                          Number Arrived          Rest left  Held Pay (min)
     Elko (2 waiting)
@@ -37,7 +37,7 @@ A row counts as a line only if its first two cells are whole numbers. Any other 
 
 Line numbers end at 72057594037927936 (2^56), and a row with a higher one is ignored. If no number is left, a call is refused and nothing changes. To undo a jump in the numbers before a call has used one, quit, mend the row, and set `line_count` in board.json to the number of the last real line.
 
-If board.json is lost, or an older copy is put back, the board catches up with payroll.csv as it starts. It numbers on from the highest line there, and doesn't pay those stays again. It knows only what it can read in that file, so if payroll has moved lines away since the copy was made, put them back first. Then check who is waiting, since later arrivals are gone, and a lost board takes `--rest` and `--threshold` with it.
+If board.json is lost, or an older copy is put back, the board catches up with payroll.csv as it starts. It numbers on from the highest line there, and doesn't pay those stays again. It knows only what it can read in that file, so if payroll has moved lines away since the copy was made, put them back first, or their numbers will be used again. Then check who is waiting, since later arrivals are gone, and a lost board takes `--rest` and `--threshold` with it.
 
 If a line that the board missed has times that can't be read, as when a spreadsheet has reformatted them, a waiting crew with that line's crew number and name counts as home. The limit is that the board can't tell when that call was. So it takes the crew off even if it's waiting for a later stay, and it won't refuse a new arrival in the time that was paid. If the name was changed too, other than in its capitals, the crew stays on the board and can be paid again. Compare the board with those lines by hand.
 
@@ -71,4 +71,4 @@ A proof covers the calls that don't panic, and trusts the claims of Stet's own l
 - The search, the options, the clock, the time zone and typed times.
 - What ends up on the disk. That includes that a kill, a power cut or a full disk loses nothing that the screen confirmed and repeats no line, and that two clerks can't call the same crew, even if the folder is replaced.
 
-Rest and pay go by the computer's clock, so setting it changes them.
+Rest and pay go by the computer's clock, so setting it changes them. A call that was made while the clock was ahead stands, and its crew can't arrive again until the time of that call, since that time was paid for.
