@@ -53,9 +53,9 @@ A proof covers the calls that don't panic, and trusts the claims of Stet's own l
 
 **Saving** (src/saved_boards.stet, src/offices.stet and src/main.stet). These stop at the call that reads or writes a file.
 - A board that loads from what was saved has the same terminals, crews, terms, past calls and unsent lines. That it does load is only tested.
-- A file is read at a start only after it has been found to be a plain file, and not a pipe. A swap between the two steps isn't covered.
+- The call that reads a file at a start (`io.read`) is made only once that file has been found to be a plain one, and not a pipe. A swap between the two steps isn't covered. That writing doesn't wait for a pipe is only tested.
 - A change succeeds only after the board has been saved durably. One that fails leaves the running board's terminals, crews, terms and past calls as they were.
-- A board that has opened numbers on past every line that it read back from payroll.csv, remembers those lines' calls, and is marked as having been behind. For a line whose times couldn't be read, no crew with its crew number and name is waiting. If it read no such lines, it's the board that was loaded. Telling lines from notes, reading them, and showing the warning, are only tested.
+- A board that has opened numbers on past every line that it read back from payroll.csv, and is marked as having been behind. It remembers the call of each line whose times were read, and has no crew waiting with the crew number and name of a line whose times weren't. If it found no line that it had missed, it's the board that was loaded. Telling lines from notes, reading them, comparing names and showing the warning are only tested.
 
 **Payroll** (src/payroll.stet and src/offices.stet).
 - The board lets go of its pay lines only after a send of all of them has succeeded. If a try leaves any unsent, the office records a warning.
