@@ -1,32 +1,35 @@
 # Notes
 
 ## Open questions
-- **Can a call be taken back?** Not here, since its pay line has gone to payroll. So its key is `>`, which a name typed in the wrong place can't press. The crew can be recorded again from the time of the call, and payroll has to settle the difference.
-- **Does a row with reformatted times stand for a line that's sent again?** Here it does, if its other seven cells are that line's. Otherwise an older board.json that still holds the line would give its crew a second row. Asking for the times too would make the proof stricter, and allow that repeat.
-- **Is a payroll.csv that has only notes, and no header, a file with no lines?** Here it counts as one that can't be read, since it looks like a file whose columns were moved. So the clerk is told that calls may be missed, and with no board.json the program doesn't start.
+- **Should a negative line whose note was wiped still cancel its call?** Here it doesn't, since only the note says which line it cancels. A board that missed it counts it as a call, so its crew stays home and can't be paid twice, but payroll has to put the note back before the start.
 
 ## Rules that must always hold
 1. No crew is called before its rest is complete.
 2. Nobody jumps the queue: the crew called is the earliest-arrived rested crew at that terminal, and a tie goes to the lower crew number.
 3. A crew's pay is the whole minutes since it arrived, less the threshold, and is never negative.
-4. A crew is at exactly one terminal or is home. Once it's called, no terminal lists it, and nobody else has moved.
-5. Every crew that's called gets one pay line, with a number of its own, and nobody is paid twice for the same time.
+4. A crew is at exactly one terminal or is home. Once it's called, no terminal lists it unless the call is taken back, and nobody else has moved.
+5. Every call gets one pay line, and every call that's taken back gets one cancelling line, each with a number of its own. No line is changed or removed.
 6. What the board has said it recorded is still there after a crash or a power cut.
-7. No name typed on the board, in letters, spaces, hyphens and apostrophes, with or without Enter, removes or calls a waiting crew.
+7. No name typed on the board or in the list of calls, in letters, spaces, hyphens and apostrophes, with or without Enter, removes or calls a waiting crew, or takes a call back.
 8. A row of payroll.csv that isn't a line changes nothing on the board, and causes no warning of a lost board.
+9. Taking a call back leaves every waiting crew's place, rest and pay as if that call hadn't been made, and its two lines add up to nothing.
+10. No call is cancelled twice, and the lines that stand never pay a crew twice for the same minute. Only a cancelling line is ever negative.
 
 ## Other rules
 - The board keeps time by the minute, and drops the seconds. Crews that arrive in the same minute are tied.
 - Each arrival has its own rest, which starts as the office's usual one. Pay is a number of minutes, and payroll prices it.
-- An arrival can't be in the future, or before that crew was last called home.
+- An arrival can't be in the future, or before that crew's last call that stands.
 - Times on the board are in the computer's time zone. A typed time that the clocks showed twice means the latest one that has passed, and one that they skipped is refused.
 - A crew is known by its number, so 007 and 7 are the same crew. Two crews may share a name. Two terminals may not, whatever its capitals.
 - A train that finds no rested crew calls nobody, and isn't remembered. The clerk marks it again when a crew is rested.
-- A change that can't be saved isn't made, and the board says so. A damaged board.json stops the program from starting, and is left as it is. That includes one whose `line_count` is below an unsent line's number, or that has two unsent lines with one number.
-- At a start, a line in payroll.csv with a higher number than the board has given out counts as a call: numbering goes on after it, its crew is home unless it arrived later, and the clerk is told at every start until they next change the board. If the line's times can't be read, a waiting crew with its crew number and name, whatever the capitals, is home. If board.json is gone and payroll.csv is there but can't be read, the program doesn't start. If board.json is there, it starts with a warning. A payroll.csv that's missing gives no warning.
+- A change that can't be saved isn't made, and the board says so. A damaged board.json stops the program from starting, and is left as it is. That includes one whose `line_count` is below the number of an unsent line or a listed call, that has two unsent lines with one number, or whose listed calls pay a crew twice for the same time.
+- At a start, a line in payroll.csv with a higher number than the board has given out counts as a call, unless it cancels one or is cancelled: numbering goes on after it, its crew is home unless it arrived later, and the clerk is told at every start until they next change the board. If the line's times can't be read, a waiting crew with its crew number and name, whatever the capitals, is home. If board.json is gone and payroll.csv is there but can't be read, the program doesn't start. If board.json is there, it starts with a warning. A payroll.csv that's missing gives no warning.
+- A line cancels a call if its tenth cell is `cancels` and that call's number, it has that call's crew number, and its held minutes aren't above 0.
+- If a start finds that several of one crew's listed calls were cancelled, the crew goes back to the stay of the one that was cancelled last.
+- A missed line is a later call of the crew with its number, even if its name differs or the rest of it can't be read. Missed calls aren't listed, but they count towards the last 500.
 - payroll.csv is read with commas, semicolons or tabs, and any line ending. A line break inside a quoted cell doesn't end its row. A file that isn't blank, but has neither the board's header nor a whole pay line, counts as one that can't be read. The board's own lines always have commas.
 - A named pipe or a device in place of payroll.csv or board.json counts as a file that can't be read or written.
-- A line that's sent again isn't added if payroll.csv has a row with all of its cells. If neither of that row's times can be read, the other seven cells are enough.
+- A line that's sent again isn't added if payroll.csv has a row with its first nine cells. If neither of that row's times can be read, the other seven cells are enough. The row mustn't cancel a line that this one doesn't. It needs the note only for a cancelling line with 0 minutes held, which would otherwise look like a call.
 - If the board's folder is moved or replaced while it's open, changes are refused until that folder is back. Start the board again to use the new one.
 - A new threshold applies to every later call, even of a crew that's already waiting. A new usual rest applies only to later arrivals.
 - A crew that's called before the threshold still gets a pay line, for 0 minutes.
@@ -34,3 +37,6 @@
 - An arrival that's removed as a mistake makes no pay line, and its crew counts as home. A terminal can be removed only when it's empty.
 - A name that its column would cut to fewer than 12 characters gets a row of its own, above its figures. Below 72 columns, the search puts each match's terminal above it. A heading's name is cut to leave room for its count.
 - Search ignores capitals and accents, and matches the typed letters in order, even with others between them.
+- A call is later than another if its line came after, whatever the clock said.
+- Taking a call back is refused at `!`, with the first reason that applies in README.md's order. Esc at the question goes back to the list, as it was.
+- Where the list of calls is too narrow for all of its columns, the terminal and the time go on a second row, and then the line number too.
