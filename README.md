@@ -28,8 +28,8 @@ A full-screen board of the crews that are held at away terminals. It sends them 
 ## For payroll
 Each call adds a line to `office/payroll.csv`, with its times in UTC:
 
-    line,crew,name,terminal,arrived,called,held_minutes,threshold_minutes,pay_minutes
-    1,1042,José Martín,Elko,2027-01-06T09:10:00Z,2027-01-07T08:26:00Z,1396,960,436
+    line,crew,name,terminal,arrived,called,held_minutes,threshold_minutes,pay_minutes,note
+    1,1042,José Martín,Elko,2027-01-06T09:10:00Z,2027-01-07T08:26:00Z,1396,960,436,
 
 Payroll can move the file away, and the next call starts a new one. If it's moved just as a line is being sent, all of its lines can be in the new file too. If it's moved between a crash and the next start, the last lines can. A line has the same `line` number in each, so pay each number once. Move the file before editing it, since saving an open copy wipes out the lines that were added meanwhile.
 

@@ -62,7 +62,7 @@ test "times are typed and shown in the computer's time zone, and paid in UTC" {
   expect main() == 0
   expect Stdout.out.contains("02:00") and not Stdout.out.contains("16:15")
   expect io.read_text("office/payroll.csv")
-    .ends_with("\n1,7,Ada,Elko,2027-02-28T16:15:00Z,2027-03-01T09:00:00Z,1005,960,45\n")
+    .ends_with("\n1,7,Ada,Elko,2027-02-28T16:15:00Z,2027-03-01T09:00:00Z,1005,960,45,\n")
 }
 
 test "an unknown time zone isn't taken for UTC" {

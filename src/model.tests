@@ -60,7 +60,7 @@ fn Model.train(edit self, place: Place) {
   @calls.push((stay.number, @now))
   times = [stay.arrived, @now].map(minute => "2027-01-07T{hours(minute, 2)}:00Z").join(",")
   lengths = "{@now - stay.arrived},{@threshold},{@pay(stay)}"
-  @pay_lines.push("{@calls.size},{stay.number},Crew,{place.name},{times},{lengths}")
+  @pay_lines.push("{@calls.size},{stay.number},Crew,{place.name},{times},{lengths},")
 }
 
 fn Model.rows(self) -> List<Text> {

@@ -8,14 +8,15 @@ import ./crews { CrewNumber }
 import ./minutes { Minute }
 import ./plain_files
 
-const header = "line,crew,name,terminal,arrived,called,held_minutes,threshold_minutes,pay_minutes\n"
+const header =
+  "line,crew,name,terminal,arrived,called,held_minutes,threshold_minutes,pay_minutes,note\n"
 
 // In UTC, so that a line's text is the same whenever and wherever it's written.
 fn timestamp(minute: Minute) -> Text {
   zone.format("%Y-%m-%dT%H:%M:%SZ", minutes.moment_of(minute))
 }
 
-fn cells_of(line: PayLine) -> [Text; 9] {
+fn cells_of(line: PayLine) -> [Text; 10] {
   [
     "{line.number}",
     "{line.crew.number}",
@@ -26,6 +27,7 @@ fn cells_of(line: PayLine) -> [Text; 9] {
     "{line.crew.held(line.called)}",
     "{line.threshold}",
     "{line.pay}",
+    "",
   ]
 }
 
@@ -75,13 +77,13 @@ fn rows_for(contents: [u8], lines: [PayLine]) -> List<List<Text>> {
 }
 
 // Payroll may have saved a row with other quotes or separators, added cells to its end, or
-// reformatted both of its times.
+// reformatted both of its times. A row from before there were notes has only nine cells.
 fn is_among(rows: [List<Text>], line: PayLine) -> Bool {
   claim result == any row in rows { stands_for(row, line) }
 
   cells = cells_of(line)
   rows.any(row => {
-    if row.size < cells.size { return false }
+    if row.size < 9 { return false }
     times = (minute_in(row[4]), minute_in(row[5]))
     [0, 1, 2, 3, 6, 7, 8].all(at => csv.unescape_formula(row[at]) == cells[at])
       and (times is (none, none) or times == (some(line.crew.arrived), some(line.called)))

@@ -6,10 +6,24 @@ fn line_for(number: Size, name: Name) -> PayLine {
   PayLine { number, crew, station: "Elko", called: crew.arrived + 1005, threshold: 960, pay: 45 }
 }
 
-const ada_row = "1,7,Ada,Elko,2027-01-07T08:00:00Z,2027-01-08T00:45:00Z,1005,960,45\n"
+const ada_row = "1,7,Ada,Elko,2027-01-07T08:00:00Z,2027-01-08T00:45:00Z,1005,960,45,\n"
+
+// As they were written before lines had a note.
+const old_header =
+  "line,crew,name,terminal,arrived,called,held_minutes,threshold_minutes,pay_minutes\n"
+
+const old_ada_row = "1,7,Ada,Elko,2027-01-07T08:00:00Z,2027-01-08T00:45:00Z,1005,960,45\n"
 
 test "a new file begins with the header" {
   expect with_lines([], [line_for(1, "Ada")]) == "{header}{ada_row}"
+  expect header == old_header.replace("\n", ",note\n")
+}
+
+test "an old file keeps its header, and its lines of nine cells still count" {
+  file = "{old_header}{old_ada_row}"
+  second = line_for(2, "Bo")
+  expect with_lines(file, [line_for(1, "Ada"), second]) == "{file}{row_of(second)}"
+  expect lines_after(file, 0) == lines_after("{header}{ada_row}", 0)
 }
 
 test "a line that's there already isn't repeated" {
@@ -37,7 +51,7 @@ test "a spreadsheet won't run a name" { expect row_of(line_for(1, "=1+1")).conta
 
 test "no name disturbs the other cells" (name: Name) {
   [cells] = csv.rows(row_of(line_for(1, name)), ',') else panic("a line is one row")
-  expect cells.size == 9 and csv.unescape_formula(cells[2]) == name and cells[8] == "45"
+  expect cells.size == 10 and csv.unescape_formula(cells[2]) == name and cells[8..] == ["45", ""]
 }
 
 test "each cell has its own value, however large" (line: PayLine) {
@@ -123,6 +137,6 @@ test "a line isn't left out for a row that differs in one cell" (form: TimeForm)
 }
 
 test "a line that was cut short is sent again, whole" {
-  cut = ada_row.first_bytes(each(1..ada_row.size - 1))
+  cut = ada_row.first_bytes(each(1..old_ada_row.size - 1))
   expect with_lines("{header}{cut}", [line_for(1, "Ada")]) == "{header}{cut}\n{ada_row}"
 }

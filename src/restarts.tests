@@ -112,7 +112,7 @@ test "a line reaches payroll though another crew's line has its number" {
   io.save(payroll_file, file)
   _ = desk.press(">")
   expect io.read_text(payroll_file)
-    == "{file}1,1,Pat Huxley,Elko,2027-01-06T07:01:00Z,2027-01-07T08:00:00Z,1499,960,539\n"
+    == "{file}1,1,Pat Huxley,Elko,2027-01-06T07:01:00Z,2027-01-07T08:00:00Z,1499,960,539,\n"
 }
 
 test "payroll's notes aren't taken for lines, and are kept" {

@@ -18,7 +18,7 @@ fn start_board() -> HostProcess { start_command("office", has_terminal: true) }
 // Returns the pay on each line of the payroll file.
 fn paid_minutes() -> List<Int> {
   text = read_file("office/payroll.csv") else return []
-  text.lines()[1..].map(row => row.cut_last(',').1?.to_int() else panic("a row ends with its pay"))
+  text.lines()[1..].map(row => row.split(',').get(8)?.to_int() else panic("a row has its pay"))
 }
 
 test "the board keeps time with no key pressed" with scenarios {

@@ -47,7 +47,7 @@ test "the board, the search and payroll agree on pay, even once the threshold ha
   expect screen.contains("Pay starts after {title}") and screen.contains(" rested 17:00 {pay}\n")
   expect desk.press("/").contains("Elko > Ada 7 rested 17:00 {pay} ")
   expect desk.press("{escape}>").contains("Pay: {pay.with_commas()} minute")
-  expect io.read_text("office/payroll.csv").ends_with(",1020,{threshold},{pay}\n")
+  expect io.read_text("office/payroll.csv").ends_with(",1020,{threshold},{pay},\n")
 }
 
 test "a new usual rest applies only to later arrivals" {
