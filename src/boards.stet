@@ -6,22 +6,13 @@ import idmap { Groups, Id, NamedIdMap }
 import json { Json }
 import unicode
 import ./crews { Crew, CrewNumber, Name }
+import ./histories { History, MissedCall, PastCall, PayLine }
 import ./minutes { Minute, Minutes }
 
 pub data Station { name: Name }
 
 // `usual_rest` is only what's offered for a new arrival, since each crew has its own.
 pub data Terms { usual_rest: Minutes = 10 * 60, threshold: Minutes = 16 * 60 }
-
-// What a crew is owed for one stay. Lines are numbered from 1, in the order of the calls.
-pub data PayLine {
-  number: Size,
-  crew: Crew,
-  station: Name,
-  called: Minute,
-  threshold: Minutes,
-  pay: Minutes,
-}
 
 pub type Refusal =
   | terminal_exists
@@ -37,7 +28,7 @@ pub type Board {
   pub readonly crews: NamedIdMap<CrewNumber, Crew> = NamedIdMap.new(),
   pub readonly waiting: Groups<Station, Crew> = Groups.new(),
   pub terms: Terms = Terms {},
-  pub readonly last_called: Map<CrewNumber, Minute> = Map(),
+  pub readonly history: History = History.new(),
   pub readonly line_count: Size = 0,
   // The pay lines that may not have reached payroll yet.
   pub readonly unsent: List<PayLine> = [],
@@ -61,18 +52,19 @@ pub type Board {
 
   // A stay begins after the crew's last one ended, so no minute is paid twice.
   claim every id: Id<Crew> {
-    if @crews.get(id) is some(crew) { not overlaps_last_stay(@last_called, crew) }
+    if @crews.get(id) is some(crew) { not @history.bars(crew.number, crew.arrived) }
   }
 
   // Each unsent line has a number of its own, which the next call won't get.
   claim have_own_numbers(@unsent, @line_count)
 
+  // Nor will it get the number of a call that's listed.
+  claim lists_none_above(@history, @line_count)
+
   // No line number is given out twice, and no call is forgotten.
   claim every method {
-    @line_count >= old @line_count and every number: CrewNumber {
-      if (old @last_called).get(number) is some(called) {
-        remembers_call(@last_called, number, called)
-      }
+    @line_count >= old @line_count and every number: CrewNumber, arrived: Minute {
+      if (old @history).bars(number, arrived) { @history.bars(number, arrived) }
     }
   }
 
@@ -82,8 +74,10 @@ pub type Board {
   }
   claim every method except [mark_sent] { @unsent.starts_with(old @unsent) }
 
-spec fn overlaps_last_stay(last_called: Map<CrewNumber, Minute>, crew: Crew) -> Bool {
-  last_called.get(crew.number) is some(called) and crew.arrived < called
+spec fn lists_none_above(history: History, line_count: Size) -> Bool {
+  every at in 0..history.recent.size {
+    if history.recent[at].source is :made(line) { line.number <= line_count }
+  }
 }
 
 spec fn have_own_numbers(lines: [PayLine], line_count: Size) -> Bool {
@@ -150,7 +144,7 @@ pub fn Board.arrive(edit self, station: Id<Station>, crew: Crew, now: Minute) ->
   claim succeeds
     == ((old self).station_of(crew.number) is none
       and crew.arrived <= now
-      and not overlaps_last_stay(@last_called, crew))
+      and not @history.bars(crew.number, crew.arrived))
   claim keeps_pay(old self, self)
   claim if fails { identical(self, old self) }
   claim if succeeds {
@@ -163,9 +157,7 @@ pub fn Board.arrive(edit self, station: Id<Station>, crew: Crew, now: Minute) ->
 
   if @station_of(crew.number) is some(other) { fail Refusal.already_away(other) }
   if crew.arrived > now { fail Refusal.arrives_in_future }
-  if @last_called.get(crew.number) is some(called) and crew.arrived < called {
-    fail Refusal.before_last_call(called)
-  }
+  if @history.barring_call(crew) is some(called) { fail Refusal.before_last_call(called) }
 
   id = @crews.add(crew.number, crew) else panic("a crew that's at no terminal isn't on the board")
   @waiting.put(station, id)
@@ -232,11 +224,12 @@ pub fn Board.call(edit self, station: Id<Station>, now: Minute) -> PayLine? {
 
   // It pays for no time that an earlier line paid for, and no later line can pay for its time.
   claim if succeeds and result is some(line) {
-    not overlaps_last_stay(old @last_called, line.crew)
+    not (old @history).bars(line.crew.number, line.crew.arrived)
       and line.crew.arrived <= now
-      and @last_called.get(line.crew.number) == now
-      and every other: CrewNumber {
-        other == line.crew.number or @last_called.get(other) == (old @last_called).get(other)
+      and every number: CrewNumber, arrived: Minute {
+        @history.bars(number, arrived)
+          == ((old @history).bars(number, arrived)
+            or (number == line.crew.number and arrived < now))
       }
   }
 
@@ -244,7 +237,6 @@ pub fn Board.call(edit self, station: Id<Station>, now: Minute) -> PayLine? {
   number = Size.of(@line_count + 1) else fail Refusal.no_line_number
   _ = @waiting.remove_member(id)
   crew = @crews.remove(id) else panic("a terminal lists only crews that are on the board")
-  @last_called[crew.number] = now
   @line_count = number
 
   line = PayLine {
@@ -256,6 +248,7 @@ pub fn Board.call(edit self, station: Id<Station>, now: Minute) -> PayLine? {
     pay: crew.pay(now, @terms.threshold),
   }
 
+  @history.add(PastCall { source: :made(line) })
   @unsent.push(line)
   line
 }
@@ -275,10 +268,10 @@ pub fn Board.skip_past_line(edit self, number: Size) {
 }
 
 // Takes in a call that payroll has a line for, but that this board doesn't remember.
-pub fn Board.note_past_call(edit self, number: CrewNumber, called: Minute) {
+pub fn Board.note_past_call(edit self, line: Size, number: CrewNumber, called: Minute) {
   claim @terms == old @terms and @line_count == old @line_count and @unsent == old @unsent
   claim @was_behind == old @was_behind
-  claim remembers_call(@last_called, number, called)
+  claim remembers_call(@history, number, called)
 
   // Only the stay that the call ended leaves the board.
   claim every id: Id<Crew> {
@@ -291,13 +284,18 @@ pub fn Board.note_past_call(edit self, number: CrewNumber, called: Minute) {
   }
 
   if @crews.find(number) is some(id) and @crews.at(id).arrived <= called { @strike(id) }
-  @last_called[number] = max(called, @last_called.get(number) else called)
+  @history.add(PastCall { source: :missed(MissedCall { number: line, crew: number, called }) })
 }
 
 // The same, when the time of the call isn't known. Nothing then says which stay it ended, so the
 // name has to match too.
-pub fn Board.note_undated_call(edit self, number: CrewNumber, name: Str) {
-  claim keeps_pay(old self, self) and not has_crew(self, number, name)
+pub fn Board.note_undated_call(edit self, line: Size, number: CrewNumber, name: Str) {
+  claim @terms == old @terms and @line_count == old @line_count and @unsent == old @unsent
+  claim @was_behind == old @was_behind and not has_crew(self, number, name)
+  claim every other: CrewNumber, arrived: Minute {
+    @history.bars(other, arrived) == (old @history).bars(other, arrived)
+  }
+
   claim every id: Id<Crew> {
     if (old @crews).get(id) is some(crew) and crew.number == number and crew.has_name(name) {
       not @crews.has(id)
@@ -308,6 +306,9 @@ pub fn Board.note_undated_call(edit self, number: CrewNumber, name: Str) {
   }
 
   if @crews.find(number) is some(id) and @crews.at(id).has_name(name) { @strike(id) }
+  @history.add(PastCall {
+    source: :missed(MissedCall { number: line, crew: number, called: none }),
+  })
 }
 
 pub spec fn has_crew(board: Board, number: CrewNumber, name: Str) -> Bool {
@@ -316,12 +317,10 @@ pub spec fn has_crew(board: Board, number: CrewNumber, name: Str) -> Bool {
   }
 }
 
-pub spec fn remembers_call(
-  last_called: Map<CrewNumber, Minute>,
-  number: CrewNumber,
-  called: Minute,
-) -> Bool {
-  last_called.get(number) is some(latest) and latest >= called
+pub spec fn remembers_call(history: History, number: CrewNumber, called: Minute) -> Bool {
+  every arrived: Minute {
+    if arrived < called { history.bars(number, arrived) }
+  }
 }
 
 // The claims' own wording of the spec, which doesn't use the code's rest or turn.
@@ -345,7 +344,7 @@ spec fn goes_before(crew: Crew, other: Crew) -> Bool {
 
 spec fn keeps_pay(before: Board, after: Board) -> Bool {
   after.terms == before.terms
-    and after.last_called == before.last_called
+    and after.history == before.history
     and after.line_count == before.line_count
     and after.unsent == before.unsent
     and after.was_behind == before.was_behind

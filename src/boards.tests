@@ -186,3 +186,44 @@ test "a file that has one crew at two terminals is refused" {
   edited = board.to_json().replace(`"number":8`, `"number":7`)
   expect Board.from_json(edited) fails Refusal.already_away(_)
 }
+
+// Crew `number` arrives at minute 100, and is called at minute 800.
+fn Board.serve(edit self, station: Id<Station>, number: CrewNumber) {
+  _ = @arrive(station, crew(number, 100), 100)
+  _ = @call(station, 800)
+}
+
+test "a board keeps its last 500 calls, and the older ones still bar an arrival" {
+  var board = Board.new()
+  elko = board.add_station("Elko")
+  for number in 1..=502 { board.serve(elko, number) }
+
+  var loaded = Board.from_json(board.to_json())
+  expect loaded.history == board.history
+  expect loaded.history.recent.map(call => Int(call.crew())) == List.filled_by(500, at => at + 3)
+  for number in [1, 2, 3, 502] {
+    expect loaded.arrive(
+      loaded.stations.by_id.id_at(0),
+      crew(number, 799),
+      800,
+    ) fails :before_last_call(800)
+  }
+}
+
+test "a file whose calls overlap, go above its count of lines or are too many is refused" {
+  var board = Board.new()
+  board.serve(board.add_station("Elko"), 7)
+  board.mark_sent()
+
+  var saved = board.to_saved()
+  match each(0..4) {
+    0 => saved.calls.push(saved.calls[0])
+    1 => saved.last_called[7] = 101
+    2 => saved.line_count = 0
+    else => for _ in 0..500 {
+      saved.calls.push(PastCall { source: :missed(MissedCall { number: 1, crew: 8, called: 0 }) })
+    }
+  }
+
+  expect Board.from_json(json.encode(saved)) fails ImpossibleCalls {}
+}

@@ -66,8 +66,8 @@ pub fn Office.open(path: Path) -> Office {
 
     board.skip_past_line(line.number)
     match line.call {
-      some(:dated(crew, called)) => board.note_past_call(crew, called)
-      some(:undated(crew, name)) => board.note_undated_call(crew, name)
+      some(:dated(crew, called)) => board.note_past_call(line.number, crew, called)
+      some(:undated(crew, name)) => board.note_undated_call(line.number, crew, name)
       none => {}
     }
   }
@@ -79,7 +79,7 @@ pub fn Office.open(path: Path) -> Office {
 spec fn knows_of(board: Board, lines: [SentLine]) -> Bool {
   every line in lines {
     line.number <= board.line_count and match line.call {
-      some(:dated(crew, called)) => boards.remembers_call(board.last_called, crew, called)
+      some(:dated(crew, called)) => boards.remembers_call(board.history, crew, called)
       some(:undated(crew, name)) => not boards.has_crew(board, crew, name)
       none => true
     }
@@ -98,6 +98,7 @@ fn load(folder: Path) -> Board {
       boards.SharedNumber(shared) => {
         "unsent line {shared.number} is above line_count, or is there twice"
       }
+      boards.ImpossibleCalls(_) => "its calls are too many, overlap, or go above line_count"
     })
   }
 }
@@ -139,7 +140,7 @@ spec fn is_same_but_unsent(board: Board, other: Board) -> Bool {
   identical(board.stations, other.stations)
     and identical(board.crews, other.crews)
     and identical(board.waiting, other.waiting)
-    and identical(board.last_called, other.last_called)
+    and identical(board.history, other.history)
     and board.terms == other.terms
     and board.line_count == other.line_count
     and board.was_behind == other.was_behind

@@ -268,7 +268,9 @@ test "a lost board learns of every call, however a spreadsheet has saved the fil
   io.save("office/payroll.csv", resave.apply(lose_the_board()))
   next = Office.open("office")
   expect next.board.line_count == 2 and next.board.was_behind
-  expect next.board.last_called == Map.of_pairs([(1, 1000), (2, 1000)])
+  expect next.board.history.older.is_empty()
+  expect next.board.history.recent.map(call => (call.crew(), call.called()))
+    == [(1, some(1000)), (2, some(1000))]
 }
 
 test "a lost board doesn't take a file that it can't make out for one with no lines" (

@@ -3,8 +3,8 @@ import csv
 import io
 import time
 import zone
-import ./boards { PayLine }
 import ./crews { CrewNumber }
+import ./histories { PayLine }
 import ./minutes { Minute }
 import ./plain_files
 

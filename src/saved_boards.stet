@@ -6,10 +6,12 @@ data SavedStation { name: Name, crews: List<Crew> }
 data Saved {
   terms: Terms,
   terminals: List<SavedStation>,
+  // This leaves out what's in `calls`.
   last_called: Map<CrewNumber, Minute>,
   line_count: Size,
   unsent: List<PayLine>,
   was_behind: Bool = false,
+  calls: List<PastCall> = [],
 }
 
 Saved is Json {
@@ -19,6 +21,10 @@ Saved is Json {
 
 // An unsent line has a number that another has, or that a later call would get.
 pub type SharedNumber { pub number: Size }
+
+// There are too many calls, or one has a number that a later line would get, or pays for time that
+// an earlier one did.
+pub type ImpossibleCalls {}
 
 pub fn Board.to_json(self) -> Text {
   claim json.spells(result, @to_saved())
@@ -43,10 +49,11 @@ fn Board.to_saved(self) -> Saved {
   Saved {
     terms: @terms,
     terminals,
-    last_called: @last_called,
+    last_called: @history.older,
     line_count: @line_count,
     unsent: @unsent,
     was_behind: @was_behind,
+    calls: @history.recent.into_list(),
   }
 }
 
@@ -70,9 +77,14 @@ fn Board.from_saved(saved: Saved) -> Board {
     has_same_pay(result, saved) and has_same_terminals(result, saved.terminals)
   }
 
-  Saved { terms, terminals, last_called, line_count, unsent, was_behind } = saved
+  Saved { terms, terminals, last_called, line_count, unsent, was_behind, calls } = saved
   check_numbers(unsent, line_count)
-  var board = Board { terms, last_called, line_count, unsent, was_behind }
+  history = History.of(last_called, calls) else fail ImpossibleCalls {}
+  if calls.any(call => call.source is :made(line) and line.number > line_count) {
+    fail ImpossibleCalls {}
+  }
+
+  var board = Board { terms, history, line_count, unsent, was_behind }
   for at, terminal in terminals {
     invariant has_same_pay(board, saved) and has_same_terminals(board, terminals[..at])
 
@@ -156,7 +168,8 @@ spec fn has_same_terminals(board: Board, terminals: [SavedStation]) -> Bool {
 
 spec fn has_same_pay(board: Board, saved: Saved) -> Bool {
   board.terms == saved.terms
-    and board.last_called == saved.last_called
+    and board.history.older == saved.last_called
+    and board.history.recent.into_list() == saved.calls
     and board.line_count == saved.line_count
     and board.unsent == saved.unsent
     and board.was_behind == saved.was_behind
