@@ -119,6 +119,10 @@ fn App.explain(self, refusal: Refusal) -> Text {
       "That crew can't arrive before its last call, at {time_text(called, @local)}."
     }
     :no_line_number => "No pay line number is left, so nobody was called. Check payroll.csv."
+    :already_taken_back => "That call was already taken back."
+    :called_again => "That crew has a later call that stands."
+    :terminal_gone(name) => "No terminal is named {name} any more. Add it first."
+    :no_number_to_cancel => "No pay line number is left, so the call stands. Check payroll.csv."
   }
 }
 

@@ -21,6 +21,10 @@ pub type Refusal =
   | arrives_in_future
   | before_last_call(Minute)
   | no_line_number
+  | already_taken_back
+  | called_again
+  | terminal_gone(Name)
+  | no_number_to_cancel
 
 // An away terminal is called a Station in the code, since Terminal is the computer's.
 pub type Board {
@@ -61,9 +65,10 @@ pub type Board {
   // Nor will it get the number of a call that's listed.
   claim lists_none_above(@history, @line_count)
 
-  // No line number is given out twice, and no call is forgotten.
-  claim every method {
-    @line_count >= old @line_count and every number: CrewNumber, arrived: Minute {
+  // No line number is given out twice, and no call is forgotten unless it's taken back.
+  claim every method { @line_count >= old @line_count }
+  claim every method except [take_back] {
+    every number: CrewNumber, arrived: Minute {
       if (old @history).bars(number, arrived) { @history.bars(number, arrived) }
     }
   }
@@ -159,6 +164,12 @@ pub fn Board.arrive(edit self, station: Id<Station>, crew: Crew, now: Minute) ->
   if crew.arrived > now { fail Refusal.arrives_in_future }
   if @history.barring_call(crew) is some(called) { fail Refusal.before_last_call(called) }
 
+  @enter(station, crew)
+}
+
+fn Board.enter(edit self, station: Id<Station>, crew: Crew) -> Id<Crew> {
+  proved require @stations.has(station) and not @history.bars(crew.number, crew.arrived)
+
   id = @crews.add(crew.number, crew) else panic("a crew that's at no terminal isn't on the board")
   @waiting.put(station, id)
   id
@@ -251,6 +262,31 @@ pub fn Board.call(edit self, station: Id<Station>, now: Minute) -> PayLine? {
   @history.add(PastCall { source: :made(line) })
   @unsent.push(line)
   line
+}
+
+// Takes back the call at this position in the history, and returns its crew, who is waiting again.
+pub fn Board.take_back(edit self, at: Size) -> Id<Crew> {
+  require at < @history.recent.size
+
+  line = copy @history.line_at(at)
+  if @history.recent[at].is_taken_back { fail Refusal.already_taken_back }
+  station = @station_to_return_to(at)
+  number = Size.of(@line_count + 1) else fail Refusal.no_number_to_cancel
+
+  @history.cancel(at)
+  @line_count = number
+  @unsent.push(PayLine { ..line, number, cancels: line.number })
+  @enter(station, line.crew)
+}
+
+// Fails if the crew of the call at this position can't wait there again.
+fn Board.station_to_return_to(self, at: Size) -> Id<Station> {
+  require at < @history.recent.size
+
+  line = @history.line_at(at)
+  if @station_of(line.crew.number) is some(other) { fail Refusal.already_away(other) }
+  if @history.is_called_again(at) { fail Refusal.called_again }
+  @stations.find(unicode.name_key(line.station)) else fail Refusal.terminal_gone(line.station)
 }
 
 pub fn Board.mark_sent(edit self) {

@@ -100,6 +100,7 @@ type Few = Int where 0 <= it <= 5
 type Step =
   | arrive(is_at_elko: Bool, number: Few, ago: Few, rest: Few)
   | call(is_at_elko: Bool)
+  | take_back(calls_ago: Few)
   | set_clock(by: Few)
 
 test "whatever happens, every stay is waiting or paid, and no time is paid twice" (
@@ -119,15 +120,22 @@ test "whatever happens, every stay is waiting or paid, and no time is paid twice
       :call(is_at_elko) => {
         _ = board.call(if is_at_elko { elko } else { ogden }, now)
       }
+      :take_back(calls_ago) => if Size.of(board.history.recent.size - 1 - calls_ago) is some(at) {
+        _ = board.take_back(at) catch _ { continue }
+      }
       :set_clock(by) => now += by - 1  // It sometimes goes back.
     }
   }
 
-  expect board.queue(elko).size + board.queue(ogden).size + board.unsent.size == arrivals
+  cancelled = board.unsent.filter_map(line => line.cancels)
+  standing = board.unsent.filter(line => line.cancels is none and not cancelled.has(line.number))
+  expect Set.of(cancelled).size == cancelled.size
+  expect board.queue(elko).size + board.queue(ogden).size + standing.size == arrivals
+  expect board.unsent.sum(line => line.pay_minutes()) == standing.sum(line => line.pay)
   expect Board.from_json(board.to_json()).to_json() == board.to_json()
-  for index, line in board.unsent {
-    expect line.number == index + 1
-    expect board.unsent[..index].all(earlier => {
+  for index, line in board.unsent { expect line.number == index + 1 }
+  for index, line in standing {
+    expect standing[..index].all(earlier => {
       earlier.crew.number != line.crew.number or earlier.called <= line.crew.arrived
     })
   }
@@ -226,4 +234,24 @@ test "a file whose calls overlap, go above its count of lines or are too many is
   }
 
   expect Board.from_json(json.encode(saved)) fails ImpossibleCalls {}
+}
+
+test "a call that's taken back bars no arrival, but the one before it does, however long ago" {
+  var board = Board.new()
+  elko = board.add_station("Elko")
+  board.serve(elko, 7)
+  _ = board.arrive(elko, crew(7, 900, rest: 9000), 900)
+  for number in 0..each(0, 500) { board.serve(elko, 10 + number) }
+  _ = board.call(elko, 9900)
+
+  board = Board.from_json(board.to_json())
+  station = board.stations.by_id.id_at(0)
+  id = board.take_back(board.history.recent.size - 1)
+  expect board.crews.at(id) == crew(7, 900, rest: 9000) and board.numbers_at(station) == [7]
+  board.strike(id)
+
+  // Neither call changes what it bars by leaving the list.
+  for number in 0..each(0, 500) { board.serve(station, 1000 + number) }
+  expect board.arrive(station, crew(7, 799), 800) fails :before_last_call(800)
+  _ = board.arrive(station, crew(7, 800), 800)
 }

@@ -12,6 +12,17 @@ pub data PayLine {
   called: Minute,
   threshold: Minutes,
   pay: Minutes,
+  // The number of the line that this one repeats, with its held and pay minutes negated.
+  cancels: Size? = none,
+}
+
+pub fn PayLine.held_minutes(self) -> Int {
+  held: Int = @crew.held(@called)
+  if @cancels is none { held } else { -held }
+}
+
+pub fn PayLine.pay_minutes(self) -> Int {
+  if @cancels is none { @pay } else { -@pay }
 }
 
 // A call that the board knows of only from payroll.csv, where its time may not be readable.
@@ -19,7 +30,8 @@ pub data MissedCall { number: Size, crew: CrewNumber, called: Minute? }
 
 pub type Source = made(PayLine) | missed(MissedCall)
 
-pub data PastCall { source: Source }
+// A call *stands* until it's taken back.
+pub data PastCall { source: Source, is_taken_back: Bool = false }
 
 pub fn PastCall.crew(self) -> CrewNumber {
   match @source {
@@ -34,6 +46,8 @@ pub fn PastCall.called(self) -> Minute? {
     :missed(call) => call.called
   }
 }
+
+fn PastCall.stands_with(self, crew: CrewNumber) -> Bool { not @is_taken_back and @crew() == crew }
 
 pub type History {
   // When each crew was last called, among the calls that are no longer recent.
@@ -58,7 +72,7 @@ spec fn barred_before(history: History, end: Int, crew: CrewNumber, arrived: Min
 }
 
 pub spec fn ends_after(call: PastCall, crew: CrewNumber, arrived: Minute) -> Bool {
-  match call.source {
+  not call.is_taken_back and match call.source {
     :made(line) => line.crew.number == crew and arrived < line.called
     :missed(missed) => missed.crew == crew and missed.called is some(called) and arrived < called
   }
@@ -96,7 +110,7 @@ pub fn History.last_called(self, crew: CrewNumber) -> Minute? {
 
   var latest = copy @older.get(crew)
   for call in @recent {
-    if call.crew() == crew and call.called() is some(called) {
+    if call.stands_with(crew) and call.called() is some(called) {
       latest = max(called, latest else called)
     }
   }
@@ -121,10 +135,36 @@ pub fn History.add(edit self, take call: PastCall) {
   }
 
   if @recent.size == max_recent and @recent.pop_front() is some(oldest) {
-    if oldest.called() is some(called) {
+    if not oldest.is_taken_back and oldest.called() is some(called) {
       @older[oldest.crew()] = max(called, @older.get(oldest.crew()) else called)
     }
   }
 
   @recent.push_back(call)
+}
+
+// Whether the crew of the call at this position has a later one that stands.
+pub fn History.is_called_again(self, at: Size) -> Bool {
+  require at < @recent.size
+
+  crew = @recent[at].crew()
+  for later in at + 1..@recent.size {
+    if @recent[later].stands_with(crew) { return true }
+  }
+
+  false
+}
+
+pub fn History.cancel(edit self, at: Size) {
+  require at < @recent.size
+
+  @recent[at].is_taken_back = true
+}
+
+// Returns the line of the call at this position, which has to be one that the board made.
+pub fn History.line_at(self, at: Size) -> PayLine {
+  require at < @recent.size
+
+  :made(line) = @recent[at].source else panic("only a call that the board made is listed")
+  line
 }

@@ -24,19 +24,21 @@ fn cells_of(line: PayLine) -> [Text; 10] {
     line.station,
     timestamp(line.crew.arrived),
     timestamp(line.called),
-    "{line.crew.held(line.called)}",
+    "{line.held_minutes()}",
     "{line.threshold}",
-    "{line.pay}",
-    "",
+    "{line.pay_minutes()}",
+    if line.cancels is some(number) { "cancels {number}" } else { "" },
   ]
 }
 
 fn row_of(line: PayLine) -> Text {
   claim result.ends_with("\n")
 
+  // The writer would quote a row that has a minus sign. The last cells hold nothing that was typed.
+  cells = cells_of(line)
   var writer = csv.Writer.for_people(',', line_ending: :lf)
-  writer.write_row(cells_of(line))
-  writer.take_text()
+  writer.write_row(cells[..6])
+  "{writer.take_text().trim_suffix("\n")},{cells[6..].join(",")}\n"
 }
 
 // Leaves out a line that's there already, so it's safe to send one again after a crash.
@@ -87,22 +89,30 @@ fn is_among(rows: [List<Text>], line: PayLine) -> Bool {
     times = (minute_in(row[4]), minute_in(row[5]))
     [0, 1, 2, 3, 6, 7, 8].all(at => csv.unescape_formula(row[at]) == cells[at])
       and (times is (none, none) or times == (some(line.crew.arrived), some(line.called)))
+      and match cancelled_in(row) {
+        some(number) => line.cancels == number
+        // Payroll may have written over the note, but only a negative line can do without it.
+        none => line.cancels is none or line.held_minutes() < 0
+      }
   })
 }
 
 // The claim's own wording of when a row is this line. It mustn't call `is_among` or `cells_of`, or
 // a slip there that dropped a line would change the claim too.
 spec fn stands_for(cells: [Text], line: PayLine) -> Bool {
+  sign = if line.cancels is none { 1 } else { -1 }
   cells is [number, crew, name, station, arrived, called, held, threshold, pay, ..]
     and csv.unescape_formula(number) == "{line.number}"
     and csv.unescape_formula(crew) == "{line.crew.number}"
     and csv.unescape_formula(name) == line.crew.name
     and csv.unescape_formula(station) == line.station
-    and csv.unescape_formula(held) == "{line.crew.held(line.called)}"
+    and csv.unescape_formula(held) == "{sign * line.crew.held(line.called)}"
     and csv.unescape_formula(threshold) == "{line.threshold}"
-    and csv.unescape_formula(pay) == "{line.pay}"
+    and csv.unescape_formula(pay) == "{sign * line.pay}"
     and ((minute_in(arrived) == line.crew.arrived and minute_in(called) == line.called)
       or (minute_in(arrived) is none and minute_in(called) is none))
+    and (cancelled_in(cells) == line.cancels
+      or (cancelled_in(cells) is none and line.called > line.crew.arrived))
 }
 
 spec fn has_row(contents: [u8], row: [u8]) -> Bool { contents.contains(['\n'] + row) }
@@ -232,6 +242,14 @@ fn is_whole_line(row: Str) -> Bool {
 }
 
 fn minute_in(cell: Str) -> Minute? { minutes.minute_of(try time.parse(cell)) }
+
+// Returns the number of the line that this one cancels. Payroll may have notes of its own in the
+// tenth cell, so a line that adds time cancels nothing.
+fn cancelled_in(cells: [Text]) -> Size? {
+  [_, _, _, _, _, _, held, _, _, note, ..] = cells else return none
+  if held.trim().to_int() is some(length) and length > 0 { return none }
+  Size.of(try note.trim().strip_prefix("cancels ")?.parse_digits(10))
+}
 
 fn call_in(row: Str) -> Call? {
   cells = try cells_in(row)

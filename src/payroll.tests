@@ -56,14 +56,14 @@ test "no name disturbs the other cells" (name: Name) {
 
 test "each cell has its own value, however large" (line: PayLine) {
   [cells] = csv.rows(row_of(line), ',') else panic("a line is one row")
-  held = max(line.called - line.crew.arrived, 0)
+  sign = if line.cancels is none { 1 } else { -1 }
+  (held, pay) = (sign * max(line.called - line.crew.arrived, 0), sign * line.pay)
   expect [0, 1, 6, 7, 8].map(at => cells[at].to_int())
-    == [line.number, line.crew.number, held, line.threshold, line.pay].map(
-      value => some(Int(value))
-    )
+    == [line.number, line.crew.number, held, line.threshold, pay].map(value => some(Int(value)))
   expect csv.unescape_formula(cells[3]) == line.station
   expect time.parse(cells[4])?.seconds() == line.crew.arrived * 60
   expect time.parse(cells[5])?.seconds() == line.called * 60
+  expect cells[9] == (line.cancels.map(number => "cancels {number}") else "")
 }
 
 test "a line's number, crew and call are read back" (line: PayLine) {
@@ -139,4 +139,44 @@ test "a line isn't left out for a row that differs in one cell" (form: TimeForm)
 test "a line that was cut short is sent again, whole" {
   cut = ada_row.first_bytes(each(1..old_ada_row.size - 1))
   expect with_lines("{header}{cut}", [line_for(1, "Ada")]) == "{header}{cut}\n{ada_row}"
+}
+
+fn cancelling(line: PayLine) -> PayLine {
+  PayLine { ..line, number: line.number + 1, cancels: line.number }
+}
+
+fn with_no_time_held(line: PayLine) -> PayLine {
+  PayLine { ..line, called: line.crew.arrived, pay: 0 }
+}
+
+test "a cancelling line has plain negative numbers, and a zero stays 0" {
+  line = line_for(1, "Ada")
+  expect row_of(cancelling(line))
+    == "2,7,Ada,Elko,2027-01-07T08:00:00Z,2027-01-08T00:45:00Z,-1005,960,-45,cancels 1\n"
+  expect row_of(cancelling(PayLine { ..line, pay: 0 })).ends_with(",-1005,960,0,cancels 1\n")
+  expect row_of(cancelling(with_no_time_held(line))).ends_with(",0,960,0,cancels 1\n")
+}
+
+test "however payroll has saved the file, a cancelling line is added once" (
+  resave: Resave,
+  form: TimeForm,
+) {
+  line = each(line_for(1, "Ada"), with_no_time_held(line_for(1, "=Bo")))
+  lines = [line, cancelling(line)]
+  sent = each(1..=2)
+  saved = resave.apply(form.apply(with_lines([], lines[..sent]).utf8_lossy()))
+  expect with_lines(saved, lines)[saved.size..].trim_start() == lines[sent..].map(row_of).join("")
+}
+
+test "a negative line isn't repeated once payroll has dropped its note, or written over it" {
+  line = cancelling(line_for(1, "Ada"))
+  file = "{old_header}{row_of(line).replace(",cancels 1", each("", ",", ",paid"))}"
+  expect with_lines(file, [line]) == file
+}
+
+test "a line isn't left out for one that differs only in what it cancels" {
+  call = with_no_time_held(line_for(3, "Ada"))
+  (line, other) = (PayLine { ..call, cancels: 1 }, PayLine { ..call, cancels: each(none, some(2)) })
+  expect with_lines(with_lines([], [other]), [line]) == "{header}{row_of(other)}{row_of(line)}"
+  expect with_lines(with_lines([], [line]), [other]) == "{header}{row_of(line)}{row_of(other)}"
 }
