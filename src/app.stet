@@ -12,7 +12,7 @@ import ./offices { Office }
 // A row of the board is a terminal's heading, or a crew below it.
 pub type Row = heading(Id<Station>) | crew(Id<Crew>)
 
-pub type Dialog = new_station | arrival(Id<Station>) | find | removal(Row)
+pub type Dialog = new_station | arrival(Id<Station>) | find | removal(Row) | calls
 
 // What has been typed in the open dialog.
 pub data Form {
@@ -86,16 +86,26 @@ fn App.select(edit self, row: Row) {
 pub fn App.matches(self) -> List<Id<Crew>> {
   waiting = @rows().filter_map(row => if row is :crew(id) { some(id) } else { none })
   names: List<Text> = waiting.map(id => @office.board.crews.at(id).name)
-
-  // A capital in the query would make it case-sensitive, and Caps Lock would then find nobody.
-  query = fuzzy.query(unicode.lower(@form.name))
-  query.best_match_indexes(names, names.size).map(index => waiting[index])
+  @name_query().best_match_indexes(names, names.size).map(index => waiting[index])
 }
+
+// A capital in the query would make it case-sensitive, and Caps Lock would then find nobody.
+fn App.name_query(self) -> fuzzy.Query { fuzzy.query(unicode.lower(@form.name)) }
 
 pub fn App.go_to_match(edit self) {
   id = @matches().get(@form.selected_match) else return
   @select(:crew(id))
   @close()
+}
+
+// Returns where the history has the calls that match what has been typed, with the newest first.
+pub fn App.matching_calls(self) -> List<Size> {
+  history = @office.board.history
+  (query, number) = (@name_query(), typed_number(@form.name))
+  history.listed().filter(at => {
+    crew = history.line_at(at).crew
+    crew.number == number or query.score(crew.name) is not none
+  })
 }
 
 pub fn App.open(edit self, take dialog: Dialog) {
@@ -219,9 +229,10 @@ table Mistake | message: Str {
   rest        | "Type the rest in hours and minutes, as 10:30."
 }
 
+fn typed_number(text: Str) -> CrewNumber? { CrewNumber.of(try text.trim().parse_digits(10)) }
+
 fn App.typed_crew(self, now: Minute) -> Crew {
-  digits = @form.number.trim().parse_digits(10) else fail Mistake.number
-  number = CrewNumber.of(digits) else fail Mistake.number
+  number = typed_number(@form.number) else fail Mistake.number
   name = Name.of(unicode.trim(@form.name)) else fail Mistake.name
 
   var crew = Crew { number, name, arrived: now, rest: @office.board.terms.usual_rest }

@@ -52,3 +52,16 @@ pub fn Desk.waiting(self) -> List<Int> {
     @app.office.board.crews.at(id).number
   })
 }
+
+// Returns the rows inside the open dialog's box, with one space between words.
+pub fn Desk.dialog_rows(edit self) -> List<Text> {
+  @press("").lines().filter_map(row => {
+    inside = try row.split_text("│").get(1)
+    Text(inside.trim().trim_suffix("┃").trim())
+  })
+}
+
+// Returns the line numbers of the calls in the open list, from the top.
+pub fn Desk.listed(self) -> List<Int> {
+  @app.matching_calls().map(at => @app.office.board.history.line_at(at).number)
+}

@@ -161,7 +161,16 @@ pub fn History.cancel(edit self, at: Size) {
   @recent[at].is_taken_back = true
 }
 
-// Returns the line of the call at this position, which has to be one that the board made.
+// Returns the positions of the calls that the board made itself, with the newest first.
+pub fn History.listed(self) -> List<Size> {
+  var listed = List<Size>()
+  for at in reverse 0..@recent.size {
+    if @recent[at].source is :made(_) { listed.push(at) }
+  }
+
+  listed
+}
+
 pub fn History.line_at(self, at: Size) -> PayLine {
   require at < @recent.size
 

@@ -44,7 +44,7 @@ const columns_without_arrival: [Column; 4] = [:number, :rest_left, :held, :pay]
 const full_board_width = 80
 const full_search_width = 68
 
-const max_terminal_width = 16
+pub const max_terminal_width = 16
 
 // The first 12 characters of a name, and the two of the mark before a crew's.
 const least_shown = 14
@@ -144,7 +144,7 @@ fn Layout.row(self, terminal: Str, name: Str, cell: fn(FittedColumn)) {
 }
 
 // A name that's cut needs one more column, for its ellipsis.
-fn has_room(name: Str, width: Size) -> Bool {
+pub fn has_room(name: Str, width: Size) -> Bool {
   unicode.display_width(name) <= width
     or unicode.display_width(unicode.first_graphemes(name, least_shown)) < width
 }

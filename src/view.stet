@@ -4,6 +4,7 @@ import extra/term_ui as ui
 import extra/tui { Style }
 import ./app { App, Notice, Row }
 import ./boards { Station }
+import ./call_layouts { CallLayout }
 import ./layouts { Layout }
 import ./minutes { Minute, length_text, time_text }
 
@@ -25,13 +26,15 @@ pub fn show(edit app: App, now: Minute) {
 
   if app.selected_station() is some(station) { station_keys(edit app, station, now) }
   if ui.is_pressed(:char('/'), help: "find") { app.open(:find) }
-  if ui.is_pressed(:char('n'), help: "new terminal") { app.open(:new_station) }
+  if ui.is_pressed(:char('<'), help: "calls") { app.open(:calls) }
+  if ui.is_pressed(:char('n'), help: "terminal") { app.open(:new_station) }
   if ui.is_pressed(:char('q'), help: "quit") { ui.quit() }
   match app.dialog {
     some(:new_station) => station_dialog(edit app)
     some(:arrival(station)) => arrival_dialog(edit app, station, now)
     some(:find) => find_dialog(edit app, now)
     some(:removal(row)) => removal_dialog(edit app, row)
+    some(:calls) => calls_dialog(edit app)
     none => {}
   }
 }
@@ -164,10 +167,51 @@ fn removal_dialog(edit app: App, row: Row) {
   })
 }
 
+fn calls_dialog(edit app: App) {
+  dialog(edit app, "Recent calls", "↑↓ choose", width: :fill, (edit inside) => {
+    _ = field("Crew", edit inside.form.name, "part of a name, or a number")
+    if ui.has_changed("query", inside.form.name) { inside.form.selected_match = 0 }
+    inside.form.selected_match = call_table(inside)
+  })
+}
+
+// Returns the position of the selected match.
+fn call_table(app: App) -> Size {
+  matches = app.matching_calls()
+  if matches.is_empty() {
+    ui.label(
+      if app.form.name.is_blank() { "There are no calls to list." } else { "No call matches." }
+    )
+    return 0
+  }
+
+  var selected = app.form.selected_match
+  ui.with_size(height: :fit, (width, _) => {
+    layout = CallLayout.new(app, width)
+    layout.titles()
+    selected = ui.list(
+      "calls",
+      matches.size,
+      selected,
+      takes_focus: false,
+      height: :fixed(10),
+      at => { layout.call(app, matches[at]) },
+    )
+  })
+
+  selected
+}
+
 // A box that Esc closes, which shows why an action in it was refused. `keys` is its help,
 // since `key_help` doesn't list the keys of inputs and lists.
-fn dialog(edit app: App, title: Str, keys: Str, contents: fn(edit App)) {
-  ui.dialog(title, title, width: :fixed(72), () => {
+fn dialog(
+  edit app: App,
+  title: Str,
+  keys: Str,
+  width: ui.Length = :fixed(72),
+  contents: fn(edit App),
+) {
+  ui.dialog(title, title, width: width, () => {
     contents(edit app)
     notice_line(app.notice)
     ui.label("{keys}  Esc cancel", style: ui.theme().muted)

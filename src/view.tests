@@ -278,7 +278,7 @@ test "removing a terminal's last crew doesn't send the next train from another t
 
 test "no train leaves while a dialog is open" {
   var desk = desk_with_crews()
-  _ = desk.press("{each("a", "n", "x", "/")}>")
+  _ = desk.press("{each("a", "n", "x", "/", "<")}>")
   expect desk.app.office.board.line_count == 0
 }
 
@@ -307,7 +307,7 @@ test "whatever is pressed, the board lists each crew once and matches its file" 
 test "every dialog can be drawn on a screen of any size" (columns: u8, rows: u8) {
   var desk = desk_with_crews()
   desk.session.resize((Int(columns), Int(rows)))
-  for key in ["a", "/", "x", "n"] {
+  for key in ["a", "/", "x", "n", "><"] {
     _ = desk.press(key)
     _ = desk.press(escape)
   }

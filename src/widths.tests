@@ -1,8 +1,9 @@
 // What the board and the search show in windows of different widths.
 import system { FakeDisk }
 import extra/term_ui as ui
+import ./crews { Crew, CrewNumber }
 import ./desks { Desk, down, home }
-import ./minutes { length_text, time_text }
+import ./minutes { Minute, length_text, time_text }
 
 with Fs, Disk, FileInfo, FileControl = FakeDisk.new()
 
@@ -90,4 +91,33 @@ test "a resize keeps the selection, and a narrow search goes to the chosen match
   expect ui.highlighted_text(desk.frame()).contains("Ada King")
   _ = desk.press("/{down}\r")
   expect ui.highlighted_text(desk.frame()).contains("Cy Young")
+}
+
+data ListedCall { name: DrawnName, number: CrewNumber, held: Minute, is_taken_back: Bool }
+
+test "from 50 columns up, the list shows each call, however long its names and numbers" (
+  width: Width,
+  terminal: DrawnName,
+  call: ListedCall,
+  lines_before: u32,
+) {
+  var desk = Desk.new((each(50, width), 24))
+  line = each(Int(lines_before), Size.largest() - 2) + 1
+  desk.app.office.change(board => {
+    board.terms.threshold = 0
+    board.skip_past_line(line - 1)
+    station = board.add_station("1{terminal.first(60)}")
+    crew = Crew { number: call.number, name: "2{call.name.first(60)}", arrived: 0, rest: 0 }
+    _ = board.arrive(station, crew, 0)
+    _ = board.call(station, call.held)
+    if call.is_taken_back { _ = board.take_back(0) }
+  })
+
+  _ = desk.press("<")
+  list = " {desk.dialog_rows()[2..].join(" ").replace(",", "")} "
+  expect list.contains("2{call.name.first(11)}")
+  for figure in [line, call.number, call.held] { expect list.contains(" {figure} ") }
+  expect list.contains(" taken back ") == call.is_taken_back
+  expect list.contains(time_text(call.held, desk.app.local))
+  expect desk.frame().columns < 80 or list.contains("1{terminal.first(6)}")
 }
