@@ -12,7 +12,13 @@ import ./offices { Office }
 // A row of the board is a terminal's heading, or a crew below it.
 pub type Row = heading(Id<Station>) | crew(Id<Crew>)
 
-pub type Dialog = new_station | arrival(Id<Station>) | find | removal(Row) | calls
+pub type Dialog =
+  | new_station
+  | arrival(Id<Station>)
+  | find
+  | removal(Row)
+  | calls
+  | taking_back(at: Size)  // a position in the board's history
 
 // What has been typed in the open dialog.
 pub data Form {
@@ -108,6 +114,13 @@ pub fn App.matching_calls(self) -> List<Size> {
   })
 }
 
+// The form is kept, so that Esc goes back to the list as it was.
+pub fn App.ask_to_take_back(edit self) {
+  if @matching_calls().get(@form.selected_match) is some(at) { @dialog = :taking_back(at) }
+}
+
+pub fn App.back_to_calls(edit self) { (@dialog, @notice) = (:calls, none) }
+
 pub fn App.open(edit self, take dialog: Dialog) {
   (@dialog, @form, @notice) = (dialog, Form {}, none)
 }
@@ -183,6 +196,15 @@ fn App.why_nobody_goes(self, station: Id<Station>, now: Minute) -> Text {
     @office.board.waiting.members_of(station).map(id => @office.board.crews.at(id).rest_left(now))
   shortest = waits.min() else return "No crew is waiting at {@station_name(station)}."
   "No crew at {@station_name(station)} is rested. The first will be in {length_text(shortest)}."
+}
+
+pub fn App.take_back(edit self, at: Size) {
+  line = @office.board.history.line_at(at)
+  id = @change(board => board.take_back(at)) else return
+  @select(:crew(id))
+  station = @selected_station() else panic("a crew on the board is at a terminal")
+  crew = "{line.crew.name} ({line.crew.number})"
+  @finish("Took back line {line.number}. {crew} is waiting at {@station_name(station)}.")
 }
 
 pub fn App.ask_to_remove(edit self) {

@@ -13,6 +13,9 @@ pub const home = "\x1b[H"
 pub const left = "\x1b[D"
 pub const right = "\x1b[C"
 
+// What a name may be typed with, and Enter.
+pub const name_keys = "abcdefghijklmnopqrstuvwxyzABCDEFGHIJKLMNOPQRSTUVWXYZéñÖ -'’\r"
+
 // 2027-01-07 08:00 in UTC.
 const morning = 29_988_480
 

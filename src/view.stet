@@ -5,6 +5,7 @@ import extra/tui { Style }
 import ./app { App, Notice, Row }
 import ./boards { Station }
 import ./call_layouts { CallLayout }
+import ./histories { PayLine }
 import ./layouts { Layout }
 import ./minutes { Minute, length_text, time_text }
 
@@ -35,6 +36,7 @@ pub fn show(edit app: App, now: Minute) {
     some(:find) => find_dialog(edit app, now)
     some(:removal(row)) => removal_dialog(edit app, row)
     some(:calls) => calls_dialog(edit app)
+    some(:taking_back(at)) => take_back_dialog(edit app, at)
     none => {}
   }
 }
@@ -42,7 +44,7 @@ pub fn show(edit app: App, now: Minute) {
 fn station_keys(edit app: App, station: Id<Station>, now: Minute) {
   if ui.is_pressed(:char('a'), help: "arrival") { app.open(:arrival(station)) }
 
-  // A call can't be taken back, so its key isn't one that a name typed in the wrong place has.
+  // A call goes to payroll at once, so its key isn't one that a name typed in the wrong place has.
   // The help names the terminal, whose heading may have scrolled out of sight.
   help = "train ready at {app.station_name(station)}"
   if ui.is_pressed(:char('>'), help: help) { app.train_ready(station, now) }
@@ -168,8 +170,11 @@ fn removal_dialog(edit app: App, row: Row) {
 }
 
 fn calls_dialog(edit app: App) {
-  dialog(edit app, "Recent calls", "↑↓ choose", width: :fill, (edit inside) => {
-    _ = field("Crew", edit inside.form.name, "part of a name, or a number")
+  dialog(edit app, "Recent calls", "↑↓ choose  Enter take back", width: :fill, (edit inside) => {
+    if field("Crew", edit inside.form.name, "part of a name, or a number") {
+      inside.ask_to_take_back()
+    }
+
     if ui.has_changed("query", inside.form.name) { inside.form.selected_match = 0 }
     inside.form.selected_match = call_table(inside)
   })
@@ -200,6 +205,18 @@ fn call_table(app: App) -> Size {
   })
 
   selected
+}
+
+fn take_back_dialog(edit app: App, at: Size) {
+  dialog(edit app, "Take a call back", "! take back", (edit inside) => {
+    PayLine { number, crew, station, pay, .. } = inside.office.board.history.line_at(at)
+    ui.text("Take back the call of {crew.name} ({crew.number}) from {station}?")
+    ui.text("That cancels line {number}, and its pay of {pay} min.")
+
+    // As for a removal, no name has the key that confirms.
+    if ui.is_pressed(:char('!')) { inside.take_back(at) }
+    if ui.is_pressed(:escape) { inside.back_to_calls() }
+  })
 }
 
 // A box that Esc closes, which shows why an action in it was refused. `keys` is its help,

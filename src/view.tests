@@ -1,7 +1,7 @@
 import io
 import system { FakeDisk }
 import zone
-import ./desks { Desk, down, escape, left, right }
+import ./desks { Desk, down, escape, left, name_keys, right }
 
 with Fs, Disk, FileInfo, FileControl = FakeDisk.new()
 
@@ -248,8 +248,6 @@ test "a name with an x and then a y, typed without /, removes nobody" {
   _ = desk.press("{each("Huxley", "Roxy", "Dixon-Gray")}\r{escape}")
   expect desk.waiting() == [1, 2, 3]
 }
-
-const name_keys = "abcdefghijklmnopqrstuvwxyzABCDEFGHIJKLMNOPQRSTUVWXYZéñÖ -'’\r"
 
 test "no name that's typed on the board removes or calls a crew" (choices: List<u8>, start: u8) {
   var desk = Desk.at_elko()
