@@ -67,7 +67,7 @@ pub type Board {
 
   // No line number is given out twice, and no call is forgotten unless it's taken back.
   claim every method { @line_count >= old @line_count }
-  claim every method except [take_back] {
+  claim every method except [take_back, note_cancellation] {
     every number: CrewNumber, arrived: Minute {
       if (old @history).bars(number, arrived) { @history.bars(number, arrived) }
     }
@@ -345,6 +345,20 @@ pub fn Board.note_undated_call(edit self, line: Size, number: CrewNumber, name: 
   @history.add(PastCall {
     source: :missed(MissedCall { number: line, crew: number, called: none }),
   })
+}
+
+// Takes in a cancelling line that payroll has, but that this board doesn't remember.
+pub fn Board.note_cancellation(edit self, line: Size, number: CrewNumber) {
+  // A missed call is there twice if payroll.csv had two forms of its line.
+  while @history.find_standing(line, number) is some(at) { @history.cancel(at) }
+}
+
+// Then the crew of the call at this position waits again, if the call is listed and the crew can.
+pub fn Board.put_back(edit self, at: Size) {
+  some(PastCall { source: :made(line), is_taken_back: true }) =
+    copy @history.recent.get(at) else return
+  station = @station_to_return_to(at) catch _ { return }
+  _ = @enter(station, line.crew)
 }
 
 pub spec fn has_crew(board: Board, number: CrewNumber, name: Str) -> Bool {

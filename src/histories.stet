@@ -33,6 +33,13 @@ pub type Source = made(PayLine) | missed(MissedCall)
 // A call *stands* until it's taken back.
 pub data PastCall { source: Source, is_taken_back: Bool = false }
 
+pub fn PastCall.number(self) -> Size {
+  match @source {
+    :made(line) => line.number
+    :missed(call) => call.number
+  }
+}
+
 pub fn PastCall.crew(self) -> CrewNumber {
   match @source {
     :made(line) => line.crew.number
@@ -153,6 +160,15 @@ pub fn History.is_called_again(self, at: Size) -> Bool {
   }
 
   false
+}
+
+// Returns the position of this crew's call with this line number, if it's recent and stands.
+pub fn History.find_standing(self, line: Size, crew: CrewNumber) -> Size? {
+  for at in 0..@recent.size {
+    if @recent[at].number() == line and @recent[at].stands_with(crew) { return at }
+  }
+
+  none
 }
 
 pub fn History.cancel(edit self, at: Size) {

@@ -7,7 +7,8 @@ import io
 import json
 import ./boards { Board }
 import ./locked_folders { LockedFolder }
-import ./payroll { SentLine }
+import ./missed_lines { knows_of }
+import ./payroll
 import ./plain_files
 
 pub type Office {
@@ -61,29 +62,9 @@ pub fn Office.open(path: Path) -> Office {
     return Office { folder, board, unchecked: "{e}" }
   }
 
-  for at, line in lines {
-    invariant knows_of(board, lines[..at])
-
-    board.skip_past_line(line.number)
-    match line.call {
-      some(:dated(crew, called)) => board.note_past_call(line.number, crew, called)
-      some(:undated(crew, name)) => board.note_undated_call(line.number, crew, name)
-      none => {}
-    }
-  }
-
+  missed_lines.take_in(edit board, lines)
   if not lines.is_empty() { board.was_behind = true }
   Office { folder, board }
-}
-
-spec fn knows_of(board: Board, lines: [SentLine]) -> Bool {
-  every line in lines {
-    line.number <= board.line_count and match line.call {
-      some(:dated(crew, called)) => boards.remembers_call(board.history, crew, called)
-      some(:undated(crew, name)) => not boards.has_crew(board, crew, name)
-      none => true
-    }
-  }
 }
 
 fn load(folder: Path) -> Board {

@@ -137,7 +137,10 @@ pub fn send(path: Path, lines: [PayLine]) {
 }
 
 // A call is undated if its line's times can't be read, as when a spreadsheet has reformatted them.
-pub type Call = dated(crew: CrewNumber, called: Minute) | undated(crew: CrewNumber, name: Text)
+pub type Call =
+  | dated(crew: CrewNumber, called: Minute)
+  | undated(crew: CrewNumber, name: Text)
+  | cancelled(crew: CrewNumber, line: Size)
 
 // A line that's read back from the file. Payroll may have edited it, and its number is used up even
 // if the rest can't be read.
@@ -150,7 +153,8 @@ Unrecognized is Shown {
   fn text(self) -> LogLine { "it isn't UTF-8 CSV with the board's columns" }
 }
 
-// Returns the lines with numbers above `known`. A missing file has none.
+// Returns the lines with numbers above `known`, in the order of their numbers. A missing file has
+// none.
 pub fn read_after(path: Path, known: Size) -> List<SentLine> {
   contents = plain_files.read(path) catch io.Error { reason: :missing, .. } { return [] }
   if not is_recognized(contents) { fail Unrecognized {} }
@@ -165,10 +169,15 @@ fn is_recognized(contents: [u8]) -> Bool {
 
 fn lines_after(contents: [u8], known: Size) -> List<SentLine> {
   text = contents.utf8_lossy()
-  rows_in(text).filter_map(row => {
+  var lines = rows_in(text).filter_map(row => {
     number = try number_in(row)
-    if number > known { SentLine { number, call: call_in(row) } } else { none }
+    if number > known { some(SentLine { number, call: call_in(row) }) } else { none }
   })
+
+  // Payroll may have sorted the file, or put back lines that it still had.
+  lines.sort_by_int(line => line.number)
+  lines.dedup()
+  lines
 }
 
 // A spreadsheet saves the file with its own computer's separator and line ending.
@@ -210,11 +219,12 @@ fn first_row(text: Str) -> Str {
 
 // Returns none unless the row is a line, which takes whole numbers in its first two cells. The rest
 // isn't read, and may be damaged.
-fn number_in(row: Str) -> Size? {
+fn number_in(row: Str) -> Size? { Size.of(try (try leading_digits(row)).0.parse_digits(10)) }
+
+fn leading_digits(row: Str) -> (Str, Str)? {
   separator = row[try row.find_in(separators)]
   (number, some(rest)) = row.cut(separator) else return none
-  if digits_in(rest.cut(separator).0) is none { return none }
-  Size.of(try digits_in(number)?.parse_digits(10))
+  (try digits_in(number), try digits_in(rest.cut(separator).0))
 }
 
 fn digits_in(cell: Str) -> Str? {
@@ -236,7 +246,7 @@ fn is_header(row: Str) -> Bool {
 // The lengths show that the columns are in place, even if the times have been reformatted.
 fn is_whole_line(row: Str) -> Bool {
   if number_in(row) is none { return false }
-  if call_in(row) is some(:dated(_, _)) { return true }
+  if call_in(row) is some(:dated(_, _) | :cancelled(_, _)) { return true }
   some([_, _, _, _, _, _, held, threshold, pay, ..]) = cells_in(row) else return false
   [held, threshold, pay].all(cell => digits_in(cell) is not none)
 }
@@ -252,9 +262,12 @@ fn cancelled_in(cells: [Text]) -> Size? {
 }
 
 fn call_in(row: Str) -> Call? {
-  cells = try cells_in(row)
-  [_, digits, name, ..] = cells else return none
-  crew = try CrewNumber.of(try digits.trim().parse_digits(10))
+  crew = try CrewNumber.of(try (try leading_digits(row)).1.parse_digits(10))
+
+  // No crew has a blank name, so this sends nobody home. It still counts as a later call.
+  cells = cells_in(row) else return :undated(crew, "")
+  [_, _, name, ..] = cells else return :undated(crew, "")
+  if cancelled_in(cells) is some(line) { return :cancelled(crew, line) }
 
   // If the columns have been moved, the arrival mustn't be taken for the call.
   if cells is [_, _, _, _, arrived, called, ..]

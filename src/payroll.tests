@@ -67,7 +67,14 @@ test "each cell has its own value, however large" (line: PayLine) {
 }
 
 test "a line's number, crew and call are read back" (line: PayLine) {
-  sent = SentLine { number: line.number, call: :dated(line.crew.number, line.called) }
+  crew = line.crew.number
+  call: Call = if line.cancels is some(number) {
+    :cancelled(crew, number)
+  } else {
+    :dated(crew, line.called)
+  }
+
+  sent = SentLine { number: line.number, call }
 
   expect lines_after(with_lines([], [line]), 0) == if line.number > 0 { [sent] } else { [] }
   expect lines_after(with_lines([], [line]), line.number).is_empty()
@@ -84,8 +91,10 @@ test "lines are still read back once payroll has edited the file" {
 }
 
 test "a line that can't be read still has its number" {
-  row = each("4,7", "4, 7", "4,99999999999999999999,Ada", `4,7,"Ada`)
-  expect lines_after("{header}{row}\n", 0) == [SentLine { number: 4, call: none }]
+  row = each("4,7", "4, 7", `4,7,"Ada`)
+  expect lines_after("{header}{row}\n", 0) == [SentLine { number: 4, call: :undated(7, "") }]
+  expect lines_after("{header}4,99999999999999999999,Ada\n", 0)
+    == [SentLine { number: 4, call: none }]
 }
 
 test "a note with a stray quote, or with several lines in a cell, hides no line" {

@@ -1,0 +1,76 @@
+// How a board catches up with the lines that payroll.csv has and it doesn't.
+import ./boards { Board }
+import ./crews { CrewNumber }
+import ./payroll { SentLine }
+
+// A lost board may have used a number again, so a cancelling line has to match the crew too.
+data CallKey { line: Size, crew: CrewNumber }
+
+// The lines come in the order of their numbers.
+pub fn take_in(edit board: Board, lines: [SentLine]) {
+  claim knows_of(board, lines)
+  claim if lines.is_empty() { identical(board, old board) }
+
+  cancellations = lines.filter_map(line => {
+    some(:cancelled(crew, number)) = line.call else return none
+    CallKey { line: number, crew }
+  })
+
+  cancelled = Set.of(cancellations)
+  called_again = Set.of(lines.filter_map(line => standing_crew(line, cancelled)))
+  undo_calls(edit board, cancellations, called_again)
+
+  for at, line in lines {
+    invariant every done in 0..at { knows_line(board, lines, lines[done]) }
+
+    board.skip_past_line(line.number)
+    if standing_crew(line, cancelled) is none { continue }
+    match line.call {
+      some(:dated(crew, called)) => board.note_past_call(line.number, crew, called)
+      some(:undated(crew, name)) => board.note_undated_call(line.number, crew, name)
+      some(:cancelled(_, _)) | none => {}
+    }
+  }
+}
+
+// Returns none unless the line is a call that stands.
+fn standing_crew(line: SentLine, cancelled: Set<CallKey>) -> CrewNumber? {
+  some(:dated(crew, _) | :undated(crew, _)) = line.call else return none
+  if cancelled.has(CallKey { line: line.number, crew }) { none } else { crew }
+}
+
+// This comes before the missed calls are added, which could push these out of the list.
+fn undo_calls(edit board: Board, cancellations: [CallKey], called_again: Set<CrewNumber>) {
+  returning = cancellations.filter_map(call => {
+    if called_again.has(call.crew) {
+      none
+    } else {
+      board.history.find_standing(call.line, call.crew)
+    }
+  })
+
+  for call in cancellations { board.note_cancellation(call.line, call.crew) }
+
+  // A crew's last cancelling line says where it was left waiting.
+  for at in reverse returning { board.put_back(at) }
+}
+
+pub spec fn knows_of(board: Board, lines: [SentLine]) -> Bool {
+  every line in lines { knows_line(board, lines, line) }
+}
+
+spec fn knows_line(board: Board, lines: [SentLine], line: SentLine) -> Bool {
+  line.number <= board.line_count and match line.call {
+    some(:dated(crew, called)) => {
+      is_cancelled(lines, line.number, crew) or boards.remembers_call(board.history, crew, called)
+    }
+    some(:undated(crew, name)) => {
+      is_cancelled(lines, line.number, crew) or not boards.has_crew(board, crew, name)
+    }
+    some(:cancelled(_, _)) | none => true
+  }
+}
+
+spec fn is_cancelled(lines: [SentLine], number: Size, crew: CrewNumber) -> Bool {
+  any line in lines { line.call == some(:cancelled(crew, number)) }
+}
