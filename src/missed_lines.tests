@@ -1,7 +1,11 @@
 // What an older or lost board makes of the calls that payroll.csv shows were taken back.
+import csv
 import io
+import random
 import system { FakeDisk }
-import ./desks { Desk, down, escape }
+import zone { Zone }
+import ./desks { Desk, down, escape, home }
+import ./minutes { Minute, time_text }
 import ./spreadsheets { Resave, TimeForm }
 
 with Fs, Disk, FileInfo, FileControl = FakeDisk.new()
@@ -161,4 +165,45 @@ test "a file with only a cancelling line, whose times were reformatted, can be r
   io.save(payroll_file, TimeForm.american.apply(last_row()))
   desk = restart_with(desk, none)
   expect desk.app.office.board.line_count == 2
+}
+
+// Few crews and short times, so that they're often called again, and in the same minute.
+fn busy_keys(edit rng: random.Rng, now: Minute) -> Text {
+  match rng.below(8) {
+    0..=2 => "a{rng.below(3)}\rAda\t{time_text(now - rng.below(4), Zone.new_utc())}\t0\r{escape}"
+    3 | 4 => ">"
+    5 | 6 => "<{down.repeat(rng.below(3))}\r!{escape}{escape}"
+    else => "{home}{down}x!{escape}nElko\r{escape}"
+  }
+}
+
+test "whichever copies of board.json are put back, nothing is cancelled or paid twice" (seed: u64) {
+  set_time_limit(120s)
+  var rng = random.new(seed), desk = Desk.new(), now = desk.now
+  _ = desk.press("nElko\r")
+  var backups = List<List<u8>>()
+  for _ in 0..40 {
+    now += rng.below(4) - 1  // It sometimes goes back.
+    desk.now = now
+    _ = desk.press(busy_keys(edit rng, now))
+    backups.push(io.read(board_file))
+    if rng.below(6) == 0 {
+      _ = take desk
+      io.save(board_file, backups[rng.below(backups.size)])
+      desk = Desk.new()
+    }
+  }
+
+  if not io.exists(payroll_file) { return }
+  var standing = List<List<Text>>()
+  for at, row in csv.rows(io.read_text(payroll_file), ',')[1..] {
+    expect row[0] == "{at + 1}"
+    if row[9].strip_prefix("cancels ") is some(number) {
+      found = standing.find_where(call => call[0] == number) else panic("only a call that stands")
+      expect standing.remove(found)[1..6] == row[1..6]
+    } else {
+      expect standing.all(call => call[1] != row[1] or call[5] <= row[4])
+      standing.push(row)
+    }
+  }
 }

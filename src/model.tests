@@ -1,5 +1,5 @@
-// Compares the screen and the payroll file with a plain model, which is written from SPEC.md and
-// NOTES.md and calls none of the program's rules.
+// Compares the screen and the payroll file with a plain model, which is written from SPEC.md,
+// README.md and NOTES.md and calls none of the program's rules.
 import io
 import random
 import system { FakeDisk }
@@ -14,6 +14,7 @@ type Place = elko | ogden
 type Step =
   | arrive(Place, number: Few, ago: Few, rest: Few)
   | train(Place)
+  | take_back(calls_ago: Few)
   | remove_first(Place)
   | set_clock(by: Few)
   | set_threshold(Few)
@@ -25,12 +26,23 @@ type Steps = List<Step> where it.size <= 24
 
 data Stay { place: Place, number: Int, arrived: Int, rest: Int }
 
+// `cells` are its line's, from the crew to the time of the call.
+data Call {
+  line: Int,
+  stay: Stay,
+  called: Int,
+  cells: Text,
+  threshold: Int,
+  pay: Int,
+  stands: Bool,
+}
+
 // Its times are minutes since midnight.
 type Model {
   now: Int = 8 * 60,
   threshold: Int = 1,
   waiting: List<Stay> = [],
-  calls: List<(Int, Int)> = [],  // each crew's number, and when it was called
+  calls: List<Call> = [],
   pay_lines: List<Text> = [],
 }
 
@@ -50,17 +62,40 @@ fn Model.pay(self, stay: Stay) -> Int { max(@now - stay.arrived - @threshold, 0)
 
 fn Model.arrive(edit self, stay: Stay) {
   if @waiting.any(other => other.number == stay.number) { return }
-  if @calls.any(((number, called)) => number == stay.number and called > stay.arrived) { return }
+  own_calls = @calls.filter(call => call.stands and call.stay.number == stay.number)
+  if own_calls.any(call => call.called > stay.arrived) { return }
   @waiting.push(stay)
 }
 
 fn Model.train(edit self, place: Place) {
   stay = @next(place) else return
   @waiting.retain(other => other != stay)
-  @calls.push((stay.number, @now))
   times = [stay.arrived, @now].map(minute => "2027-01-07T{hours(minute, 2)}:00Z").join(",")
-  lengths = "{@now - stay.arrived},{@threshold},{@pay(stay)}"
-  @pay_lines.push("{@calls.size},{stay.number},Crew,{place.name},{times},{lengths},")
+  (line, cells, pay) = (@pay_lines.size + 1, "{stay.number},Crew,{place.name},{times}", @pay(stay))
+  @calls.push(Call { line, stay, called: @now, cells, threshold: @threshold, pay, stands: true })
+  @pay_lines.push("{line},{cells},{@now - stay.arrived},{@threshold},{pay},")
+}
+
+// The selection stops at the end of the list.
+fn Model.take_back(edit self, calls_ago: Int) {
+  at = max(@calls.size - 1 - calls_ago, 0)
+  call = copy @calls.get(at) else return
+  number = call.stay.number
+  if not call.stands or @waiting.any(stay => stay.number == number) { return }
+  if @calls[at + 1..].any(later => later.stands and later.stay.number == number) { return }
+
+  @calls[at].stands = false
+  @waiting.push(call.stay)
+  lengths = "{call.stay.arrived - call.called},{call.threshold},{-call.pay}"
+  @pay_lines.push("{@pay_lines.size + 1},{call.cells},{lengths},cancels {call.line}")
+}
+
+fn Model.call_rows(self) -> List<Text> {
+  @calls.reversed().map(call => {
+    crew = "Crew {call.stay.number} {call.stay.place.name}"
+    mark = if call.stands { "" } else { " taken back" }
+    "{call.line} {crew} 2027-01-07 {hours(call.called, 2)} {call.pay}{mark}"
+  })
 }
 
 fn Model.rows(self) -> List<Text> {
@@ -114,6 +149,12 @@ fn compare(steps: [Step]) {
         _ = desk.press("{go_to(place)}>")
         model.train(place)
       }
+      :take_back(calls_ago) => {
+        _ = desk.press("<")
+        expect desk.dialog_rows()[2..].starts_with(model.call_rows().first_items(10))
+        _ = desk.press("{down.repeat(calls_ago)}\r!{escape}{escape}")
+        model.take_back(calls_ago)
+      }
       :remove_first(place) => if copy model.queue(place).first() is some(stay) {
         _ = desk.press("{go_to(place)}{down}x!")
         model.waiting.retain(other => other != stay)
@@ -161,12 +202,13 @@ test "they agree over a long, busy shift" (seed: u64) {
     place = Place.all[rng.below(2)]
     steps.push(:arrive(place, rng.below(4), rng.below(4), rng.below(4)))
     steps.push(:set_clock(rng.below(4)))
-    steps.push(match rng.below(12) {
+    steps.push(match rng.below(15) {
       0 => :remove_first(place)
       1 => :set_threshold(rng.below(4))
       2 | 3 => :block_payroll(rng.below(2) == 0)
       4 => :take_payroll
       5 => :power_cut(rng.below(4))
+      6..=8 => :take_back(rng.below(4))
       else => :train(Place.all[rng.below(2)])
     })
   }

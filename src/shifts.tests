@@ -96,6 +96,29 @@ test "whatever fails during a call, the crew is waiting or is paid once" with sc
   })
 }
 
+test "whatever fails as a call is taken back, the crew is home and paid, or waiting and not"
+    with scenarios {
+  scenarios.run(main.main, autostart: false, () => {
+    setup = start_board()
+    setup.type_text("nElko\ra7\rAda\t2027-02-28 16:15\r>q")
+    expect setup.wait_for_exit(1s) == 0
+
+    was_taken_back = simulate(() => {
+      board = start_board()
+      board.type_text("<\r!")
+      is_taken_back = shows(board, "Took back line 1")
+      board.signal(:kill)
+      _ = board.wait_for_exit(1s)
+      is_taken_back
+    })
+
+    next = start_board()
+    is_waiting = shows(next, "Elko (1 waiting)")
+    expect is_waiting or (not was_taken_back and shows(next, "Elko (0 waiting)"))
+    expect paid_minutes() == [45, -45][..if is_waiting { 2 } else { 1 }]
+  })
+}
+
 test "whatever becomes of a start, a loss is shown until the clerk changes the board"
     with scenarios {
   scenarios.run(main.main, autostart: false, () => {

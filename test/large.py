@@ -8,6 +8,7 @@ import json
 import os
 import pty
 import random
+import shutil
 import struct
 import subprocess
 import tempfile
@@ -16,6 +17,7 @@ import time
 
 TERMINALS, CREWS, OLD_LINES, TRAINS, THRESHOLD = 100, 10_000, 200_000, 20, 960
 NEVER_RESTED = 100_000
+LISTED = 500
 
 rng = random.Random(1)
 now = int(time.time()) // 60
@@ -75,6 +77,30 @@ with tempfile.TemporaryDirectory() as folder:
     with open(f"{folder}/payroll.csv") as file:
         numbers = [int(line["line"]) for line in csv.DictReader(file)]
     assert numbers == list(range(1, OLD_LINES + TRAINS + 2)), numbers[-3:]
+
+# A full list of calls, of which the oldest are taken back, and then a copy from before that.
+with tempfile.TemporaryDirectory() as folder:
+    crews = [{"number": n, "name": "Ada", "arrived": now - 1000, "rest": 0} for n in range(LISTED + 1)]
+    with open(f"{folder}/board.json", "w") as file:
+        json.dump({
+            "terms": {"usual_rest": 600, "threshold": THRESHOLD},
+            "terminals": [{"name": "Elko", "crews": crews}],
+            "last_called": [],
+            "line_count": 0,
+            "unsent": [],
+        }, file)
+
+    type_into_program(folder, b">" * (LISTED + 1) + b"q")
+    shutil.copy(f"{folder}/board.json", f"{folder}/copy.json")
+    type_into_program(folder, b"".join(b"<%d\r!" % n for n in range(1, TRAINS + 1)) + b"q")
+    shutil.copy(f"{folder}/copy.json", f"{folder}/board.json")
+    type_into_program(folder, b"q")
+
+    with open(f"{folder}/payroll.csv") as file:
+        notes = [line["note"] for line in csv.DictReader(file)]
+    assert notes == [""] * (LISTED + 1) + [f"cancels {n + 2}" for n in range(TRAINS)], notes[-3:]
+    with open(f"{folder}/board.json") as file:
+        assert json.load(file)["terminals"][0]["crews"] == crews[1:TRAINS + 1]
 
 rested = [crew for crew in terminals[42]["crews"] if crew["rest"] != NEVER_RESTED]
 expected = sorted(rested, key=lambda crew: (crew["arrived"], crew["number"]))[:TRAINS]
