@@ -22,7 +22,7 @@
 - Times on the board are in the computer's time zone. A typed time that the clocks showed twice means the latest one that has passed, and one that they skipped is refused.
 - A crew is known by its number, so 007 and 7 are the same crew. Two crews may share a name. Two terminals may not, whatever its capitals.
 - A train that finds no rested crew calls nobody, and isn't remembered. The clerk marks it again when a crew is rested.
-- A change that can't be saved isn't made, and the board says so. A damaged board.json stops the program from starting, and is left as it is. That includes one whose `line_count` is below the number of an unsent line or a listed call, that has two unsent lines with one number, or whose listed calls pay a crew twice for the same time.
+- A change that can't be saved isn't made, and the board says so. A damaged board.json stops the program from starting, and is left as it is. That includes one whose `line_count` is below the number of an unsent line or a listed call, that has two unsent lines with one number, or whose calls are more than 500, have their lines out of order, or pay a crew twice for the same time.
 - At a start, a line in payroll.csv with a higher number than the board has given out counts as a call, unless it cancels one or is cancelled: numbering goes on after it, its crew is home unless it arrived later, and the clerk is told at every start until they next change the board. If the line's times can't be read, a waiting crew with its crew number and name, whatever the capitals, is home. If board.json is gone and payroll.csv is there but can't be read, the program doesn't start. If board.json is there, it starts with a warning. A payroll.csv that's missing gives no warning.
 - A line cancels a call if its tenth cell is `cancels` and that call's number, it has that call's crew number, and its held minutes aren't above 0.
 - If a start finds that several of one crew's listed calls were cancelled, the crew goes back to the stay of the one that was cancelled last.

@@ -63,7 +63,7 @@ pub type Board {
   claim have_own_numbers(@unsent, @line_count)
 
   // Nor will it get the number of a call that's listed.
-  claim lists_none_above(@history, @line_count)
+  claim @history.lists_none_above(@line_count)
 
   // No line number is given out twice, and no call is forgotten unless it's taken back.
   claim every method { @line_count >= old @line_count }
@@ -73,17 +73,21 @@ pub type Board {
     }
   }
 
+  // A call that has been taken back never stands again, so it can't be cancelled twice.
+  claim every method {
+    every line: Size, number: CrewNumber {
+      if @history.lists_standing(line, number) {
+        (old @history).lists_standing(line, number) or line > old @line_count
+      }
+    }
+  }
+
   // Only the methods that are there to do so can change a terminal, or drop a pay line.
   claim every method except [add_station, remove_station, restore] {
     identical(@stations, old @stations)
   }
   claim every method except [mark_sent] { @unsent.starts_with(old @unsent) }
-
-spec fn lists_none_above(history: History, line_count: Size) -> Bool {
-  every at in 0..history.recent.size {
-    if history.recent[at].source is :made(line) { line.number <= line_count }
-  }
-}
+  claim every method except [call, take_back, mark_sent] { @unsent == old @unsent }
 
 spec fn have_own_numbers(lines: [PayLine], line_count: Size) -> Bool {
   every at in 0..lines.size {
@@ -226,9 +230,11 @@ pub fn Board.call(edit self, station: Id<Station>, now: Minute) -> PayLine? {
       and line.pay == max(now - line.crew.arrived - @terms.threshold, 0)
   }
 
-  // The line is queued once, under a new number.
+  // The line is queued and listed once, under a new number.
   claim if succeeds and result is some(line) {
     @unsent == old @unsent + [line]
+      and @history.recent.last() == PastCall { source: :made(line) }
+      and line.cancels is none
       and line.number == old @line_count + 1
       and @line_count == line.number
   }
@@ -268,12 +274,37 @@ pub fn Board.call(edit self, station: Id<Station>, now: Minute) -> PayLine? {
 pub fn Board.take_back(edit self, at: Size) -> Id<Crew> {
   require at < @history.recent.size
 
+  spec call = old @history.recent[at]
+  claim @terms == old @terms
+  claim if fails { identical(self, old self) }
+  claim call.source is :made(line)
+    and succeeds
+      == (not call.is_taken_back
+        and can_return(old self, at, line)
+        and old @line_count < Size.largest())
+
+  // The crew has its old arrival and rest, which are all that its turn and pay go by.
+  claim if succeeds and call.source is :made(line) { has_returned(old self, self, result, line) }
+
+  // The call no longer counts, and every other still does.
+  claim if succeeds { @history.has_cancelled(old @history, at) }
+  claim if succeeds and call.source is :made(line) {
+    (old @history).lists_standing(line.number, line.crew.number)
+      and not @history.lists_standing(line.number, line.crew.number)
+  }
+
+  claim if succeeds and call.source is :made(line) {
+    @line_count == old @line_count + 1
+      and @unsent == old @unsent + [PayLine { ..line, number: @line_count, cancels: line.number }]
+  }
+
   line = copy @history.line_at(at)
   if @history.recent[at].is_taken_back { fail Refusal.already_taken_back }
   station = @station_to_return_to(at)
   number = Size.of(@line_count + 1) else fail Refusal.no_number_to_cancel
 
   @history.cancel(at)
+  proof histories.stay_is_free(@history, at, line)
   @line_count = number
   @unsent.push(PayLine { ..line, number, cancels: line.number })
   @enter(station, line.crew)
@@ -282,6 +313,10 @@ pub fn Board.take_back(edit self, at: Size) -> Id<Crew> {
 // Fails if the crew of the call at this position can't wait there again.
 fn Board.station_to_return_to(self, at: Size) -> Id<Station> {
   require at < @history.recent.size
+
+  claim @history.recent[at].source is :made(line)
+    and succeeds == can_return(self, at, line)
+    and if succeeds { @stations.find(unicode.name_key(line.station)) == result }
 
   line = @history.line_at(at)
   if @station_of(line.crew.number) is some(other) { fail Refusal.already_away(other) }
@@ -307,7 +342,7 @@ pub fn Board.skip_past_line(edit self, number: Size) {
 pub fn Board.note_past_call(edit self, line: Size, number: CrewNumber, called: Minute) {
   claim @terms == old @terms and @line_count == old @line_count and @unsent == old @unsent
   claim @was_behind == old @was_behind
-  claim remembers_call(@history, number, called)
+  claim remembers_call(@history, number, called) and lists_no_more(old self, self)
 
   // Only the stay that the call ended leaves the board.
   claim every id: Id<Crew> {
@@ -328,6 +363,7 @@ pub fn Board.note_past_call(edit self, line: Size, number: CrewNumber, called: M
 pub fn Board.note_undated_call(edit self, line: Size, number: CrewNumber, name: Str) {
   claim @terms == old @terms and @line_count == old @line_count and @unsent == old @unsent
   claim @was_behind == old @was_behind and not has_crew(self, number, name)
+  claim lists_no_more(old self, self)
   claim every other: CrewNumber, arrived: Minute {
     @history.bars(other, arrived) == (old @history).bars(other, arrived)
   }
@@ -349,15 +385,32 @@ pub fn Board.note_undated_call(edit self, line: Size, number: CrewNumber, name: 
 
 // Takes in a cancelling line that payroll has, but that this board doesn't remember.
 pub fn Board.note_cancellation(edit self, line: Size, number: CrewNumber) {
+  claim not @history.lists_standing(line, number) and lists_no_more(old self, self)
+  claim identical(self, Board { ..old self, history: @history })
+
   // A missed call is there twice if payroll.csv had two forms of its line.
-  while @history.find_standing(line, number) is some(at) { @history.cancel(at) }
+  while @history.find_standing(line, number) is some(at) {
+    invariant lists_no_more(old self, self)
+
+    @history.cancel(at)
+  }
 }
 
 // Then the crew of the call at this position waits again, if the call is listed and the crew can.
 pub fn Board.put_back(edit self, at: Size) {
+  claim keeps_pay(old self, self)
+  claim if (old @history).recent.get(at)
+        is some(PastCall { source: :made(line), is_taken_back: true })
+      and can_return(old self, at, line) {
+    @crews.find(line.crew.number) is some(id) and has_returned(old self, self, id, line)
+  } else {
+    identical(self, old self)
+  }
+
   some(PastCall { source: :made(line), is_taken_back: true }) =
     copy @history.recent.get(at) else return
   station = @station_to_return_to(at) catch _ { return }
+  proof histories.stay_is_free(@history, at, line)
   _ = @enter(station, line.crew)
 }
 
@@ -390,6 +443,25 @@ spec fn is_first(board: Board, id: Id<Crew>, station: Id<Station>, now: Minute) 
 
 spec fn goes_before(crew: Crew, other: Crew) -> Bool {
   crew.arrived < other.arrived or (crew.arrived == other.arrived and crew.number < other.number)
+}
+
+spec fn lists_no_more(before: Board, after: Board) -> Bool {
+  every line: Size, number: CrewNumber {
+    if after.history.lists_standing(line, number) { before.history.lists_standing(line, number) }
+  }
+}
+
+spec fn can_return(board: Board, at: Size, line: PayLine) -> Bool {
+  board.crews.find(line.crew.number) is none
+    and not board.history.has_later_call(at, line.crew.number)
+    and board.stations.find(unicode.name_key(line.station)) is not none
+}
+
+spec fn has_returned(before: Board, after: Board, id: Id<Crew>, line: PayLine) -> Bool {
+  after.crews.get(id) == line.crew
+    and after.waiting.owner_of(id) == after.stations.find(unicode.name_key(line.station))
+    and not before.crews.has(id)
+    and keeps_other_crews(before, after, id)
 }
 
 spec fn keeps_pay(before: Board, after: Board) -> Bool {

@@ -218,16 +218,21 @@ test "a board keeps its last 500 calls, and the older ones still bar an arrival"
   }
 }
 
-test "a file whose calls overlap, go above its count of lines or are too many is refused" {
+test "a file whose calls overlap, lack numbers of their own or are too many is refused" {
   var board = Board.new()
   board.serve(board.add_station("Elko"), 7)
   board.mark_sent()
 
   var saved = board.to_saved()
-  match each(0..4) {
-    0 => saved.calls.push(saved.calls[0])
+  line = board.history.line_at(0)
+  match each(0..5) {
+    0 => {
+      saved.calls.push(PastCall { source: :made(PayLine { ..line, number: 2 }) })
+      saved.line_count = 2
+    }
     1 => saved.last_called[7] = 101
     2 => saved.line_count = 0
+    3 => saved.calls.push(PastCall { source: :made(PayLine { ..line, crew: crew(8, 100) }) })
     else => for _ in 0..500 {
       saved.calls.push(PastCall { source: :missed(MissedCall { number: 1, crew: 8, called: 0 }) })
     }

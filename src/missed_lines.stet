@@ -11,6 +11,10 @@ pub fn take_in(edit board: Board, lines: [SentLine]) {
   claim knows_of(board, lines)
   claim if lines.is_empty() { identical(board, old board) }
 
+  // A call that was cancelled sends nobody home, and isn't remembered.
+  claim before Board.note_past_call(_, line, crew, _) { not is_cancelled(lines, line, crew) }
+  claim before Board.note_undated_call(_, line, crew, _) { not is_cancelled(lines, line, crew) }
+
   cancellations = lines.filter_map(line => {
     some(:cancelled(crew, number)) = line.call else return none
     CallKey { line: number, crew }
@@ -22,6 +26,7 @@ pub fn take_in(edit board: Board, lines: [SentLine]) {
 
   for at, line in lines {
     invariant every done in 0..at { knows_line(board, lines, lines[done]) }
+    invariant none_stands(board, cancellations)
 
     board.skip_past_line(line.number)
     if standing_crew(line, cancelled) is none { continue }
@@ -41,6 +46,9 @@ fn standing_crew(line: SentLine, cancelled: Set<CallKey>) -> CrewNumber? {
 
 // This comes before the missed calls are added, which could push these out of the list.
 fn undo_calls(edit board: Board, cancellations: [CallKey], called_again: Set<CrewNumber>) {
+  claim none_stands(board, cancellations)
+  claim if cancellations.is_empty() { identical(board, old board) }
+
   returning = cancellations.filter_map(call => {
     if called_again.has(call.crew) {
       none
@@ -49,10 +57,22 @@ fn undo_calls(edit board: Board, cancellations: [CallKey], called_again: Set<Cre
     }
   })
 
-  for call in cancellations { board.note_cancellation(call.line, call.crew) }
+  for at, call in cancellations {
+    invariant none_stands(board, cancellations[..at])
+
+    board.note_cancellation(call.line, call.crew)
+  }
 
   // A crew's last cancelling line says where it was left waiting.
-  for at in reverse returning { board.put_back(at) }
+  for at in reverse returning {
+    invariant none_stands(board, cancellations)
+
+    board.put_back(at)
+  }
+}
+
+spec fn none_stands(board: Board, calls: [CallKey]) -> Bool {
+  every call in calls { not board.history.lists_standing(call.line, call.crew) }
 }
 
 pub spec fn knows_of(board: Board, lines: [SentLine]) -> Bool {
@@ -67,7 +87,8 @@ spec fn knows_line(board: Board, lines: [SentLine], line: SentLine) -> Bool {
     some(:undated(crew, name)) => {
       is_cancelled(lines, line.number, crew) or not boards.has_crew(board, crew, name)
     }
-    some(:cancelled(_, _)) | none => true
+    some(:cancelled(crew, number)) => not board.history.lists_standing(number, crew)
+    none => true
   }
 }
 

@@ -79,7 +79,7 @@ fn load(folder: Path) -> Board {
       boards.SharedNumber(shared) => {
         "unsent line {shared.number} is above line_count, or is there twice"
       }
-      boards.ImpossibleCalls(_) => "its calls are too many, overlap, or go above line_count"
+      boards.ImpossibleCalls(_) => "its calls are too many, out of order, or above line_count"
     })
   }
 }

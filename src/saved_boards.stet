@@ -22,8 +22,8 @@ Saved is Json {
 // An unsent line has a number that another has, or that a later call would get.
 pub type SharedNumber { pub number: Size }
 
-// There are too many calls, or one has a number that a later line would get, or pays for time that
-// an earlier one did.
+// There are too many calls, or one has a number that another has or a later line would get, or pays
+// for time that an earlier one did.
 pub type ImpossibleCalls {}
 
 pub fn Board.to_json(self) -> Text {
@@ -80,9 +80,7 @@ fn Board.from_saved(saved: Saved) -> Board {
   Saved { terms, terminals, last_called, line_count, unsent, was_behind, calls } = saved
   check_numbers(unsent, line_count)
   history = History.of(last_called, calls) else fail ImpossibleCalls {}
-  if calls.any(call => call.source is :made(line) and line.number > line_count) {
-    fail ImpossibleCalls {}
-  }
+  if history.lists_above(line_count) { fail ImpossibleCalls {} }
 
   var board = Board { terms, history, line_count, unsent, was_behind }
   for at, terminal in terminals {
@@ -169,7 +167,7 @@ spec fn has_same_terminals(board: Board, terminals: [SavedStation]) -> Bool {
 spec fn has_same_pay(board: Board, saved: Saved) -> Bool {
   board.terms == saved.terms
     and board.history.older == saved.last_called
-    and board.history.recent.into_list() == saved.calls
+    and board.history.recent.items() == saved.calls
     and board.line_count == saved.line_count
     and board.unsent == saved.unsent
     and board.was_behind == saved.was_behind
