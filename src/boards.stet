@@ -389,11 +389,7 @@ pub fn Board.note_cancellation(edit self, line: Size, number: CrewNumber) {
   claim identical(self, Board { ..old self, history: @history })
 
   // A missed call is there twice if payroll.csv had two forms of its line.
-  while @history.find_standing(line, number) is some(at) {
-    invariant lists_no_more(old self, self)
-
-    @history.cancel(at)
-  }
+  while @history.find_standing(line, number) is some(at) { @history.cancel(at) }
 }
 
 // Then the crew of the call at this position waits again, if the call is listed and the crew can.

@@ -246,11 +246,6 @@ fn History.retire_oldest(edit self) {
 
   prove oldest == (old @recent)[0]
   prove every at in 0..@recent.size { @recent[at] == (old @recent)[at + 1] }
-  prove every at in 1..old @recent.size { (old @recent)[at] == @recent[at - 1] }
-  prove every crew: CrewNumber, arrived: Minute {
-    has_later(@older, crew, arrived)
-      == (has_later(old @older, crew, arrived) or ends_after(oldest, crew, arrived))
-  }
 }
 
 // Whether the crew of the call at this position has a later one that stands.

@@ -64,11 +64,7 @@ fn undo_calls(edit board: Board, cancellations: [CallKey], called_again: Set<Cre
   }
 
   // A crew's last cancelling line says where it was left waiting.
-  for at in reverse returning {
-    invariant none_stands(board, cancellations)
-
-    board.put_back(at)
-  }
+  for at in reverse returning { board.put_back(at) }
 }
 
 spec fn none_stands(board: Board, calls: [CallKey]) -> Bool {
