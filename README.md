@@ -21,9 +21,26 @@ A full-screen board of the crews that are held at away terminals. It sends them 
 | Up, Down | Selects a row, and so its terminal. Left and Right go a terminal at a time |
 | `a` | Records an arrival at that terminal: number, Enter, name, Enter. Tab reaches an earlier time (`6:30` for today, or `2027-01-06 23:50`) and a different rest |
 | `>` | Marks a train ready there, which calls the next crew home at once |
+| `<` | Lists the recent calls, where one can be taken back |
 | `/` | Finds a waiting crew by part of its name, and shows its terminal and its pay so far |
 | `x` | Removes an arrival that was a mistake, or an empty terminal. It asks first: `!` confirms, and Esc cancels. The message then gives the arrival's terminal, time and rest, so that it can be typed again |
 | `q` | Quits. Each change has already been saved |
+
+## Taking a call back
+`<` lists the last 500 calls, newest first. Type part of a name, or a whole crew number, to narrow the list. Esc closes it.
+
+    Line Crew       Number Terminal Called           Pay
+       2 Cy Young        2 Elko     2027-01-07 08:00 538
+       1 Pat Huxley      1 Elko     2027-01-07 08:00 539 taken back
+
+Enter asks whether to take the selected call back: `!` confirms, and Esc cancels. The crew is then waiting at that terminal again, with its old arrival and rest, and so its old turn. Crews that were called meanwhile stay home. It's refused, and nothing changes, if:
+- the call was already taken back
+- the crew is waiting somewhere
+- the crew has a later call that stands
+- no terminal has that name any more, whatever its capitals
+- no line number is left, or the board can't be saved.
+
+A board from before there was a list starts with an empty one, so its calls can't be taken back. An older version of the program can't open a board that has calls in its list.
 
 ## For payroll
 Each call adds a line to `office/payroll.csv`, with its times in UTC:
@@ -31,44 +48,61 @@ Each call adds a line to `office/payroll.csv`, with its times in UTC:
     line,crew,name,terminal,arrived,called,held_minutes,threshold_minutes,pay_minutes,note
     1,1042,José Martín,Elko,2027-01-06T09:10:00Z,2027-01-07T08:26:00Z,1396,960,436,
 
+A line is never changed or removed. If its call is taken back, a cancelling line follows, with a number of its own:
+
+    2,1042,José Martín,Elko,2027-01-06T09:10:00Z,2027-01-07T08:26:00Z,-1396,960,-436,cancels 1
+
+It repeats the line that its note names, with the held and pay minutes negated, so the two add up to nothing. Add up `pay_minutes` over all lines, negative ones included. The cancelled line may be in a file that was already paid, and then this one takes that pay back. The crew's next call pays from the same arrival. Go by the note to tell a cancelling line, since its minutes can be 0.
+
+A file that has the old header of nine columns keeps it, and its old lines still count. New lines have the note in their tenth cell there too, so keep a column of your own to the right of that.
+
 Payroll can move the file away, and the next call starts a new one. If it's moved just as a line is being sent, all of its lines can be in the new file too. If it's moved between a crash and the next start, the last lines can. A line has the same `line` number in each, so pay each number once. Move the file before editing it, since saving an open copy wipes out the lines that were added meanwhile.
 
 A row counts as a line only if its first two cells are whole numbers. Any other row, such as `2027,Total`, is kept and ignored. The limit is that a note such as `2027,3,checked` can't be told from a line, so the board warns of a loss and numbers on from 2028. Begin each note with a word. A line whose first two cells are no longer plain digits isn't a line.
 
-Line numbers end at 72057594037927936 (2^56), and a row with a higher one is ignored. If no number is left, a call is refused and nothing changes. To undo a jump in the numbers before a call has used one, quit, mend the row, and set `line_count` in board.json to the number of the last real line.
+Line numbers end at 72057594037927936 (2^56), and a row with a higher one is ignored. If no number is left, a call or a cancellation is refused and nothing changes. To undo a jump in the numbers before a call has used one, quit, mend the row, and set `line_count` in board.json to the number of the last real line. Remove that row's `missed` entry from `calls` there too, or it still counts as a call of the crew in its second cell.
 
 If board.json is lost, or an older copy is put back, the board catches up with payroll.csv as it starts. It numbers on from the highest line there, and doesn't pay those stays again. It knows only what it can read in that file, so if payroll has moved lines away since the copy was made, put them back first, or their numbers will be used again. Then check who is waiting, since later arrivals are gone, and a lost board takes `--rest` and `--threshold` with it.
 
 If a line that the board missed has times that can't be read, as when a spreadsheet has reformatted them, a waiting crew with that line's crew number and name counts as home. The limit is that the board can't tell when that call was. So it takes the crew off even if it's waiting for a later stay, and it won't refuse a new arrival in the time that was paid. If the name was changed too, other than in its capitals, the crew stays on the board and can be paid again. Compare the board with those lines by hand.
 
+A call that the file shows was cancelled counts as never made, apart from its number. If the board has that call in its list, it's marked as taken back and its crew goes back, unless the crew is waiting, was called again, or its terminal is gone. The limits are:
+- Calls that the board missed aren't listed, and can't be taken back. They count as later calls, and towards the last 500.
+- If a cancelled call isn't in the list, its crew isn't put back, since a line doesn't give the rest. If the crew isn't waiting, record its arrival again.
+- A cancelling line is known by its note and its crew number. If the note was changed, the line counts as a call. A note that's added by hand has no effect on a call that's older than the last 500, or from before there was a list.
+- If the board can't see a cancelling line, because it was moved away or the file can't be read, that call still stands on the board and could be cancelled again. Put the lines back before the start.
+
 ## What's proved
 A proof covers the calls that don't panic, and trusts the claims of Stet's own libraries.
 
-**The board's rules** (src/boards.stet and src/crews.stet). These take the terminal, the time and the crew's details as given.
+**The board's rules** (src/boards.stet, src/histories.stet and src/crews.stet). These take the terminal, the time and the crew's details as given.
 - A train takes the earliest-arrived rested crew at its terminal, with a tie going to the lower number. It takes nobody only if nobody there is rested or no line number is left, and then nothing changes.
-- A pay line's pay is the minutes since arrival less the threshold, and is never negative.
+- A call's pay is the minutes since arrival less the threshold, and is never negative.
 - A crew that's on the board is at exactly one terminal. After a call no terminal lists it, and no other crew has changed or moved.
-- An arrival, a call or the removal of an arrival changes no terminal. Adding or removing a terminal changes no other terminal, and no crew.
-- A call makes one pay line, with the next number, and the numbers never go back. No two unsent lines share a number, or have one that a later call will get. A crew's next stay can't begin before that call, so two lines from one board never pay it for the same minute.
+- An arrival, a call, taking one back or the removal of an arrival changes no terminal. Adding or removing a terminal changes no other terminal, and no crew.
+- A call makes one pay line, with the next number, and the numbers never go back. No two unsent lines share a number, or have one that a later call will get. While a call stands, its crew can't be waiting from before it, so the lines that stand on one board never pay a crew for the same minute. That lasts once the call has left the list.
+- A listed call is taken back unless one of the reasons above applies, other than the save, and if it's refused nothing changes. Its crew is then at the terminal of that name, with its old arrival and rest, and no other crew has changed or moved. That call stops counting, and every other still does.
+- Taking a call back makes one line, which is the call's with the next number, marked as cancelling it. The two lines' held and pay minutes add up to nothing, and a call's are never negative. Writing them in the cells is only tested. One board never takes a call back twice.
 
-**Saving** (src/saved_boards.stet, src/offices.stet and src/main.stet). These stop at the call that reads or writes a file.
+**Saving** (src/saved_boards.stet, src/offices.stet, src/missed_lines.stet and src/main.stet). These stop at the call that reads or writes a file.
 - A board that loads from what was saved has the same terminals, crews, terms, past calls and unsent lines. That it does load is only tested.
 - The call that reads a file at a start (`io.read`) is made only once that file has been found to be a plain one, and not a pipe. A swap between the two steps isn't covered. That writing doesn't wait for a pipe is only tested.
 - A change succeeds only after the board has been saved durably. One that fails leaves the running board's terminals, crews, terms and past calls as they were.
-- A board that has opened numbers on past every line that it read back from payroll.csv, and is marked as having been behind. It remembers the call of each line whose times were read, and has no crew waiting with the crew number and name of a line whose times weren't. If it found no line that it had missed, it's the board that was loaded. Telling lines from notes, reading them, comparing names and showing the warning are only tested.
+- A board that has opened numbers on past every line that it read back from payroll.csv, and is marked as having been behind. Of the calls that weren't cancelled there, it remembers each whose times were read, and has no crew waiting with the crew number and name of one whose times weren't. No call that was cancelled there is left standing in its list. If it found no line that it had missed, it's the board that was loaded. Telling lines from notes, reading them, comparing names, choosing which crews go back, that a cancelled call bars no arrival, and showing the warning are only tested.
 
 **Payroll** (src/payroll.stet and src/offices.stet).
 - The board lets go of its pay lines only after a send of all of them has succeeded. If a try leaves any unsent, the office records a warning.
-- The new contents worked out for payroll.csv begin with the old, and have a row for every line that's sent. A line is left out only if a row read from the old contents has its number, crew, name, terminal and three lengths, and either has both of its times or has neither in a form that can be read. If every row is there already, in a file that ends with a line ending, nothing is added. Splitting the file into rows and cells, reading a time, and what's in the cells of a new row are only tested.
+- The new contents worked out for payroll.csv begin with the old, and have a row for every line that's sent. A line is left out only if a row read from the old contents has its number, crew, name, terminal and three lengths, and either has both of its times or has neither in a form that can be read. That row cancels what the line does, or else cancels nothing and has negative minutes. If every row is there already, in a file that ends with a line ending, nothing is added. Splitting the file into rows and cells, reading a time or a note, and what's in the cells of a new row are only tested.
 
 ## What's checked as it runs
 - A name is one line and isn't blank, and numbers and times are in range, whether they're typed or loaded.
-- board.json's terminals and crews are entered again at each start, so a file that has a crew twice, or in a stay that was already paid, is refused. So is one with an unsent line whose number is above its count of lines, or is there twice. The rest of an unsent line is taken as it is.
+- board.json's terminals and crews are entered again at each start, so a file that has a crew twice, or in a stay that was already paid, is refused. So is one with an unsent line whose number is above its count of lines, or is there twice. So is one whose listed calls overlap, are out of order or go above that count. The rest of an unsent or listed line is taken as it is.
 
 ## What's only tested
-- What the screen shows, the keys, and that they give the rules the right terminal, time and threshold. Generated shifts compare the board's rows and payroll.csv with a plain model (src/model.tests).
-- That a name typed on the board removes and calls nobody.
-- The search, the options, the clock, the time zone and typed times.
+- What the screen shows, the keys, and that they give the rules the right terminal, call, time and threshold. Generated shifts compare the board's rows, the list of calls and payroll.csv with a plain model (src/model.tests).
+- That a name typed on the board or in the list removes and calls nobody, and takes no call back.
+- That nothing is paid or cancelled twice when older copies of board.json are put back.
+- The search, that the list has the last 500 calls and how typing narrows it, the options, the clock, the time zone and typed times.
 - What ends up on the disk. That includes that a kill, a power cut or a full disk loses nothing that the screen confirmed and repeats no line, and that two clerks can't call the same crew, even if the folder is replaced.
 
-Rest and pay go by the computer's clock, so setting it changes them. A call that was made while the clock was ahead stands, and its crew can't arrive again until the time of that call, since that time was paid for.
+Rest and pay go by the computer's clock, so setting it changes them. After a call that was made while the clock was ahead, its crew can't arrive again until the time of that call, since that time was paid for. Take the call back to undo that.
