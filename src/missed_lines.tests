@@ -33,6 +33,7 @@ test "a call that was cancelled counts as never made, however payroll has saved 
   resave: Resave,
   form: TimeForm,
 ) {
+  set_time_limit(120s)
   var desk = Desk.at_elko()
   before_call = io.read(board_file)
   _ = desk.press(">")
