@@ -1,7 +1,7 @@
 # Notes
 
 ## Open questions
-- **Should a negative line whose note was wiped still cancel its call?** Here it doesn't, since only the note says which line it cancels. A board that missed it counts it as a call, so its crew stays home and can't be paid twice, but payroll has to put the note back before the start.
+- **Where does a crew go back to, if its terminal was renamed after the call?** The ticket doesn't say. Here it goes to that same terminal, under its new name, even if another has the old name by then. Going by the name on the pay line would put it in another yard's queue, which breaks rule 9.
 
 ## Rules that must always hold
 1. No crew is called before its rest is complete.
@@ -14,17 +14,19 @@
 8. A row of payroll.csv that isn't a line changes nothing on the board, and causes no warning of a lost board.
 9. Taking a call back leaves every waiting crew's place, rest and pay as if that call hadn't been made, and its two lines add up to nothing.
 10. No call is cancelled twice, and the lines that stand never pay a crew twice for the same minute. Only a cancelling line is ever negative.
+11. A rename changes no waiting crew's arrival, rest, turn or pay, and changes no other terminal.
+12. No two terminals ever share a name, whatever its capitals.
 
 ## Other rules
 - The board keeps time by the minute, and drops the seconds. Crews that arrive in the same minute are tied.
 - Each arrival has its own rest, which starts as the office's usual one. Pay is a number of minutes, and payroll prices it.
 - An arrival can't be in the future, or before that crew's last call that stands.
 - Times on the board are in the computer's time zone. A typed time that the clocks showed twice means the latest one that has passed, and one that they skipped is refused.
-- A crew is known by its number, so 007 and 7 are the same crew. Two crews may share a name. Two terminals may not, whatever its capitals.
+- A crew is known by its number, so 007 and 7 are the same crew. Two crews may share a name.
 - A train that finds no rested crew calls nobody, and isn't remembered. The clerk marks it again when a crew is rested.
 - A change that can't be saved isn't made, and the board says so. A damaged board.json stops the program from starting, and is left as it is. That includes one whose `line_count` is below the number of an unsent line or a listed call, that has two unsent lines with one number, or whose calls are more than 500, have their lines out of order, or pay a crew twice for the same time.
 - At a start, a line in payroll.csv with a higher number than the board has given out counts as a call, unless it cancels one or is cancelled: numbering goes on after it, its crew is home unless it arrived later, and the clerk is told at every start until they next change the board. If the line's times can't be read, a waiting crew with its crew number and name, whatever the capitals, is home. If board.json is gone and payroll.csv is there but can't be read, the program doesn't start. If board.json is there, it starts with a warning. A payroll.csv that's missing gives no warning.
-- A line cancels a call if its tenth cell is `cancels` and that call's number, it has that call's crew number, and its held minutes aren't above 0.
+- A line cancels a call if its tenth cell is `cancels` and that call's number, it has that call's crew number, and its held minutes aren't above 0. A negative line whose note was wiped counts as a call.
 - If a start finds that several of one crew's listed calls were cancelled, the crew goes back to the stay of the one that was cancelled last.
 - A missed line is a later call of the crew with its number, even if its name differs or the rest of it can't be read. Missed calls aren't listed, but they count towards the last 500.
 - payroll.csv is read with commas, semicolons or tabs, and any line ending. A line break inside a quoted cell doesn't end its row. A file that isn't blank, but has neither the board's header nor a whole pay line, counts as one that can't be read. The board's own lines always have commas.
@@ -35,6 +37,9 @@
 - A crew that's called before the threshold still gets a pay line, for 0 minutes.
 - If payroll.csv can't be written, the call stands. Its line is kept with the board, a warning stays on the screen, and the line is tried again every 5 seconds and at each start. Quitting in that state exits with 1.
 - An arrival that's removed as a mistake makes no pay line, and its crew counts as home. A terminal can be removed only when it's empty.
+- A terminal's new name follows the rules for a new terminal's, but may be its own, in any capitals. The terminal moves to its place in the order of names, and its heading is selected.
+- A rename writes no pay line, and changes none, even one that's still unsent. The list of calls and a cancelling line give the name that the call's line has.
+- A terminal that gets the last name of a removed one, by `n` or by `=`, takes over its listed calls, and keeps them through later renames.
 - A name that its column would cut to fewer than 12 characters gets a row of its own, above its figures. Below 72 columns, the search puts each match's terminal above it. A heading's name is cut to leave room for its count.
 - Search ignores capitals and accents, and matches the typed letters in order, even with others between them.
 - A call is later than another if its line came after, whatever the clock said.
