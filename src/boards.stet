@@ -83,7 +83,7 @@ pub type Board {
   }
 
   // Only the methods that are there to do so can change a terminal, or drop a pay line.
-  claim every method except [add_station, remove_station, restore] {
+  claim every method except [add_station, rename_station, remove_station, restore] {
     identical(@stations, old @stations)
   }
   claim every method except [mark_sent] { @unsent.starts_with(old @unsent) }
@@ -132,6 +132,14 @@ pub fn Board.add_station(edit self, name: Name) -> Id<Station> {
   }
 
   @stations.add(unicode.name_key(name), Station { name }) else fail Refusal.terminal_exists
+}
+
+// The terminal's own name is accepted, so that its capitals can be corrected.
+pub fn Board.rename_station(edit self, station: Id<Station>, name: Name) {
+  require @stations.has(station)
+
+  if not @stations.rename(station, unicode.name_key(name)) { fail Refusal.terminal_exists }
+  @stations.at(station).name = name
 }
 
 pub fn Board.remove_station(edit self, station: Id<Station>) {

@@ -53,6 +53,30 @@ test "removing a terminal frees its name, and leaves the others with theirs" {
   expect board.stations.at(ogden).name == "Ogden" and board.numbers_at(ogden) == [7]
 }
 
+test "a renamed terminal keeps its crews, and frees its old name" {
+  var board = Board.new()
+  elko = board.add_station("Elko")
+  _ = board.arrive(elko, crew(7, 100), 100)
+  board.rename_station(elko, "Carlin")
+
+  expect board.add_station("CARLIN") fails :terminal_exists
+  expect board.numbers_at(board.add_station("Elko")).is_empty()
+  expect board.call(elko, 700)?.station == "Carlin"
+}
+
+test "a terminal can be given its own name, but not another's, whatever the capitals" {
+  var board = Board.new()
+  elko = board.add_station("Elko")
+  _ = board.add_station("Cañon")
+  before = board.to_json()
+  expect board.rename_station(elko, each("Cañon", "CAÑON", "Can\u{303}on")) fails :terminal_exists
+  expect board.to_json() == before
+
+  name: Name = each("Elko", "ELKO")
+  board.rename_station(elko, name)
+  expect board.to_json() == before.replace("Elko", name)
+}
+
 fn Board.called_number(edit self, station: Id<Station>, now: Minute) -> CrewNumber? {
   @call(station, now)?.crew.number
 }
