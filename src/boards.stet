@@ -139,6 +139,7 @@ pub fn Board.rename_station(edit self, station: Id<Station>, name: Name) {
   require @stations.has(station)
 
   if not @stations.rename(station, unicode.name_key(name)) { fail Refusal.terminal_exists }
+  @history.rename_station(@stations.at(station).name, name)
   @stations.at(station).name = name
 }
 
@@ -292,7 +293,7 @@ pub fn Board.take_back(edit self, at: Size) -> Id<Crew> {
         and old @line_count < Size.largest())
 
   // The crew has its old arrival and rest, which are all that its turn and pay go by.
-  claim if succeeds and call.source is :made(line) { has_returned(old self, self, result, line) }
+  claim if succeeds { has_returned(old self, self, result, at) }
 
   // The call no longer counts, and every other still does.
   claim if succeeds { @history.has_cancelled(old @history, at) }
@@ -324,12 +325,13 @@ fn Board.station_to_return_to(self, at: Size) -> Id<Station> {
 
   claim @history.recent[at].source is :made(line)
     and succeeds == can_return(self, at, line)
-    and if succeeds { @stations.find(unicode.name_key(line.station)) == result }
+    and if succeeds { station_of_call(self, at) == result }
 
   line = @history.line_at(at)
   if @station_of(line.crew.number) is some(other) { fail Refusal.already_away(other) }
   if @history.is_called_again(at) { fail Refusal.called_again }
-  @stations.find(unicode.name_key(line.station)) else fail Refusal.terminal_gone(line.station)
+  name = @history.station_at(at)
+  @stations.find(unicode.name_key(name)) else fail Refusal.terminal_gone(name)
 }
 
 pub fn Board.mark_sent(edit self) {
@@ -404,14 +406,14 @@ pub fn Board.note_cancellation(edit self, line: Size, number: CrewNumber) {
 pub fn Board.put_back(edit self, at: Size) {
   claim keeps_pay(old self, self)
   claim if (old @history).recent.get(at)
-        is some(PastCall { source: :made(line), is_taken_back: true })
+        is some(PastCall { source: :made(line), is_taken_back: true, .. })
       and can_return(old self, at, line) {
-    @crews.find(line.crew.number) is some(id) and has_returned(old self, self, id, line)
+    @crews.find(line.crew.number) is some(id) and has_returned(old self, self, id, at)
   } else {
     identical(self, old self)
   }
 
-  some(PastCall { source: :made(line), is_taken_back: true }) =
+  some(PastCall { source: :made(line), is_taken_back: true, .. }) =
     copy @history.recent.get(at) else return
   station = @station_to_return_to(at) catch _ { return }
   proof histories.stay_is_free(@history, at, line)
@@ -455,15 +457,22 @@ spec fn lists_no_more(before: Board, after: Board) -> Bool {
   }
 }
 
+spec fn station_of_call(board: Board, at: Size) -> Id<Station>? {
+  some(PastCall { source: :made(line), renamed_to, .. }) =
+    board.history.recent.get(at) else return none
+  board.stations.find(unicode.name_key(renamed_to else line.station))
+}
+
 spec fn can_return(board: Board, at: Size, line: PayLine) -> Bool {
   board.crews.find(line.crew.number) is none
     and not board.history.has_later_call(at, line.crew.number)
-    and board.stations.find(unicode.name_key(line.station)) is not none
+    and station_of_call(board, at) is not none
 }
 
-spec fn has_returned(before: Board, after: Board, id: Id<Crew>, line: PayLine) -> Bool {
-  after.crews.get(id) == line.crew
-    and after.waiting.owner_of(id) == after.stations.find(unicode.name_key(line.station))
+spec fn has_returned(before: Board, after: Board, id: Id<Crew>, at: Size) -> Bool {
+  before.history.recent.get(at)?.source is some(:made(line))
+    and after.crews.get(id) == line.crew
+    and after.waiting.owner_of(id) == station_of_call(before, at)
     and not before.crews.has(id)
     and keeps_other_crews(before, after, id)
 }

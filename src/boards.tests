@@ -284,3 +284,34 @@ test "a call that's taken back bars no arrival, but the one before it does, howe
   expect board.arrive(station, crew(7, 799), 800) fails :before_last_call(800)
   _ = board.arrive(station, crew(7, 800), 800)
 }
+
+test "a crew goes back to the terminal that it left, though two have swapped names" {
+  var board = Board.new()
+  elko = board.add_station("Elko")
+  ogden = board.add_station("Ogden")
+  board.serve(elko, 7)
+  board.serve(ogden, 8)
+  board.rename_station(elko, "Spare")
+  board.rename_station(ogden, "ELKO")
+  board.rename_station(elko, "Ogden")
+
+  for at in 0..2 { _ = board.take_back(at) }
+  expect board.numbers_at(elko) == [7] and board.numbers_at(ogden) == [8]
+  expect board.unsent.map(line => line.station).join(" ") == "Elko Ogden Elko Ogden"
+}
+
+test "a saved board knows where a call's terminal went, and a rename that's undone leaves no trace" {
+  var board = Board.new()
+  elko = board.add_station("Elko")
+  board.serve(elko, 7)
+  before = board.to_json()
+  board.rename_station(elko, "Carlin")
+
+  var loaded = Board.from_json(board.to_json())
+  _ = loaded.add_station("Elko")
+  _ = loaded.take_back(0)
+  expect loaded.station_of(7) == loaded.stations.find("carlin")
+
+  board.rename_station(elko, "Elko")
+  expect board.to_json() == before
+}

@@ -1,4 +1,5 @@
 // The calls that have been made, and the arrivals that they bar.
+import unicode
 import ./crews { Crew, CrewNumber, Name }
 import ./minutes { Minute, Minutes }
 
@@ -41,7 +42,12 @@ pub data MissedCall { number: Size, crew: CrewNumber, called: Minute? }
 pub type Source = made(PayLine) | missed(MissedCall)
 
 // A call *stands* until it's taken back.
-pub data PastCall { source: Source, is_taken_back: Bool = false }
+pub data PastCall {
+  source: Source,
+  is_taken_back: Bool = false,
+  // The latest name of its terminal, if that isn't the one on its line.
+  renamed_to: Name? = none,
+}
 
 pub fn PastCall.number(self) -> Size {
   match @source {
@@ -115,6 +121,7 @@ pub spec fn History.has_cancelled(self, before: History, at: Size) -> Bool {
     and @recent.size == before.recent.size
     and every each in 0..@recent.size {
       @recent[each].source == before.recent[each].source
+        and @recent[each].renamed_to == before.recent[each].renamed_to
         and @recent[each].is_taken_back == (each == at or before.recent[each].is_taken_back)
     }
 }
@@ -299,6 +306,16 @@ pub fn History.cancel(edit self, at: Size) {
   @recent[at].is_taken_back = true
 }
 
+// The lines keep the name that payroll was given, since a cancelling line has to repeat it.
+pub fn History.rename_station(edit self, old_name: Name, new_name: Name) {
+  old_key = unicode.name_key(old_name)
+  for at in 0..@recent.size {
+    if @recent[at].source is :made(line) and unicode.name_key(@station_at(at)) == old_key {
+      @recent[at].renamed_to = if new_name == line.station { none } else { new_name }
+    }
+  }
+}
+
 // The calls before a stay don't bar it, so only its own or a later one can.
 pub proof fn stay_is_free(history: History, at: Size, line: PayLine) {
   require at < history.recent.size and history.recent[at].source == :made(line)
@@ -323,4 +340,11 @@ pub fn History.line_at(self, at: Size) -> PayLine {
 
   :made(line) = @recent[at].source else panic("only a call that the board made is listed")
   line
+}
+
+// Returns the name of the terminal that the crew of the call at this position would go back to.
+pub fn History.station_at(self, at: Size) -> Name {
+  require at < @recent.size
+
+  @recent[at].renamed_to else @line_at(at).station
 }
