@@ -18,6 +18,7 @@ A full-screen board of the crews that are held at away terminals. It sends them 
 | Key | What it does |
 |-|-|
 | `n` | Adds a terminal |
+| `=` | Renames the selected row's terminal, which keeps its crews. Later calls send the new name to payroll, and earlier lines keep the old one |
 | Up, Down | Selects a row, and so its terminal. Left and Right go a terminal at a time |
 | `a` | Records an arrival at that terminal: number, Enter, name, Enter. Tab reaches an earlier time (`6:30` for today, or `2027-01-06 23:50`) and a different rest |
 | `>` | Marks a train ready there, which calls the next crew home at once |

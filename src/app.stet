@@ -14,6 +14,7 @@ pub type Row = heading(Id<Station>) | crew(Id<Crew>)
 
 pub type Dialog =
   | new_station
+  | renaming(Id<Station>)
   | arrival(Id<Station>)
   | find
   | removal(Row)
@@ -165,10 +166,18 @@ fn App.change<R: Owned>(edit self, make: fn(edit Board) -> R fails Refusal) -> R
 }
 
 pub fn App.add_station(edit self) {
-  name = Name.of(unicode.trim(@form.name)) else return @refuse("Type the terminal's name.")
+  name = @typed_station_name() catch mistake { return @refuse(mistake.message) }
   station = @change(board => board.add_station(name)) else return
   @select(:heading(station))
   @finish("Added {name}.")
+}
+
+pub fn App.rename_station(edit self, station: Id<Station>) {
+  name = @typed_station_name() catch mistake { return @refuse(mistake.message) }
+  message = "Renamed {@station_name(station)} to {name}."
+  if @change(board => board.rename_station(station, name)) is none { return }
+  @select(:heading(station))
+  @finish(message)
 }
 
 pub fn App.record_arrival(edit self, station: Id<Station>, now: Minute) {
@@ -245,10 +254,15 @@ pub fn App.remove(edit self, row: Row) {
 }
 
 table Mistake | message: Str {
+  station     | "Type the terminal's name."
   number      | "Type the crew's number, in digits."
   name        | "Type the crew's name."
   arrived     | "Type the time as 14:05 for today, or as 2027-01-06 23:50."
   rest        | "Type the rest in hours and minutes, as 10:30."
+}
+
+fn App.typed_station_name(self) -> Name {
+  Name.of(unicode.trim(@form.name)) else fail Mistake.station
 }
 
 fn typed_number(text: Str) -> CrewNumber? { CrewNumber.of(try text.trim().parse_digits(10)) }

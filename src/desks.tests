@@ -1,4 +1,5 @@
 // A clerk's desk for tests. Its Session runs the view with no terminal.
+import io
 import zone { Zone }
 import extra/term_ui as ui
 import extra/tui
@@ -24,6 +25,17 @@ pub data Desk { app: App, session: ui.Session, now: Minute = morning }
 pub fn Desk.new(size: (Int, Int) = (80, 24)) -> Desk {
   app = App.new(Office.open("office"), Zone.new_utc())
   Desk { app, session: ui.Session.new(size) }
+}
+
+pub fn restart(take desk: Desk) -> Desk {
+  _ = take desk
+  var next = Desk.new()
+  next.app.office.catch_up()
+  next
+}
+
+pub fn pay_lines() -> List<Text> {
+  io.read_text("office/payroll.csv").lines()[1..].map(row => Text(row))
 }
 
 pub fn Desk.frame(edit self) -> tui.Frame {

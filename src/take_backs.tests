@@ -3,23 +3,12 @@ import csv
 import io
 import system { FakeDisk }
 import extra/term_ui as ui
-import ./desks { Desk, down, escape, name_keys }
+import ./desks { Desk, down, escape, name_keys, pay_lines, restart }
 
 with Fs, Disk, FileInfo, FileControl = FakeDisk.new()
 
 const payroll_file: Path = "office/payroll.csv"
 const pat = "1,Pat Huxley,Elko,2027-01-06T07:01:00Z,2027-01-07T08:00:00Z"
-
-fn pay_lines() -> List<Text> {
-  io.read_text(payroll_file).lines()[1..].map(row => Text(row))
-}
-
-fn restart(take desk: Desk) -> Desk {
-  _ = take desk
-  var next = Desk.new()
-  next.app.office.catch_up()
-  next
-}
 
 // Expects `!` to be refused for the call that these keys select in the list.
 fn Desk.expect_refusal(edit self, keys: Str, reason: Str) {

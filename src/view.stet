@@ -25,13 +25,21 @@ pub fn show(edit app: App, now: Minute) {
     ui.key_help()
   }
 
-  if app.selected_station() is some(station) { station_keys(edit app, station, now) }
+  selected = app.selected_station()
+  if selected is some(station) { station_keys(edit app, station, now) }
   if ui.is_pressed(:char('/'), help: "find") { app.open(:find) }
   if ui.is_pressed(:char('<'), help: "calls") { app.open(:calls) }
   if ui.is_pressed(:char('n'), help: "terminal") { app.open(:new_station) }
   if ui.is_pressed(:char('q'), help: "quit") { ui.quit() }
+
+  // This comes last, since the help of the others just fills a row of 80 columns.
+  if selected is some(station) and ui.is_pressed(:char('='), help: "rename") {
+    app.open(:renaming(station))
+  }
+
   match app.dialog {
     some(:new_station) => station_dialog(edit app)
+    some(:renaming(station)) => rename_dialog(edit app, station)
     some(:arrival(station)) => arrival_dialog(edit app, station, now)
     some(:find) => find_dialog(edit app, now)
     some(:removal(row)) => removal_dialog(edit app, row)
@@ -101,6 +109,13 @@ fn crew_table(edit app: App, now: Minute) {
 fn station_dialog(edit app: App) {
   dialog(edit app, "New terminal", "Enter add", (edit inside) => {
     if field("Name", edit inside.form.name) { inside.add_station() }
+  })
+}
+
+fn rename_dialog(edit app: App, station: Id<Station>) {
+  dialog(edit app, "Rename a terminal", "Enter rename", (edit inside) => {
+    ui.text("Present name {inside.station_name(station)}")
+    if field("New name", edit inside.form.name) { inside.rename_station(station) }
   })
 }
 

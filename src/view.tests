@@ -254,8 +254,8 @@ test "no name that's typed on the board removes or calls a crew" (choices: List<
   keys = name_keys.char_list()
   name = choices.first_items(30).map(choice => "{keys[choice % keys.size]}").join("")
 
-  // These start the name on the board, or in each of the dialogs that a letter opens.
-  first_key = ["", "a", "n", "x"][start % 4]
+  // These start the name on the board, or in each of the dialogs that a letter or = opens.
+  first_key = ["", "a", "n", "x", "="][start % 5]
   for typed in ["{first_key}{name}", "\r"] {
     _ = desk.press(typed)
     expect desk.waiting().sorted() == [1, 2, 3] and desk.app.office.board.line_count == 0
@@ -276,7 +276,7 @@ test "removing a terminal's last crew doesn't send the next train from another t
 
 test "no train leaves while a dialog is open" {
   var desk = desk_with_crews()
-  _ = desk.press("{each("a", "n", "x", "/", "<")}>")
+  _ = desk.press("{each("a", "n", "x", "/", "<", "=")}>")
   expect desk.app.office.board.line_count == 0
 }
 
@@ -305,7 +305,7 @@ test "whatever is pressed, the board lists each crew once and matches its file" 
 test "every dialog can be drawn on a screen of any size" (columns: u8, rows: u8) {
   var desk = desk_with_crews()
   desk.session.resize((Int(columns), Int(rows)))
-  for key in ["a", "/", "x", "n", "><"] {
+  for key in ["a", "/", "x", "n", "=", "><"] {
     _ = desk.press(key)
     _ = desk.press(escape)
   }

@@ -1,0 +1,116 @@
+// Renaming a terminal, from the clerk's keys to payroll's file.
+import csv
+import io
+import system { FakeDisk }
+import extra/term_ui as ui
+import ./desks { Desk, down, escape, home, left, pay_lines, restart, right }
+
+with Fs, Disk, FileInfo, FileControl = FakeDisk.new()
+
+const payroll_file: Path = "office/payroll.csv"
+const pat_times = "2027-01-06T07:01:00Z,2027-01-07T08:00:00Z"
+
+const crew_rows = """
+  > Pat Huxley 1 2027-01-06 07:01 rested 24:59 539
+  Cy Young 2 2027-01-06 07:02 rested 24:58 538
+  Ada King 3 2027-01-06 07:03 rested 24:57 537
+  """
+
+// Ogden is empty, and Elko's heading is selected.
+fn desk_with_ogden() -> Desk {
+  var desk = Desk.at_elko()
+  _ = desk.press("nOgden\r{left}")
+  desk
+}
+
+test "the help has =, whose box gives the present name and an empty field" {
+  var desk = desk_with_ogden()
+  expect desk.press("").contains("n terminal q quit\n= rename")
+  expect desk.press("nSparks{escape}=").contains("Rename a terminal")
+  expect desk.dialog_rows() == ["Present name Elko", "New name", "", "Enter rename Esc cancel"]
+}
+
+test "a renamed terminal moves to its place with its crews, and later calls have its new name" {
+  var desk = desk_with_ogden()
+  screen = desk.press("{down}{down}=Wells\r")
+  expect screen.contains("Renamed Elko to Wells.") and not screen.contains("Rename a terminal")
+  expect screen.contains("Ogden (0 waiting)\nWells (3 waiting)\n{crew_rows}\n")
+  expect ui.highlighted_text(desk.frame()).contains("Wells (3 waiting)")
+  expect not io.exists(payroll_file)
+
+  _ = desk.press(">")
+  expect pay_lines() == ["1,1,Pat Huxley,Wells,{pat_times},1499,960,539,"]
+}
+
+test "an earlier line keeps the old name, even if it hadn't been sent" {
+  var desk = desk_with_ogden()
+  if each(false, true) { Fs.denied = ["office/payroll.csv"] }
+  _ = desk.press(">")
+  Fs.denied = []
+  _ = desk.press("=Elko, East\r>")
+
+  [first, second] = pay_lines() else panic("there are two lines")
+  expect first == "1,1,Pat Huxley,Elko,{pat_times},1499,960,539,"
+  expect csv.rows(second, ',') is [["2", "2", "Cy Young", "Elko, East", _, _, _, _, "538", ""]]
+}
+
+test "a new name can't be another terminal's or blank, and Esc cancels" {
+  var desk = desk_with_ogden()
+  (start, files) = (desk.press("={escape}"), copy Fs.files)
+  for (typed, reason) in [
+    (" ogden ", "That terminal is already on the board."),
+    ("   ", "Type the terminal's name."),
+    ("", "Type the terminal's name."),
+  ] {
+    screen = desk.press("={typed}\r")
+    expect screen.contains(reason) and screen.contains("Rename a terminal")
+    expect desk.press(escape) == start
+  }
+
+  expect desk.press("=Wells{escape}") == start and Fs.files == files
+}
+
+test "a terminal's own name is accepted, in any capitals" {
+  var desk = desk_with_ogden()
+  screen = desk.press("=ELKO\r")
+  expect screen.contains("ELKO (3 waiting)\n{crew_rows}\nOgden (0 waiting)")
+
+  files = copy Fs.files
+  expect desk.press("=ELKO\r") == screen.replace("Renamed Elko to", "Renamed ELKO to")
+  expect Fs.files == files
+}
+
+test "a rename survives a kill, and the search and refusals give the new name" {
+  var desk = desk_with_ogden()
+  _ = desk.press("=  Carlin \r")
+  desk = restart(desk)
+  expect desk.app.notice is none and desk.press("").contains("\nCarlin (3 waiting)\n")
+  expect desk.press("/hux").contains("Carlin > Pat Huxley 1 rested 24:59 539")
+  expect desk.press("{escape}{right}a1\rPat Huxley\r").contains("already waiting at Carlin.")
+}
+
+test "the old name is free for another terminal" {
+  var desk = desk_with_ogden()
+  expect desk.press("=Carlin\rnElko\r")
+    .contains("Carlin (3 waiting)\n{crew_rows}\nElko (0 waiting)\nOgden (0 waiting)")
+  expect desk.press(">").contains("No crew is waiting at Elko.") and not io.exists(payroll_file)
+}
+
+test "a rename is refused while the board can't be saved" {
+  var desk = desk_with_ogden()
+  io.rename("office", "away")
+  screen = desk.press("=Carlin\r")
+  expect screen.contains("Not done, since the board can't be saved")
+  expect screen.contains("Rename a terminal") and desk.press(escape).contains("Elko (3 waiting)")
+
+  io.rename("away", "office")
+  expect desk.press("=Carlin\r").contains("Carlin (3 waiting)")
+}
+
+test "= does nothing on a board with no terminals" {
+  var desk = Desk.new()
+  start = desk.press("")
+  expect desk.press("=") == start and not start.contains("rename")
+  _ = desk.press("q")
+  expect desk.session.has_quit()
+}
