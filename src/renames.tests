@@ -114,3 +114,43 @@ test "= does nothing on a board with no terminals" {
   _ = desk.press("q")
   expect desk.session.has_quit()
 }
+
+test "a call from before a rename is taken back to the same terminal, with the old name for payroll" {
+  var desk = desk_with_ogden()
+  _ = desk.press(">=Carlin\r{each("", "nElko\r", "{right}=Elko\r")}")
+  if each(false, true) { desk = restart(desk) }
+  expect desk.press("<").contains("1 Pat Huxley 1 Elko 2027-01-07 08:00 539")
+  _ = desk.press("\r")
+  expect desk.dialog_rows()[..2]
+    == ["Take back the call of Pat Huxley (1) from Elko?", "That terminal was renamed Carlin."]
+
+  screen = desk.press("!")
+  expect screen.contains("Carlin (3 waiting)\n{crew_rows}\n")
+  expect screen.contains("Pat Huxley (1) is waiting at Carlin.")
+  _ = desk.press(">")
+  expect pay_lines() == [
+    "1,1,Pat Huxley,Elko,{pat_times},1499,960,539,",
+    "2,1,Pat Huxley,Elko,{pat_times},-1499,960,-539,cancels 1",
+    "3,1,Pat Huxley,Carlin,{pat_times},1499,960,539,",
+  ]
+}
+
+test "a renamed terminal that was removed is known by its last name, which another can take" {
+  var desk = desk_with_ogden()
+  expect desk.press(">>>=Carlin\rx!nElko\r<\r!").contains("No terminal is named Carlin any more.")
+  _ = desk.press("{escape}{escape}{each("n", "=")}CARLIN\r=Wells\r")
+  expect desk.press("<\r!").contains("Ada King (3) is waiting at Wells.")
+}
+
+test "an older board puts a crew back at its terminal, under the name that the copy has" {
+  (before_copy, after_copy, name) =
+    each((">", "=Carlin\rnElko\r<\r!", "Elko"), (">=Carlin\rnElko\r", "<\r!", "Carlin"))
+  var desk = desk_with_ogden()
+  _ = desk.press(before_copy)
+  backup = io.read("office/board.json")
+  _ = desk.press(after_copy)
+
+  io.save("office/board.json", backup)
+  desk = restart(desk)
+  expect desk.press("").contains("{name} (3 waiting)\n{crew_rows}\n")
+}

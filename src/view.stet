@@ -226,6 +226,10 @@ fn take_back_dialog(edit app: App, at: Size) {
   dialog(edit app, "Take a call back", "! take back", (edit inside) => {
     PayLine { number, crew, station, pay, .. } = inside.office.board.history.line_at(at)
     ui.text("Take back the call of {crew.name} ({crew.number}) from {station}?")
+    if inside.office.board.history.recent[at].renamed_to is some(name) {
+      ui.text("That terminal was renamed {name}.")
+    }
+
     ui.text("That cancels line {number}, and its pay of {pay} min.")
 
     // As for a removal, no name has the key that confirms.
