@@ -11,10 +11,14 @@ with Fs, Disk, FileInfo, FileControl = FakeDisk.new()
 type Few = Int where 0 <= it <= 3
 type Place = elko | ogden
 
+// Each place starts with its own name, and may be given any of these.
+const new_names: [Str; 4] = ["elko", "ogden", "ELKO", "Wells"]
+
 type Step =
   | arrive(Place, number: Few, ago: Few, rest: Few)
   | train(Place)
   | take_back(calls_ago: Few)
+  | rename(Place, name: Few)
   | remove_first(Place)
   | set_clock(by: Few)
   | set_threshold(Few)
@@ -30,6 +34,7 @@ data Stay { place: Place, number: Int, arrived: Int, rest: Int }
 data Call {
   line: Int,
   stay: Stay,
+  terminal: Text,
   called: Int,
   cells: Text,
   threshold: Int,
@@ -41,6 +46,7 @@ data Call {
 type Model {
   now: Int = 8 * 60,
   threshold: Int = 1,
+  names: List<Text> = ["elko", "ogden"],
   waiting: List<Stay> = [],
   calls: List<Call> = [],
   pay_lines: List<Text> = [],
@@ -48,6 +54,15 @@ type Model {
 
 fn hours(minutes: Int, width: Size = 1) -> Text {
   "{(minutes / 60).zero_pad(width)}:{(minutes % 60).zero_pad(2)}"
+}
+
+fn Model.name(self, place: Place) -> Text { @names[Int(place)] }
+
+fn Model.places(self) -> List<Place> { Place.all.sorted_by(place => @name(place).lower_ascii()) }
+
+fn Model.rename(edit self, place: Place, name: Str) {
+  if Place.all.any(other => other != place and @name(other).equals_no_case_ascii(name)) { return }
+  @names[Int(place)] = name
 }
 
 fn Model.queue(self, place: Place) -> List<Stay> {
@@ -71,8 +86,19 @@ fn Model.train(edit self, place: Place) {
   stay = @next(place) else return
   @waiting.retain(other => other != stay)
   times = [stay.arrived, @now].map(minute => "2027-01-07T{hours(minute, 2)}:00Z").join(",")
-  (line, cells, pay) = (@pay_lines.size + 1, "{stay.number},Crew,{place.name},{times}", @pay(stay))
-  @calls.push(Call { line, stay, called: @now, cells, threshold: @threshold, pay, stands: true })
+  terminal = @name(place)
+  (line, cells, pay) = (@pay_lines.size + 1, "{stay.number},Crew,{terminal},{times}", @pay(stay))
+  @calls.push(Call {
+    line,
+    stay,
+    terminal,
+    called: @now,
+    cells,
+    threshold: @threshold,
+    pay,
+    stands: true,
+  })
+
   @pay_lines.push("{line},{cells},{@now - stay.arrived},{@threshold},{pay},")
 }
 
@@ -92,16 +118,16 @@ fn Model.take_back(edit self, calls_ago: Int) {
 
 fn Model.call_rows(self) -> List<Text> {
   @calls.reversed().map(call => {
-    crew = "Crew {call.stay.number} {call.stay.place.name}"
+    crew = "Crew {call.stay.number} {call.terminal}"
     mark = if call.stands { "" } else { " taken back" }
     "{call.line} {crew} 2027-01-07 {hours(call.called, 2)} {call.pay}{mark}"
   })
 }
 
 fn Model.rows(self) -> List<Text> {
-  Place.all.flat_map(place => {
+  @places().flat_map(place => {
     queue = @queue(place)
-    ["{place.name} ({queue.size} waiting)"] + queue.map(stay => @row(stay))
+    ["{@name(place)} ({queue.size} waiting)"] + queue.map(stay => @row(stay))
   })
 }
 
@@ -114,11 +140,8 @@ fn Model.row(self, stay: Stay) -> Text {
 }
 
 // Returns the keys that select this terminal's heading, from any row.
-fn go_to(place: Place) -> Text {
-  match place {
-    :elko => "{right}{left}"
-    :ogden => "{left}{right}"
-  }
+fn Model.go_to(self, place: Place) -> Text {
+  if @places()[0] == place { "{right}{left}" } else { "{left}{right}" }
 }
 
 // The table's rows come after the title, a rule and the headings.
@@ -142,11 +165,13 @@ fn compare(steps: [Step]) {
     match step {
       :arrive(place, number, ago, rest) => {
         arrived = model.now - ago
-        _ = desk.press("{go_to(place)}a{number}\rCrew\t{hours(arrived)}\t{hours(rest)}\r{escape}")
+        _ = desk.press(
+          "{model.go_to(place)}a{number}\rCrew\t{hours(arrived)}\t{hours(rest)}\r{escape}"
+        )
         model.arrive(Stay { place, number, arrived, rest })
       }
       :train(place) => {
-        _ = desk.press("{go_to(place)}>")
+        _ = desk.press("{model.go_to(place)}>")
         model.train(place)
       }
       :take_back(calls_ago) => {
@@ -155,8 +180,12 @@ fn compare(steps: [Step]) {
         _ = desk.press("{down.repeat(calls_ago)}\r!{escape}{escape}")
         model.take_back(calls_ago)
       }
+      :rename(place, name) => {
+        _ = desk.press("{model.go_to(place)}={new_names[name]}\r{escape}")
+        model.rename(place, new_names[name])
+      }
       :remove_first(place) => if copy model.queue(place).first() is some(stay) {
-        _ = desk.press("{go_to(place)}{down}x!")
+        _ = desk.press("{model.go_to(place)}{down}x!")
         model.waiting.retain(other => other != stay)
       }
       :set_clock(by) => model.now += by - 1  // It sometimes goes back.
@@ -202,6 +231,7 @@ test "they agree over a long, busy shift" (seed: u64) {
     place = Place.all[rng.below(2)]
     steps.push(:arrive(place, rng.below(4), rng.below(4), rng.below(4)))
     steps.push(:set_clock(rng.below(4)))
+    if rng.below(4) == 0 { steps.push(:rename(Place.all[rng.below(2)], rng.below(4))) }
     steps.push(match rng.below(15) {
       0 => :remove_first(place)
       1 => :set_threshold(rng.below(4))

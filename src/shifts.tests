@@ -119,6 +119,30 @@ test "whatever fails as a call is taken back, the crew is home and paid, or wait
   })
 }
 
+test "whatever fails during a rename, the terminal has one name, with its crew and its call"
+    with scenarios {
+  scenarios.run(main.main, autostart: false, () => {
+    setup = start_board()
+    setup.type_text("nElko\ra7\rAda\t\t0\ra8\rBo\r>q")
+    expect setup.wait_for_exit(1s) == 0
+
+    was_renamed = simulate(() => {
+      board = start_board()
+      board.type_text("=Carlin\r")
+      is_renamed = shows(board, "Renamed Elko to Carlin.")
+      board.signal(:kill)
+      _ = board.wait_for_exit(1s)
+      is_renamed
+    })
+
+    next = start_board()
+    name = if was_renamed or shows(next, "Carlin") { "Carlin" } else { "Elko" }
+    expect shows(next, "{name} (1 waiting)") and paid_minutes() == [0]
+    next.type_text("<\r!")
+    expect shows(next, "{name} (2 waiting)")
+  })
+}
+
 test "whatever becomes of a start, a loss is shown until the clerk changes the board"
     with scenarios {
   scenarios.run(main.main, autostart: false, () => {

@@ -64,7 +64,7 @@ with tempfile.TemporaryDirectory() as folder:
         for line in range(1, OLD_LINES + 1):
             file.write(f"{line},7,Ada,Elko,2020-01-07T08:00:00Z,2020-01-08T00:45:00Z,1005,960,45\n")
 
-    type_into_program(folder, b"/pike\r" + b">" * TRAINS + b"a10000\rAda\rq")
+    type_into_program(folder, b"/pike\r=Wells\r" + b">" * TRAINS + b"a10000\rAda\rq")
 
     with open(f"{folder}/payroll.csv") as file:
         lines = list(csv.DictReader(file))[OLD_LINES:]
@@ -78,7 +78,8 @@ with tempfile.TemporaryDirectory() as folder:
         numbers = [int(line["line"]) for line in csv.DictReader(file)]
     assert numbers == list(range(1, OLD_LINES + TRAINS + 2)), numbers[-3:]
 
-# A full list of calls, of which the oldest are taken back, and then a copy from before that.
+# A full list of calls from a terminal that's then renamed. The oldest are taken back, and then a
+# copy from before that is put back.
 with tempfile.TemporaryDirectory() as folder:
     crews = [{"number": n, "name": "Ada", "arrived": now - 1000, "rest": 0} for n in range(LISTED + 1)]
     with open(f"{folder}/board.json", "w") as file:
@@ -90,7 +91,7 @@ with tempfile.TemporaryDirectory() as folder:
             "unsent": [],
         }, file)
 
-    type_into_program(folder, b">" * (LISTED + 1) + b"q")
+    type_into_program(folder, b">" * (LISTED + 1) + b"=Carlin\rnElko\rq")
     shutil.copy(f"{folder}/board.json", f"{folder}/copy.json")
     type_into_program(folder, b"".join(b"<%d\r!" % n for n in range(1, TRAINS + 1)) + b"q")
     shutil.copy(f"{folder}/copy.json", f"{folder}/board.json")
@@ -100,13 +101,17 @@ with tempfile.TemporaryDirectory() as folder:
         notes = [line["note"] for line in csv.DictReader(file)]
     assert notes == [""] * (LISTED + 1) + [f"cancels {n + 2}" for n in range(TRAINS)], notes[-3:]
     with open(f"{folder}/board.json") as file:
-        assert json.load(file)["terminals"][0]["crews"] == crews[1:TRAINS + 1]
+        assert json.load(file)["terminals"] == [
+            {"name": "Carlin", "crews": crews[1:TRAINS + 1]},
+            {"name": "Elko", "crews": []},
+        ]
 
 rested = [crew for crew in terminals[42]["crews"] if crew["rest"] != NEVER_RESTED]
 expected = sorted(rested, key=lambda crew: (crew["arrived"], crew["number"]))[:TRAINS]
 assert [int(line["crew"]) for line in lines] == [crew["number"] for crew in expected], lines
 for line, crew in zip(lines, expected):
     called = calendar.timegm(time.strptime(line["called"], "%Y-%m-%dT%H:%M:%SZ")) // 60
+    assert line["terminal"] == "Wells", line
     assert now <= called <= time.time() / 60, line
     assert int(line["pay_minutes"]) == max(called - crew["arrived"] - THRESHOLD, 0), line
 assert sorted(waiting + [crew["number"] for crew in expected]) == list(range(CREWS + 1))
