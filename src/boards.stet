@@ -54,6 +54,14 @@ pub type Board {
     if @crews.find(number) is some(id) { @crews.at(id).number == number }
   }
 
+  // Each terminal is found by its own name, and by no other, whatever its capitals.
+  claim every id: Id<Station> {
+    if @stations.get(id) is some(station) { @stations.find(unicode.name_key(station.name)) == id }
+  }
+  claim every key: Text {
+    if @stations.find(key) is some(id) { unicode.name_key(@stations.at(id).name) == key }
+  }
+
   // A stay begins after the crew's last one ended, so no minute is paid twice.
   claim every id: Id<Crew> {
     if @crews.get(id) is some(crew) { not @history.bars(crew.number, crew.arrived) }
@@ -94,6 +102,12 @@ spec fn have_own_numbers(lines: [PayLine], line_count: Size) -> Bool {
     lines[at].number <= line_count
       and every earlier in 0..at { lines[earlier].number != lines[at].number }
   }
+}
+
+pub proof fn terminals_share_no_name(board: Board, one: Id<Station>, other: Id<Station>) {
+  require board.stations.has(one) and board.stations.has(other) and one != other
+  claim unicode.name_key(board.stations.at(one).name)
+    != unicode.name_key(board.stations.at(other).name)
 }
 
 pub fn Board.new() -> Board { Board {} }
@@ -137,6 +151,21 @@ pub fn Board.add_station(edit self, name: Name) -> Id<Station> {
 // The terminal's own name is accepted, so that its capitals can be corrected.
 pub fn Board.rename_station(edit self, station: Id<Station>, name: Name) {
   require @stations.has(station)
+
+  claim fails == ((old @stations).find(unicode.name_key(name)) is some(other) and other != station)
+  claim if fails { identical(self, old self) }
+  claim if succeeds {
+    @stations.get(station)?.name == name and keeps_other_stations(old self, self, station)
+  }
+
+  // No crew changes or moves, and no line is made or changed.
+  claim identical(self, Board { ..old self, stations: @stations, history: @history })
+  claim @history.has_same_calls(old @history)
+
+  // Nor would a crew go back to a different terminal, if its call were taken back.
+  claim every at in 0..@history.recent.size {
+    if station_of_call(old self, at) is some(before) { station_of_call(self, at) == before }
+  }
 
   if not @stations.rename(station, unicode.name_key(name)) { fail Refusal.terminal_exists }
   @history.rename_station(@stations.at(station).name, name)

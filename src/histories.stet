@@ -126,6 +126,24 @@ pub spec fn History.has_cancelled(self, before: History, at: Size) -> Bool {
     }
 }
 
+// Whether this is `before`, apart from the names that its calls' terminals now have.
+pub spec fn History.has_same_calls(self, before: History) -> Bool {
+  identical(@older, before.older)
+    and @recent.size == before.recent.size
+    and every at in 0..@recent.size {
+      @recent[at].source == before.recent[at].source
+        and @recent[at].is_taken_back == before.recent[at].is_taken_back
+    }
+}
+
+spec fn follows_rename(before: PastCall, after: PastCall, old_name: Name, new_name: Name) -> Bool {
+  if before.source is :made(line) {
+    name = before.renamed_to else line.station
+    (after.renamed_to else line.station)
+      == if unicode.name_key(name) == unicode.name_key(old_name) { new_name } else { name }
+  }
+}
+
 spec fn has_later(older: Map<CrewNumber, Minute>, crew: CrewNumber, arrived: Minute) -> Bool {
   older.get(crew) is some(called) and arrived < called
 }
@@ -308,8 +326,22 @@ pub fn History.cancel(edit self, at: Size) {
 
 // The lines keep the name that payroll was given, since a cancelling line has to repeat it.
 pub fn History.rename_station(edit self, old_name: Name, new_name: Name) {
+  claim @has_same_calls(old self)
+  claim every at in 0..@recent.size {
+    follows_rename((old @recent)[at], @recent[at], old_name, new_name)
+  }
+
   old_key = unicode.name_key(old_name)
   for at in 0..@recent.size {
+    invariant @has_same_calls(old self)
+    invariant every done in 0..at {
+      follows_rename((old @recent)[done], @recent[done], old_name, new_name)
+    }
+
+    invariant every left in at..@recent.size {
+      @recent[left].renamed_to == (old @recent)[left].renamed_to
+    }
+
     if @recent[at].source is :made(line) and unicode.name_key(@station_at(at)) == old_key {
       @recent[at].renamed_to = if new_name == line.station { none } else { new_name }
     }
