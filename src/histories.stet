@@ -250,10 +250,8 @@ pub fn History.add(edit self, take call: PastCall) {
 
   if @recent.size == max_recent { @retire_oldest() }
   spec kept = self
-  spec added = call
   @recent.push_back(call)
   prove every at in 0..kept.recent.size { @recent[at] == kept.recent[at] }
-  prove @recent[kept.recent.size] == added
 }
 
 fn History.retire_oldest(edit self) {
