@@ -34,14 +34,14 @@ A full-screen board of the crews that are held at away terminals. It sends them 
        2 Cy Young        2 Elko     2027-01-07 08:00 538
        1 Pat Huxley      1 Elko     2027-01-07 08:00 539 taken back
 
-Enter asks whether to take the selected call back: `!` confirms, and Esc cancels. The crew is then waiting at that terminal again, with its old arrival and rest, and so its old turn. Crews that were called meanwhile stay home. It's refused, and nothing changes, if:
+Enter asks whether to take the selected call back: `!` confirms, and Esc cancels. The crew is then waiting at that terminal again, with its old arrival and rest, and so its old turn. Crews that were called meanwhile stay home. If the terminal has been renamed, the crew still goes back to it, though the list and the cancelling line give the name that it had at the call. It's refused, and nothing changes, if:
 - the call was already taken back
 - the crew is waiting somewhere
 - the crew has a later call that stands
-- no terminal has that name any more, whatever its capitals
+- the terminal was removed, and no other has its last name, whatever its capitals
 - no line number is left, or the board can't be saved.
 
-A board from before there was a list starts with an empty one, so its calls can't be taken back. An older version of the program can't open a board that has calls in its list.
+A board from before there was a list starts with an empty one, so its calls can't be taken back. An older version of the program can't open a board that has calls in its list. Nor can one from before `=`, if a listed call's terminal has been renamed.
 
 ## For payroll
 Each call adds a line to `office/payroll.csv`, with its times in UTC:
@@ -63,7 +63,7 @@ A row counts as a line only if its first two cells are whole numbers. Any other 
 
 Line numbers end at 72057594037927936 (2^56), and a row with a higher one is ignored. If no number is left, a call or a cancellation is refused and nothing changes. To undo a jump in the numbers before a call has used one, quit, mend the row, and set `line_count` in board.json to the number of the last real line. Remove that row's `missed` entry from `calls` there too, or it still counts as a call of the crew in its second cell.
 
-If board.json is lost, or an older copy is put back, the board catches up with payroll.csv as it starts. It numbers on from the highest line there, and doesn't pay those stays again. It knows only what it can read in that file, so if payroll has moved lines away since the copy was made, put them back first, or their numbers will be used again. Then check who is waiting, since later arrivals are gone, and a lost board takes `--rest` and `--threshold` with it.
+If board.json is lost, or an older copy is put back, the board catches up with payroll.csv as it starts. It numbers on from the highest line there, and doesn't pay those stays again. It knows only what it can read in that file, so if payroll has moved lines away since the copy was made, put them back first, or their numbers will be used again. Then check who is waiting, since later arrivals and renames are gone, and a lost board takes `--rest` and `--threshold` with it.
 
 If a line that the board missed has times that can't be read, as when a spreadsheet has reformatted them, a waiting crew with that line's crew number and name counts as home. The limit is that the board can't tell when that call was. So it takes the crew off even if it's waiting for a later stay, and it won't refuse a new arrival in the time that was paid. If the name was changed too, other than in its capitals, the crew stays on the board and can be paid again. Compare the board with those lines by hand.
 
@@ -81,8 +81,10 @@ A proof covers the calls that don't panic, and trusts the claims of Stet's own l
 - A call's pay is the minutes since arrival less the threshold, and is never negative.
 - A crew that's on the board is at exactly one terminal. After a call no terminal lists it, and no other crew has changed or moved.
 - An arrival, a call, taking one back or the removal of an arrival changes no terminal. Adding or removing a terminal changes no other terminal, and no crew.
+- A rename is refused only if another terminal has that name, and then nothing changes. Otherwise the terminal has the new name. No other terminal and no crew has changed or moved, no pay line is made or changed, and each listed call that had a terminal to go back to has the same one. Dropping spaces and refusing a blank name are only tested.
+- No two terminals share a name, whatever its capitals.
 - A call makes one pay line, with the next number, and the numbers never go back. No two unsent lines share a number, or have one that a later call will get. While a call stands, its crew can't be waiting from before it, so the lines that stand on one board never pay a crew for the same minute. That lasts once the call has left the list.
-- A listed call is taken back unless one of the reasons above applies, other than the save, and if it's refused nothing changes. Its crew is then at the terminal of that name, with its old arrival and rest, and no other crew has changed or moved. That call stops counting, and every other still does.
+- A listed call is taken back unless one of the reasons above applies, other than the save, and if it's refused nothing changes. Its crew is then at the terminal with the latest name that the list holds for that call, with its old arrival and rest, and no other crew has changed or moved. That call stops counting, and every other still does. That a later call leaves the list's names alone is only tested.
 - Taking a call back makes one line, which is the call's with the next number, marked as cancelling it. The two lines' held and pay minutes add up to nothing, and a call's are never negative. Writing them in the cells is only tested. One board never takes a call back twice.
 
 **Saving** (src/saved_boards.stet, src/offices.stet, src/missed_lines.stet and src/main.stet). These stop at the call that reads or writes a file.
