@@ -74,9 +74,9 @@ A call that the file shows was cancelled counts as never made, apart from its nu
 - If the board can't see a cancelling line, because it was moved away or the file can't be read, that call still stands on the board and could be cancelled again. Put the lines back before the start.
 
 ## What's proved
-A proof covers the calls that don't panic, and trusts the claims of Stet's own libraries.
+A proof covers the steps that finish without a panic, and trusts the claims of Stet's own libraries. Where a rule ignores capitals, it doesn't pair the Turkish ı with I, or i with İ, so `Işık` and `IŞIK` count as different names.
 
-**The board's rules** (src/boards.stet, src/histories.stet and src/crews.stet). These take the terminal, the time and the crew's details as given.
+**The board's rules** (src/boards.stet, src/histories.stet and src/crews.stet). These take the terminal, the time and the crew's details as given, and leave aside that any change is refused if it can't be saved.
 - A train takes the earliest-arrived rested crew at its terminal, with a tie going to the lower number. It takes nobody only if nobody there is rested or no line number is left, and then nothing changes.
 - A call's pay is the minutes since arrival less the threshold, and is never negative.
 - A crew that's on the board is at exactly one terminal. After a call no terminal lists it, and no other crew has changed or moved.
@@ -84,18 +84,24 @@ A proof covers the calls that don't panic, and trusts the claims of Stet's own l
 - A rename is refused only if another terminal has that name, and then nothing changes. Otherwise the terminal has the new name. No other terminal and no crew has changed or moved, no pay line is made or changed, and each listed call that had a terminal to go back to has the same one. Dropping spaces and refusing a blank name are only tested.
 - No two terminals share a name, whatever its capitals.
 - A call makes one pay line, with the next number, and the numbers never go back. No two unsent lines share a number, or have one that a later call will get. While a call stands, its crew can't be waiting from before it, so the lines that stand on one board never pay a crew for the same minute. That lasts once the call has left the list.
-- A listed call is taken back unless one of the reasons above applies, other than the save, and if it's refused nothing changes. Its crew is then at the terminal with the latest name that the list holds for that call, with its old arrival and rest, and no other crew has changed or moved. That call stops counting, and every other still does. That a later call leaves the list's names alone is only tested.
+- A listed call is taken back unless one of the reasons above applies, and if it's refused nothing changes. Its crew is then waiting with its old arrival and rest, and no other crew has changed or moved. That call stops counting, and every other still does. This goes by the details that the list holds. That later calls leave those alone is only tested.
+- The crew goes back to the terminal with the name that the list holds for its call, which follows renames. That may not be the terminal it left. One that takes a removed terminal's name gets its calls too, and keeps them even if it's renamed back.
 - Taking a call back makes one line, which is the call's with the next number, marked as cancelling it. The two lines' held and pay minutes add up to nothing, and a call's are never negative. Writing them in the cells is only tested. One board never takes a call back twice.
 
 **Saving** (src/saved_boards.stet, src/offices.stet, src/missed_lines.stet and src/main.stet). These stop at the call that reads or writes a file.
-- A board that loads from what was saved has the same terminals, crews, terms, past calls and unsent lines. That it does load is only tested.
-- The call that reads a file at a start (`io.read`) is made only once that file has been found to be a plain one, and not a pipe. A swap between the two steps isn't covered. That writing doesn't wait for a pipe is only tested.
+- A board that loads from what was saved has the same terminals, crews, terms, past calls and unsent lines. That a start loads the saved board is only tested.
+- A start reads a file only after finding that it's a plain one, and not a pipe. A swap between those two steps isn't covered. That writing doesn't wait for a pipe is only tested.
 - A change succeeds only after the board has been saved durably. One that fails leaves the running board's terminals, crews, terms and past calls as they were.
-- A board that has opened numbers on past every line that it read back from payroll.csv, and is marked as having been behind. Of the calls that weren't cancelled there, it remembers each whose times were read, and has no crew waiting with the crew number and name of one whose times weren't. No call that was cancelled there is left standing in its list. If it found no line that it had missed, it's the board that was loaded. Telling lines from notes, reading them, comparing names, choosing which crews go back, that a cancelled call bars no arrival, and showing the warning are only tested.
+- A missed line is one in payroll.csv that's newer than the saved board. If a start finds none, the board is the one that was loaded. If it finds some, the board is marked as having been behind, and numbers on past them.
+- A crew can't be waiting from before a missed call that stands. If that line's times can't be read, it's proved only that no crew with its number and name is waiting at the start. A listed call that a missed line cancels no longer stands.
+- The rest of catching up is only tested: finding the missed lines and reading them, comparing names, leaving other crews alone, putting crews back and letting them arrive again after a cancelled call, and showing the warning.
 
 **Payroll** (src/payroll.stet and src/offices.stet).
 - The board lets go of its pay lines only after a send of all of them has succeeded. If a try leaves any unsent, the office records a warning.
-- The new contents worked out for payroll.csv begin with the old, and have a row for every line that's sent. A line is left out only if a row read from the old contents has its number, crew, name, terminal and three lengths, and either has both of its times or has neither in a form that can be read. That row cancels what the line does, or else cancels nothing and has negative minutes. If every row is there already, in a file that ends with a line ending, nothing is added. Splitting the file into rows and cells, reading a time or a note, and what's in the cells of a new row are only tested.
+- The new contents worked out for payroll.csv begin with the old, and add the text of each line that isn't there yet. That payroll can read that text isn't proved. If the file was saved as UTF-16, or has a quote that's never closed, new lines can be unreadable, with no warning (see REVIEWS.md).
+- A line is left out only if the file already has it. That means its exact text, or a row with its number, crew, name, terminal and three figures of minutes, whose times either match or are both unreadable. That row must cancel what the line does, though a negative one may have lost its note.
+- If every line's text is there already, in a file that ends with a line ending, nothing is added.
+- Splitting the file into rows and cells, reading a time or a note, what's in the cells of a new row, and writing the new contents are only tested.
 
 ## What's checked as it runs
 - A name is one line and isn't blank, and numbers and times are in range, whether they're typed or loaded.
