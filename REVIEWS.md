@@ -44,3 +44,30 @@ I saw each of these. Most are limits that README.md or NOTES.md already gives, b
 6. **After an older board.json is put back, a crew whose call was cancelled can be left off the board, unpaid.** That happens if the copy has neither its arrival nor its call, and the warning doesn't name the crew. If the cancelling line's note was wiped, the crew is left off and its old arrival is refused too.
 7. **board.json isn't watched while the board is open.** If it's deleted, `q` exits with 0 and leaves no board. If a copy is put back, the next change overwrites it.
 8. **Two terminals can look the same.** `Salt Lake` is accepted again with a no-break space in the middle, or a zero-width space at its end, as pasted text may have.
+
+## 2027-01-07, a second look (b6b3625)
+The code is the same as above, so I looked where that review didn't. I ran the built program in a terminal, and tried:
+- a full disk, disk errors and kills, injected into the saves of a call, a taking back and a rename
+- the program's clock moved forwards and back while it ran, and the hour that the clocks repeat
+- the mouse, pastes of up to a million characters, stray escape sequences, Ctrl-Z and a hang-up, and 60 runs of random keys, clicks and resizes
+- odd folder names, orders of options, a folder's link that's pointed elsewhere, crew numbers up to 2^63, and searches in several alphabets
+- payroll.csv emptied, merged, given a new column, and moved away 541 times during 600 calls, which lost no line
+- keys on a board of 10,000 crews, where 100 calls took under a second.
+
+Nothing panicked, and no fault lost a change that the screen had confirmed. I found one bug. I didn't try a real power cut, or files that belong to another user. The cases start from the same board as above.
+
+### Bug
+**1. If payroll empties payroll.csv but leaves a blank line, the file never gets a header.**
+- Input: press `>`, run `echo > office/payroll.csv`, and press `>` twice. A file with only CR LF, or only a byte-order mark, does the same.
+- Right: the header comes before lines 2 and 3, as it does if the file is missing or has no bytes. README.md tells payroll to add up `pay_minutes`, and NOTES.md accepts a blank file.
+- Seen: the file has a blank row and then lines 2 and 3, with no header. Python's `csv.DictReader` finds no `pay_minutes` in either, so it misses all 1,075 minutes. There's no warning, and a later start neither warns nor adds the header.
+
+### For the owner to decide
+I saw each of these, and none is in the list above. The first four follow from rules in README.md or NOTES.md, but can cost someone pay.
+1. **New lines ignore the layout that payroll has given its file, with no warning.** Press `>`, save the file with semicolons, and press `>` twice. Read with semicolons, lines 2 and 3 are one cell each, and `pay_minutes` adds up to 539 in place of 1,614. Or insert a `rate` column before `pay_minutes`. Line 2 then has 538 as its rate, and no pay. Should the board follow the file's header, or keep its lines and warn?
+2. **Another office's line can take a waiting crew off for good, unpaid.** Press `>` and quit. Add another board's lines to payroll.csv, where line 2 is for its crew 2, Bo Diaz at Reno. The start warns of a lost board, and Cy Young is gone, though the warning doesn't name him. His arrival is refused when it's typed again, and the list has no call to take back. Should a line with a different name and terminal count as his call?
+3. **An arrival in the first of two repeated hours can't be typed.** In America/Denver, Pat arrived at the first 01:30 on 2026-11-01, and Cy 40 minutes later. Remove Pat, and type the time that the message gives "so that it can be typed again". He's now behind Cy, with 60 minutes less pay, and nothing says so. Should the board ask which hour is meant?
+4. **A start that can't read payroll.csv never checks it again.** Copy board.json, press `>` twice, and quit. An hour later, put the copy back, and start while payroll.csv can't be read. That start warns. Make the file readable, and press `>` twice. It now has two lines 1 and two lines 2, for the same stays with different pay, and the next start is silent. Should a send warn if the file has a different line with its number?
+5. **Slips in times are taken as typed.** `--threshold 1600` means 1,600 hours, so Pat Huxley was paid 0. A rest of `1000` is 1,000 hours. An arrival with last year's date, which is easy to type in January, goes to the head of the queue with 526,884 minutes of pay. The screen does show each figure. Also, `--threshold` is saved even by a start that then fails for want of a terminal.
+6. **A hard link to payroll.csv stops getting lines at the next call,** with no warning. Payroll might try one, since a symbolic link out of the folder is refused.
+7. **Pasted names can puzzle the clerk.** The search for `o'brien` doesn't find `O’Brien`, with a curly apostrophe. A name with an invisible left-to-right mark is refused with "Type the crew's name", though the field shows it.
