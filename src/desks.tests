@@ -60,6 +60,13 @@ pub fn Desk.at_elko() -> Desk {
   desk
 }
 
+// The same, with Ogden empty, and Elko's heading selected.
+pub fn Desk.with_ogden() -> Desk {
+  var desk = Desk.at_elko()
+  _ = desk.press("nOgden\r{left}")
+  desk
+}
+
 // Returns the numbers of the crews on the board, from the top.
 pub fn Desk.waiting(self) -> List<Int> {
   @app.rows().filter_map(row => {

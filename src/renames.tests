@@ -3,7 +3,7 @@ import csv
 import io
 import system { FakeDisk }
 import extra/term_ui as ui
-import ./desks { Desk, down, escape, home, left, pay_lines, restart, right }
+import ./desks { Desk, down, escape, home, pay_lines, restart, right }
 
 with Fs, Disk, FileInfo, FileControl = FakeDisk.new()
 
@@ -16,22 +16,15 @@ const crew_rows = """
   Ada King 3 2027-01-06 07:03 rested 24:57 537
   """
 
-// Ogden is empty, and Elko's heading is selected.
-fn desk_with_ogden() -> Desk {
-  var desk = Desk.at_elko()
-  _ = desk.press("nOgden\r{left}")
-  desk
-}
-
 test "the help has =, whose box gives the present name and an empty field" {
-  var desk = desk_with_ogden()
+  var desk = Desk.with_ogden()
   expect desk.press("").contains("n terminal q quit\n= rename")
   expect desk.press("nSparks{escape}=").contains("Rename a terminal")
   expect desk.dialog_rows() == ["Present name Elko", "New name", "", "Enter rename Esc cancel"]
 }
 
 test "a renamed terminal moves to its place with its crews, and later calls have its new name" {
-  var desk = desk_with_ogden()
+  var desk = Desk.with_ogden()
   screen = desk.press("{down}{down}=Wells\r")
   expect screen.contains("Renamed Elko to Wells.") and not screen.contains("Rename a terminal")
   expect screen.contains("Ogden (0 waiting)\nWells (3 waiting)\n{crew_rows}\n")
@@ -43,7 +36,7 @@ test "a renamed terminal moves to its place with its crews, and later calls have
 }
 
 test "an earlier line keeps the old name, even if it hadn't been sent" {
-  var desk = desk_with_ogden()
+  var desk = Desk.with_ogden()
   if each(false, true) { Fs.denied = ["office/payroll.csv"] }
   _ = desk.press(">")
   Fs.denied = []
@@ -55,7 +48,7 @@ test "an earlier line keeps the old name, even if it hadn't been sent" {
 }
 
 test "a new name can't be another terminal's or blank, and Esc cancels" {
-  var desk = desk_with_ogden()
+  var desk = Desk.with_ogden()
   (start, files) = (desk.press("={escape}"), copy Fs.files)
   for (typed, reason) in [
     (" ogden ", "That terminal is already on the board."),
@@ -71,7 +64,7 @@ test "a new name can't be another terminal's or blank, and Esc cancels" {
 }
 
 test "a terminal's own name is accepted, in any capitals" {
-  var desk = desk_with_ogden()
+  var desk = Desk.with_ogden()
   screen = desk.press("=ELKO\r")
   expect screen.contains("ELKO (3 waiting)\n{crew_rows}\nOgden (0 waiting)")
 
@@ -81,7 +74,7 @@ test "a terminal's own name is accepted, in any capitals" {
 }
 
 test "a rename survives a kill, and the search and refusals give the new name" {
-  var desk = desk_with_ogden()
+  var desk = Desk.with_ogden()
   _ = desk.press("=  Carlin \r")
   desk = restart(desk)
   expect desk.app.notice is none and desk.press("").contains("\nCarlin (3 waiting)\n")
@@ -90,14 +83,14 @@ test "a rename survives a kill, and the search and refusals give the new name" {
 }
 
 test "the old name is free for another terminal" {
-  var desk = desk_with_ogden()
+  var desk = Desk.with_ogden()
   expect desk.press("=Carlin\rnElko\r")
     .contains("Carlin (3 waiting)\n{crew_rows}\nElko (0 waiting)\nOgden (0 waiting)")
   expect desk.press(">").contains("No crew is waiting at Elko.") and not io.exists(payroll_file)
 }
 
 test "a rename is refused while the board can't be saved" {
-  var desk = desk_with_ogden()
+  var desk = Desk.with_ogden()
   io.rename("office", "away")
   screen = desk.press("=Carlin\r")
   expect screen.contains("Not done, since the board can't be saved")
@@ -116,7 +109,7 @@ test "= does nothing on a board with no terminals" {
 }
 
 test "a call from before a rename is taken back to the same terminal, with the old name for payroll" {
-  var desk = desk_with_ogden()
+  var desk = Desk.with_ogden()
   _ = desk.press(">=Carlin\r{each("", "nElko\r", "{right}=Elko\r")}")
   if each(false, true) { desk = restart(desk) }
   expect desk.press("<").contains("1 Pat Huxley 1 Elko 2027-01-07 08:00 539")
@@ -136,7 +129,7 @@ test "a call from before a rename is taken back to the same terminal, with the o
 }
 
 test "a renamed terminal that was removed is known by its last name, which another can take" {
-  var desk = desk_with_ogden()
+  var desk = Desk.with_ogden()
   expect desk.press(">>>=Carlin\rx!nElko\r<\r!").contains("No terminal is named Carlin any more.")
   _ = desk.press("{escape}{escape}{each("n", "=")}CARLIN\r=Wells\r")
   expect desk.press("<\r!").contains("Ada King (3) is waiting at Wells.")
@@ -145,7 +138,7 @@ test "a renamed terminal that was removed is known by its last name, which anoth
 test "an older board puts a crew back at its terminal, under the name that the copy has" {
   (before_copy, after_copy, name) =
     each((">", "=Carlin\rnElko\r<\r!", "Elko"), (">=Carlin\rnElko\r", "<\r!", "Carlin"))
-  var desk = desk_with_ogden()
+  var desk = Desk.with_ogden()
   _ = desk.press(before_copy)
   backup = io.read("office/board.json")
   _ = desk.press(after_copy)
