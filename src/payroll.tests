@@ -1,5 +1,5 @@
 import ./crews { Crew, Name }
-import ./spreadsheets { Resave, TimeForm }
+import ./spreadsheets { Encoding, Resave, TimeForm }
 
 fn line_for(number: Size, name: Name) -> PayLine {
   crew = Crew { number: 7, name, arrived: 29_988_480, rest: 600 }
@@ -17,6 +17,23 @@ const old_ada_row = "1,7,Ada,Elko,2027-01-07T08:00:00Z,2027-01-08T00:45:00Z,1005
 test "a new file begins with the header" {
   expect with_lines([], [line_for(1, "Ada")]) == "{header}{ada_row}"
   expect header == old_header.replace("\n", ",note\n")
+}
+
+fn blank_text(choices: [u8]) -> Text {
+  blanks = " \t\r\n\x0b\x0c\u{a0}\u{3000}\u{feff}".char_list()
+  choices.map(choice => "{blanks[choice % blanks.size]}").join("")
+}
+
+test "a file with nothing to see in it is started afresh" (choices: List<u8>, encoding: Encoding) {
+  expect with_lines(encoding.apply(blank_text(choices)), [line_for(1, "Ada")])
+    == "{header}{ada_row}"
+}
+
+test "one with anything else in it keeps every byte" (choices: List<u8>, encoding: Encoding) {
+  // In UTF-16, both of a dagger's bytes are those of a space.
+  blank = blank_text(choices)
+  file = encoding.apply("{blank}{each("x", ",", "\x00", "†")}{blank}")
+  expect with_lines(file, [line_for(1, "Ada")]).starts_with(file)
 }
 
 test "an old file keeps its header, and its lines of nine cells still count" {

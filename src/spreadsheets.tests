@@ -65,3 +65,16 @@ pub fn TimeForm.apply(self, file: Str) -> Text {
 
   saved
 }
+
+pub type Encoding = utf8 | utf8_with_mark | utf16_little_endian | utf16_big_endian
+
+// The text mustn't have a character above U+FFFF.
+pub fn Encoding.apply(self, text: Str) -> List<u8> {
+  marked = "\u{feff}{text}"
+  match self {
+    :utf8 => copy text.bytes
+    :utf8_with_mark => marked.into_bytes()
+    :utf16_little_endian => marked.char_list().flat_map(char => u16(Int(char)).le_bytes())
+    :utf16_big_endian => marked.char_list().flat_map(char => u16(Int(char)).be_bytes())
+  }
+}
