@@ -30,6 +30,7 @@
 - If a start finds that several of one crew's listed calls were cancelled, the crew goes back to the stay of the one that was cancelled last.
 - A missed line is a later call of the crew with its number, even if its name differs or the rest of it can't be read. Missed calls aren't listed, but they count towards the last 500.
 - payroll.csv is read with commas, semicolons or tabs, and any line ending. A line break inside a quoted cell doesn't end its row. A file that isn't blank, but has neither the board's header nor a whole pay line, counts as one that can't be read. The board's own lines always have commas.
+- A payroll.csv is started afresh at a send if it has only Unicode's white space and byte-order marks, in UTF-8, or in UTF-16 that begins with its mark.
 - A named pipe or a device in place of payroll.csv or board.json counts as a file that can't be read or written.
 - A line that's sent again isn't added if payroll.csv has a row with its first nine cells. If neither of that row's times can be read, the other seven cells are enough. The row mustn't cancel a line that this one doesn't. It needs the note only for a cancelling line with 0 minutes held, which would otherwise look like a call.
 - If the board's folder is moved or replaced while it's open, changes are refused until that folder is back. Start the board again to use the new one.

@@ -57,7 +57,7 @@ It repeats the line that its note names, with the held and pay minutes negated, 
 
 A file that has the old header of nine columns keeps it, and its old lines still count. New lines have the note in their tenth cell there too, so keep a column of your own to the right of that.
 
-Payroll can move the file away, and the next call starts a new one. If it's moved just as a line is being sent, all of its lines can be in the new file too. If it's moved between a crash and the next start, the last lines can. A line has the same `line` number in each, so pay each number once. Move the file before editing it, since saving an open copy wipes out the lines that were added meanwhile.
+Payroll can move the file away, and the next call starts a new one, with the header as its first row. It does the same if the file has nothing but white space or a byte-order mark. If the file is moved just as a line is being sent, all of its lines can be in the new file too. If it's moved between a crash and the next start, the last lines can. A line has the same `line` number in each, so pay each number once. Move the file before editing it, since saving an open copy wipes out the lines that were added meanwhile.
 
 A row counts as a line only if its first two cells are whole numbers. Any other row, such as `2027,Total`, is kept and ignored. The limit is that a note such as `2027,3,checked` can't be told from a line, so the board warns of a loss and numbers on from 2028. Begin each note with a word. A line whose first two cells are no longer plain digits isn't a line.
 

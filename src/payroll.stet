@@ -43,19 +43,20 @@ fn row_of(line: PayLine) -> Text {
 
 // Leaves out a line that's there already, so it's safe to send one again after a crash.
 fn with_lines(before: [u8], lines: [PayLine]) -> List<u8> {
-  claim result.starts_with(before)
+  claim if is_blank(before) { result.starts_with(header) } else { result.starts_with(before) }
   claim every line in lines {
     has_row(result, row_of(line)) or any row in rows_in(before.utf8_lossy()) {
       cells_in(row) is some(cells) and stands_for(cells, line)
     }
   }
 
-  claim if before.ends_with("\n") and every line in lines { has_row(before, row_of(line)) } {
+  claim if not is_blank(before)
+      and before.ends_with("\n")
+      and every line in lines { has_row(before, row_of(line)) } {
     result == before
   }
 
-  var contents = copy before
-  if contents.is_empty() { contents.extend(header) }
+  var contents = if is_blank(before) { copy header.bytes } else { copy before }
   if not contents.ends_with("\n") { contents.push('\n') }
 
   found = rows_for(before, lines)
@@ -65,6 +66,21 @@ fn with_lines(before: [u8], lines: [PayLine]) -> List<u8> {
 
   contents
 }
+
+// An editor that saves UTF-16 leaves its own byte-order mark in a file that's been emptied.
+fn is_blank(contents: [u8]) -> Bool {
+  match contents {
+    [0xff, 0xfe, ..] => contents.chunks(2).all(unit => is_blank_unit(unit.le16(0)))
+    [0xfe, 0xff, ..] => contents.chunks(2).all(unit => is_blank_unit(unit.be16(0)))
+    else => contents.utf8() is some(text) and text.chars.all(is_blank_char)
+  }
+}
+
+fn is_blank_unit(unit: u16?) -> Bool {
+  unit is some(code) and Char.of(code) is some(char) and is_blank_char(char)
+}
+
+fn is_blank_char(char: Char) -> Bool { char.is_space() or char == '\u{feff}' }
 
 // Returns the cells of each row that has the number of one of these lines.
 fn rows_for(contents: [u8], lines: [PayLine]) -> List<List<Text>> {
