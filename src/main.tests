@@ -110,6 +110,14 @@ test "quitting with a pay line unsent is a failure, and the next start sends it"
   expect main() == 0 and io.read_text("office/payroll.csv").contains("\n1,7,Ada,Elko,")
 }
 
+test "quitting is a failure too if payroll couldn't have read the line, and says what to do" {
+  run_as_written()
+  io.make_folders("office")
+  io.save("office/payroll.csv", "line;crew;name;terminal;arrived;called\n")
+  Stdin.after(1s, "nElko\ra7\rAda\t\t0\r>q")
+  expect main() == 1 and Log.lines.any(line => line.contains("Move the file away."))
+}
+
 test "a board whose count of lines is below an unsent line's number is damaged" {
   run_as_written()
   Stdin.after(1s, "nElko\ra7\rAda\t\t0\rq")

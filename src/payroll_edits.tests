@@ -1,7 +1,9 @@
 // What becomes of new lines, once payroll has changed its file while the board is open.
+import csv
 import io
 import system { FakeDisk }
-import ./desks { Desk }
+import ./desks { Desk, restart }
+import ./spreadsheets { Encoding }
 
 with Fs, Disk, FileInfo, FileControl = FakeDisk.new()
 
@@ -27,4 +29,49 @@ test "a file that payroll has emptied gets the header as its first row" {
   io.save(payroll_file, each("\n", "\r\n", "\u{feff}"))
   _ = desk.press(">>")
   expect io.read_text(payroll_file) == "{header}{cy_row}{ada_row}" and desk.warnings() == ""
+}
+
+test "lines are kept from a file where payroll couldn't read them, until it's moved away" {
+  var desk = Desk.with_ogden()
+  _ = desk.press(">")
+  file = io.read_text(payroll_file)
+  (saved, reason): (List<u8>, Str) = match each(0..6) {
+    0 => (Encoding.utf16_little_endian.apply(file), "header")
+    1 => (file.replace(",", ";").into_bytes(), "header")
+    2 => (file.replace(",", "\t").into_bytes(), "header")
+    3 => (file.replace(",pay_", ",rate,pay_").replace(",539", ",0.5,539").into_bytes(), "header")
+    4 => (copy file.trim_prefix(header).bytes, "header")
+    else => (concat([file, "\"checked by Sue\n"]), "quote")
+  }
+
+  io.save(payroll_file, saved)
+  _ = desk.press(">>")
+  desk.session.advance(5s)
+  expect desk.waiting().is_empty() and io.read(payroll_file) == saved
+  expect desk.warnings().contains(reason) and desk.warnings().contains("Move the file away.")
+
+  io.rename(payroll_file, "january.csv")
+  desk = restart(desk)
+  expect io.read_text(payroll_file) == "{header}{cy_row}{ada_row}"
+  expect desk.warnings() == "" and desk.app.notice is none
+}
+
+test "lines are added to a file where payroll can still read them" {
+  var desk = Desk.with_ogden()
+  _ = desk.press(">")
+  file = io.read_text(payroll_file)
+  saved: List<u8> = match each(0..5) {
+    0 => {
+      rows = csv.rows(file, ',').map(row => "\"{row.join(`","`)}\"\r\n")
+      concat(["\u{feff}", rows.join("")])
+    }
+    1 => file.replace(",note", ",note,rate").replace(",539,", ",539,,0.5").into_bytes()
+    2 => concat(["January\n", file])
+    3 => concat([file, "6\" of snow\n"])
+    else => concat([file, "caf", [0xe9, '\n']])  // as Windows-1252 has café
+  }
+
+  io.save(payroll_file, saved)
+  _ = desk.press(">>")
+  expect io.read(payroll_file) == concat([saved, cy_row, ada_row]) and desk.warnings() == ""
 }
