@@ -1,4 +1,4 @@
-// What payroll's own programs may make of payroll.csv when they save it.
+// How payroll's own programs read payroll.csv, and what they may make of it when they save it.
 import csv
 import time
 import zone
@@ -40,6 +40,9 @@ pub fn Resave.apply(self, file: Str) -> Text {
   saved
 }
 
+// Whether payroll could still read a line that the board added.
+pub fn Resave.takes_lines(self) -> Bool { @separator is :comma and not @drops_header }
+
 fn Resave.written(self, cell: Str) -> Text {
   needs_quotes = cell.contains(@separator.text) or cell.has('"') or cell.has('\n')
   if @quotes_cells or needs_quotes { "\"{cell.replace("\"", "\"\"")}\"" } else { cell }
@@ -77,4 +80,32 @@ pub fn Encoding.apply(self, text: Str) -> List<u8> {
     :utf16_little_endian => marked.char_list().flat_map(char => u16(Int(char)).le_bytes())
     :utf16_big_endian => marked.char_list().flat_map(char => u16(Int(char)).be_bytes())
   }
+}
+
+type Place = cell_start | unquoted | quoted | after_quote
+
+// Reads with commas, and forgives what Python's reader does. Returns none if a quote isn't closed.
+pub fn read_as_payroll(file: [u8]) -> List<List<Text>>? {
+  var rows: List<List<Text>> = [[]], cell = "", place = Place.cell_start
+  for char in "{file.utf8_lossy().trim_prefix("\u{feff}")}\n".chars {
+    match (place, char) {
+      (:cell_start, '"') => place = :quoted
+      (:quoted, '"') => place = :after_quote
+      (:quoted, _) | (:after_quote, '"') => {
+        cell.push_char(char)
+        place = :quoted
+      }
+      (_, ',' | '\r' | '\n') => {
+        rows[rows.size - 1].push(replace(edit cell, ""))
+        if char != ',' { rows.push([]) }
+        place = :cell_start
+      }
+      else => {
+        cell.push_char(char)
+        place = :unquoted
+      }
+    }
+  }
+
+  if place is :quoted { none } else { rows.filter(row => row.join(",") != "") }
 }
