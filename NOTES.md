@@ -16,6 +16,7 @@
 10. No call is cancelled twice, and the lines that stand never pay a crew twice for the same minute. Only a cancelling line is ever negative.
 11. A rename changes no waiting crew's arrival, rest, turn or pay, and changes no other terminal.
 12. No two terminals ever share a name, whatever its capitals.
+13. The board lets go of a pay line only once payroll.csv has it. It never adds one to a file that isn't blank, unless that file has a row that begins with the first nine column names, with commas, and every cell that begins with a quote is closed.
 
 ## Other rules
 - The board keeps time by the minute, and drops the seconds. Crews that arrive in the same minute are tied.
@@ -30,6 +31,8 @@
 - If a start finds that several of one crew's listed calls were cancelled, the crew goes back to the stay of the one that was cancelled last.
 - A missed line is a later call of the crew with its number, even if its name differs or the rest of it can't be read. Missed calls aren't listed, but they count towards the last 500.
 - payroll.csv is read with commas, semicolons or tabs, and any line ending. A line break inside a quoted cell doesn't end its row. A file that isn't blank, but has neither the board's header nor a whole pay line, counts as one that can't be read. The board's own lines always have commas.
+- To decide whether a line can be added, only commas divide cells, and any line ending ends a row. A quoted cell runs to the next quote that isn't doubled, even on a later row, and may have text after that. The nine names have to be whole cells, with no capitals or spaces, and a byte-order mark is skipped only at the start of the file.
+- If a file that can't be added to has some of the unsent lines, those count as sent, and the others wait.
 - A payroll.csv is started afresh at a send if it has only Unicode's white space and byte-order marks, in UTF-8, or in UTF-16 that begins with its mark.
 - A named pipe or a device in place of payroll.csv or board.json counts as a file that can't be read or written.
 - A line that's sent again isn't added if payroll.csv has a row with its first nine cells. If neither of that row's times can be read, the other seven cells are enough. The row mustn't cancel a line that this one doesn't. It needs the note only for a cancelling line with 0 minutes held, which would otherwise look like a call.

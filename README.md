@@ -59,6 +59,12 @@ A file that has the old header of nine columns keeps it, and its old lines still
 
 Payroll can move the file away, and the next call starts a new one, with the header as its first row. It does the same if the file has nothing but white space or a byte-order mark. If the file is moved just as a line is being sent, all of its lines can be in the new file too. If it's moved between a crash and the next start, the last lines can. A line has the same `line` number in each, so pay each number once. Move the file before editing it, since saving an open copy wipes out the lines that were added meanwhile.
 
+The board adds to a file that isn't blank only if payroll could read the new line there:
+- A row has to begin with the first nine column names, in order, in ASCII, with commas between them. They may be quoted, and other rows may be above them.
+- Every cell that begins with a quote has to be closed, even in a note.
+
+So a file that's saved as UTF-16, with semicolons or tabs, with no header, or with a column before `pay_minutes` is left as it is. The call stands, the board keeps its line, and a warning says why. Move the file away, and the lines go to a new one. A line that's in the file already still counts as sent.
+
 A row counts as a line only if its first two cells are whole numbers. Any other row, such as `2027,Total`, is kept and ignored. The limit is that a note such as `2027,3,checked` can't be told from a line, so the board warns of a loss and numbers on from 2028. Begin each note with a word. A line whose first two cells are no longer plain digits isn't a line.
 
 Line numbers end at 72057594037927936 (2^56), and a row with a higher one is ignored. If no number is left, a call or a cancellation is refused and nothing changes. To undo a jump in the numbers before a call has used one, quit, mend the row, and set `line_count` in board.json to the number of the last real line. Remove that row's `missed` entry from `calls` there too, or it still counts as a call of the crew in its second cell.

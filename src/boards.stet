@@ -363,10 +363,14 @@ fn Board.station_to_return_to(self, at: Size) -> Id<Station> {
   @stations.find(unicode.name_key(name)) else fail Refusal.terminal_gone(name)
 }
 
-pub fn Board.mark_sent(edit self) {
-  claim @unsent.is_empty() and identical(self, Board { ..old self, unsent: @unsent })
+pub fn Board.mark_sent(edit self, sent: [PayLine]) {
+  claim every line: PayLine {
+    @unsent.has(line) == ((old @unsent).has(line) and not sent.has(line))
+  }
 
-  @unsent.clear()
+  claim identical(self, Board { ..old self, unsent: @unsent })
+
+  @unsent.retain(line => not sent.has(line))
 }
 
 // Leaves out line numbers that payroll has, but that this board doesn't remember giving out.

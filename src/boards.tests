@@ -245,7 +245,7 @@ test "a board keeps its last 500 calls, and the older ones still bar an arrival"
 test "a file whose calls overlap, lack numbers of their own or are too many is refused" {
   var board = Board.new()
   board.serve(board.add_station("Elko"), 7)
-  board.mark_sent()
+  board.mark_sent(board.unsent)
 
   var saved = board.to_saved()
   line = board.history.line_at(0)

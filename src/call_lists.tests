@@ -66,7 +66,7 @@ test "the list has the last 500 calls" {
       _ = board.call(elko, 0)
     }
 
-    board.mark_sent()
+    board.mark_sent(board.unsent)
   })
 
   expect desk.press("<").contains("501 Ada 501 Elko")

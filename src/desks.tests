@@ -38,6 +38,12 @@ pub fn pay_lines() -> List<Text> {
   io.read_text("office/payroll.csv").lines()[1..].map(row => Text(row))
 }
 
+// Payroll takes its file, and the lines that the board had kept go to a new one.
+pub fn Desk.move_payroll_away(edit self) {
+  io.rename("office/payroll.csv", "january.csv")
+  @app.office.catch_up()
+}
+
 pub fn Desk.frame(edit self) -> tui.Frame {
   @session.render((edit provider) => with ui.View = edit provider { view.show(edit @app, @now) })
 }

@@ -58,6 +58,7 @@ test "a call that was cancelled counts as never made, however payroll has saved 
   }
 
   _ = desk.press("{escape}{escape}>")
+  if not resave.takes_lines() { desk.move_payroll_away() }
   expect last_row() == "3,{pat},1499,960,539,"
 }
 

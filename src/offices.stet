@@ -6,6 +6,7 @@
 import io
 import json
 import ./boards { Board }
+import ./histories { PayLine }
 import ./locked_folders { LockedFolder }
 import ./missed_lines { knows_of }
 import ./payroll
@@ -132,8 +133,10 @@ pub fn Office.catch_up(edit self) {
   claim is_same_but_unsent(old @board, @board)
 
   // A line is let go only once it has been sent, and the clerk is warned of any that's left.
-  claim @board.unsent == old @board.unsent
-    or any payroll.send(_, lines) returned _ { lines == old @board.unsent }
+  claim every line in old @board.unsent {
+    @board.unsent.has(line) or any payroll.send(_, lines) returned _ { lines.has(line) }
+  }
+
   claim if @trouble is none { @is_saved and @board.unsent.is_empty() }
 
   @trouble = none
@@ -148,12 +151,22 @@ pub fn Office.catch_up(edit self) {
 }
 
 fn Office.send_pay_lines(edit self) {
-  // Otherwise a power cut could bring back a crew that has been paid.
   proved require @is_saved
 
   if @board.unsent.is_empty() { return }
-  payroll.send("{@folder.path()}/payroll.csv", @board.unsent)
-  @board.mark_sent()
+  @send(@board.unsent) catch payroll.Unfit(unfit) {
+    // If the board kept these too, they'd be repeated in the next file.
+    if not unfit.present.is_empty() { @send(unfit.present) }
+    fail unfit
+  }
+}
+
+fn Office.send(edit self, lines: [PayLine]) {
+  // Otherwise a power cut could bring back a crew that has been paid.
+  proved require @is_saved
+
+  payroll.send("{@folder.path()}/payroll.csv", lines)
+  @board.mark_sent(lines)
   @is_saved = false
   @ensure_saved()
 }

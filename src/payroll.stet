@@ -1,4 +1,6 @@
 // The CSV file that payroll reads.
+part payroll_forms
+
 import csv
 import io
 import time
@@ -43,44 +45,40 @@ fn row_of(line: PayLine) -> Text {
 
 // Leaves out a line that's there already, so it's safe to send one again after a crash.
 fn with_lines(before: [u8], lines: [PayLine]) -> List<u8> {
-  claim if is_blank(before) { result.starts_with(header) } else { result.starts_with(before) }
-  claim every line in lines {
-    has_row(result, row_of(line)) or any row in rows_in(before.utf8_lossy()) {
-      cells_in(row) is some(cells) and stands_for(cells, line)
+  claim if flaw_in(before) is none { succeeds } else { fails or result == before }
+  claim if succeeds {
+    if is_blank(before) { result.starts_with(header) } else { result.starts_with(before) }
+  }
+
+  claim if succeeds {
+    every line in lines {
+      has_row(result, row_of(line)) or any row in rows_in(before.utf8_lossy()) {
+        cells_in(row) is some(cells) and stands_for(cells, line)
+      }
     }
   }
 
   claim if not is_blank(before)
       and before.ends_with("\n")
       and every line in lines { has_row(before, row_of(line)) } {
-    result == before
+    succeeds and result == before
+  }
+
+  found = rows_for(before, lines)
+  if flaw_in(before) is some(flaw) {
+    present = lines.filter(line => is_among(found, line) or before.contains("\n{row_of(line)}"))
+    if present.size < lines.size { fail Unfit { flaw, present } }
+    return copy before
   }
 
   var contents = if is_blank(before) { copy header.bytes } else { copy before }
   if not contents.ends_with("\n") { contents.push('\n') }
-
-  found = rows_for(before, lines)
   for line in lines {
     if not is_among(found, line) { add_row(edit contents, row_of(line)) }
   }
 
   contents
 }
-
-// An editor that saves UTF-16 leaves its own byte-order mark in a file that's been emptied.
-fn is_blank(contents: [u8]) -> Bool {
-  match contents {
-    [0xff, 0xfe, ..] => contents.chunks(2).all(unit => is_blank_unit(unit.le16(0)))
-    [0xfe, 0xff, ..] => contents.chunks(2).all(unit => is_blank_unit(unit.be16(0)))
-    else => contents.utf8() is some(text) and text.chars.all(is_blank_char)
-  }
-}
-
-fn is_blank_unit(unit: u16?) -> Bool {
-  unit is some(code) and Char.of(code) is some(char) and is_blank_char(char)
-}
-
-fn is_blank_char(char: Char) -> Bool { char.is_space() or char == '\u{feff}' }
 
 // Returns the cells of each row that has the number of one of these lines.
 fn rows_for(contents: [u8], lines: [PayLine]) -> List<List<Text>> {
@@ -248,7 +246,7 @@ fn digits_in(cell: Str) -> Str? {
   if not digits.is_empty() and digits.bytes.all(byte => byte.is_digit()) { digits } else { none }
 }
 
-// Each row has its own separator, since the board adds its rows with commas whatever is above them.
+// Each row has its own separator, since earlier versions added rows with commas to any file.
 fn cells_in(row: Str) -> List<Text>? {
   separator = try csv.Separator.of(row[try row.find_in(separators)])
   rows = csv.rows(row, separator) catch _ { return none }

@@ -29,11 +29,11 @@ test "a file with nothing to see in it is started afresh" (choices: List<u8>, en
     == "{header}{ada_row}"
 }
 
-test "one with anything else in it keeps every byte" (choices: List<u8>, encoding: Encoding) {
+test "one with anything else in it isn't" (choices: List<u8>, encoding: Encoding) {
   // In UTF-16, both of a dagger's bytes are those of a space.
   blank = blank_text(choices)
   file = encoding.apply("{blank}{each("x", ",", "\x00", "†")}{blank}")
-  expect with_lines(file, [line_for(1, "Ada")]).starts_with(file)
+  expect with_lines(file, [line_for(1, "Ada")]) fails Unfit { flaw: :no_header, .. }
 }
 
 test "an old file keeps its header, and its lines of nine cells still count" {
@@ -61,7 +61,8 @@ test "line 1 isn't mistaken for line 11" {
 }
 
 test "what's in the file is kept, even with no line ending" {
-  expect with_lines("checked by Jo", [line_for(1, "Ada")]) == "checked by Jo\n{ada_row}"
+  file = "{header}checked by Jo"
+  expect with_lines(file, [line_for(1, "Ada")]) == "{file}\n{ada_row}"
 }
 
 test "a spreadsheet won't run a name" { expect row_of(line_for(1, "=1+1")).contains("'=1+1") }
@@ -128,6 +129,19 @@ test "a line whose times can't be read still has its crew's number and name" (na
 
 test "no file causes a panic" (contents: List<u8>) {
   _ = lines_after(concat([each("4,", "4,7,", "4,7,\""), contents]), 0)
+  _ = flaw_in(contents)
+}
+
+// Expects the file to gain the lines after the first `sent`, unless payroll couldn't read them.
+fn expect_the_rest(resave: Resave, form: TimeForm, lines: [PayLine], sent: Size) {
+  saved = resave.apply(form.apply(with_lines([], lines[..sent]).utf8_lossy()))
+  contents = with_lines(saved, lines) catch unfit {
+    expect not resave.takes_lines() and sent < lines.size and unfit.present == lines[..sent]
+    return
+  }
+
+  expect contents.starts_with(saved) and (resave.takes_lines() or contents == saved)
+  expect contents[saved.size..].trim_start() == lines[sent..].map(row_of).join("")
 }
 
 test "however payroll has saved the file, it gains just the lines that it didn't have" (
@@ -135,11 +149,7 @@ test "however payroll has saved the file, it gains just the lines that it didn't
   form: TimeForm,
 ) {
   lines = [1, 2, 3].map(number => line_for(number, "Ada"))
-  sent = each(1..=3)
-  saved = resave.apply(form.apply(with_lines([], lines[..sent]).utf8_lossy()))
-  contents = with_lines(saved, lines)
-  expect contents.starts_with(saved)
-  expect contents[saved.size..].trim_start() == lines[sent..].map(row_of).join("")
+  expect_the_rest(resave, form, lines, each(1..=3))
 }
 
 test "a line isn't left out for another that has its number" {
@@ -188,10 +198,7 @@ test "however payroll has saved the file, a cancelling line is added once" (
   form: TimeForm,
 ) {
   line = each(line_for(1, "Ada"), with_no_time_held(line_for(1, "=Bo")))
-  lines = [line, cancelling(line)]
-  sent = each(1..=2)
-  saved = resave.apply(form.apply(with_lines([], lines[..sent]).utf8_lossy()))
-  expect with_lines(saved, lines)[saved.size..].trim_start() == lines[sent..].map(row_of).join("")
+  expect_the_rest(resave, form, [line, cancelling(line)], each(1..=2))
 }
 
 test "a negative line isn't repeated once payroll has dropped its note, or written over it" {

@@ -2,7 +2,7 @@
 import csv
 import io
 import system { FakeDisk }
-import ./desks { Desk }
+import ./desks { Desk, pay_lines }
 import ./spreadsheets { Resave, TimeForm }
 
 with Fs, Disk, FileInfo, FileControl = FakeDisk.new()
@@ -42,6 +42,15 @@ test "a crew whose line has reformatted times isn't paid again by an older board
   expect last_row().starts_with("2,2,Cy Young,")
 }
 
+// Returns what payroll gets after saving its file as `saved`, in that file or else in the next.
+fn rows_added(edit desk: Desk, resave: Resave, saved: Str) -> List<List<Text>> {
+  added = io.read_text(payroll_file).strip_prefix(saved) else panic("payroll's rows are kept")
+  if resave.takes_lines() { return csv.rows(added, ',') }
+  expect added.is_empty()
+  desk.move_payroll_away()
+  if io.exists(payroll_file) { csv.rows(pay_lines().join("\n"), ',') } else { [] }
+}
+
 type Calls = Int where 0 <= it <= 2
 
 // The copy of board.json is made after the `sent` and `unsent` calls, and before the `missed` ones.
@@ -76,8 +85,8 @@ test "however payroll has saved its file, an older board gives each crew one lin
   expect desk.press("").contains(loss_warning) and desk.waiting() == unpaid
 
   _ = desk.press(">".repeat(names.size))
-  added = io.read_text(payroll_file).strip_prefix(saved) else panic("payroll's rows are kept")
-  expect csv.rows(added, ',').map(row => row[..2].join(",")) == unpaid.map(n => "{n},{n}")
+  expect rows_added(edit desk, resave, saved).map(row => row[..2].join(","))
+    == unpaid.map(n => "{n},{n}")
 }
 
 test "a line whose times can't be read sends home only a crew with its number and name" {
@@ -179,7 +188,7 @@ test "a row that isn't a line changes nothing on the board" (note: Note, resave:
   desk = restart(desk, () => io.save(payroll_file, saved))
   expect desk.app.notice is none and io.read_text(board_file) == board
   _ = desk.press(">")
-  expect io.read_text(payroll_file).starts_with(saved) and last_row().starts_with("2,2,Cy Young,")
+  expect rows_added(edit desk, resave, saved) is [["2", "2", "Cy Young", ..]]
 }
 
 const last_number = 72_057_594_037_927_936

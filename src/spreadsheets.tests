@@ -84,7 +84,7 @@ pub fn Encoding.apply(self, text: Str) -> List<u8> {
 
 type Place = cell_start | unquoted | quoted | after_quote
 
-// Reads with commas, and forgives what Python's reader does. Returns none if a quote isn't closed.
+// Reads with commas, and splits the file as Python does. Returns none if a quote isn't closed.
 pub fn read_as_payroll(file: [u8]) -> List<List<Text>>? {
   var rows: List<List<Text>> = [[]], cell = "", place = Place.cell_start
   for char in "{file.utf8_lossy().trim_prefix("\u{feff}")}\n".chars {
@@ -101,6 +101,7 @@ pub fn read_as_payroll(file: [u8]) -> List<List<Text>>? {
         place = :cell_start
       }
       else => {
+        if place is :after_quote { cell.push('"') }  // So `""line` isn't a column's name.
         cell.push_char(char)
         place = :unquoted
       }
