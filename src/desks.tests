@@ -81,6 +81,14 @@ pub fn Desk.waiting(self) -> List<Int> {
   })
 }
 
+// Returns the rows between the table and the notice, joined by spaces.
+pub fn Desk.warnings(edit self) -> Text {
+  rows = @press("").lines()
+  rule = rows.find_last_where(row => row.starts_with("─")) else panic("a rule ends the table")
+  help = rows.find_last_where(row => row.starts_with("a arrival")) else panic("the help shows")
+  rows[rule + 1..help - 1].join(" ")
+}
+
 // Returns the rows inside the open dialog's box, with one space between words.
 pub fn Desk.dialog_rows(edit self) -> List<Text> {
   @press("").lines().filter_map(row => {

@@ -118,6 +118,19 @@ test "quitting is a failure too if payroll couldn't have read the line, and says
   expect main() == 1 and Log.lines.any(line => line.contains("Move the file away."))
 }
 
+test "a missing line is shown, but isn't a failure" {
+  run_as_written()
+  Stdin.after(1s, "nElko\ra7\rAda\t\t0\r>q")
+  expect main() == 0
+  open_copy = io.read("office/payroll.csv")
+  Stdin.after(1s, "a8\rBo\t\t0\r>q")
+  expect main() == 0 and not Stdout.out.contains("missing")
+
+  io.save("office/payroll.csv", open_copy)
+  Stdin.after(1s, "q")
+  expect main() == 0 and Stdout.out.contains("missing")
+}
+
 test "a board whose count of lines is below an unsent line's number is damaged" {
   run_as_written()
   Stdin.after(1s, "nElko\ra7\rAda\t\t0\rq")

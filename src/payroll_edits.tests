@@ -19,14 +19,6 @@ const header =
 const cy_row = "2,2,Cy Young,Elko,2027-01-06T07:02:00Z,2027-01-07T08:00:00Z,1498,960,538,\n"
 const ada_row = "3,3,Ada King,Elko,2027-01-06T07:03:00Z,2027-01-07T08:00:00Z,1497,960,537,\n"
 
-// Returns the rows between the table and the notice, joined by spaces.
-fn Desk.warnings(edit self) -> Text {
-  rows = @press("").lines()
-  rule = rows.find_last_where(row => row.starts_with("─")) else panic("a rule ends the table")
-  help = rows.find_last_where(row => row.starts_with("a arrival")) else panic("the help shows")
-  rows[rule + 1..help - 1].join(" ")
-}
-
 test "a file that payroll has emptied gets the header as its first row" {
   var desk = Desk.with_ogden()
   _ = desk.press(">")
