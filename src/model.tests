@@ -7,6 +7,8 @@ import ./desks { Desk, down, escape, left, right }
 
 with Fs, Disk, FileInfo, FileControl = FakeDisk.new()
 
+const payroll_file: Path = "office/payroll.csv"
+
 // The ranges are small, so that ties and repeated numbers are common.
 type Few = Int where 0 <= it <= 3
 type Place = elko | ogden
@@ -23,7 +25,8 @@ type Step =
   | set_clock(by: Few)
   | set_threshold(Few)
   | block_payroll(Bool)
-  | take_payroll
+  | take_payroll(leaves_blank: Bool)
+  | wipe_line(lines_ago: Few)
   | power_cut(seed: Few)
 
 type Steps = List<Step> where it.size <= 24
@@ -50,6 +53,8 @@ type Model {
   waiting: List<Stay> = [],
   calls: List<Call> = [],
   pay_lines: List<Text> = [],
+  // What the last check of the payroll file found.
+  missing: List<Int> = [],
 }
 
 fn hours(minutes: Int, width: Size = 1) -> Text {
@@ -116,6 +121,22 @@ fn Model.take_back(edit self, calls_ago: Int) {
   @pay_lines.push("{@pay_lines.size + 1},{call.cells},{lengths},cancels {call.line}")
 }
 
+// Every line has been sent, and the file has those with these numbers.
+fn Model.check(edit self, in_file: [Int]) {
+  @missing = @calls
+    .map(call => call.line)
+    .filter(line => not in_file.has(line) and in_file.any(other => other < line))
+}
+
+fn Model.warning(self) -> Text {
+  match @missing {
+    [] => ""
+    [line] => "1 line is missing from payroll.csv: line {line}."
+    [line, ..] =>
+      "{@missing.size} lines are missing from payroll.csv, the lowest being line {line}."
+  }
+}
+
 fn Model.call_rows(self) -> List<Text> {
   @calls.reversed().map(call => {
     crew = "Crew {call.stay.number} {call.terminal}"
@@ -155,8 +176,10 @@ fn lines_in_file() -> List<Text> {
   text.lines()[1..].map(line => Text(line))
 }
 
+fn number_of(line: Str) -> Int { line.cut(',').0.to_int() else panic("a line has its number") }
+
 fn compare(steps: [Step]) {
-  var desk = Desk.new(), model = Model {}, taken = List<Text>()
+  var desk = Desk.new(), model = Model {}, taken = List<Text>(), sent_before = 0
   midnight = desk.now - model.now
   _ = desk.press("nogden\rnelko\r")
   desk.app.office.change(board => board.terms.threshold = 1)
@@ -197,15 +220,21 @@ fn compare(steps: [Step]) {
         Fs.denied = if is_blocked { ["office/payroll.csv"] } else { [] }
         desk.session.advance(5s)
       }
-      :take_payroll => if Fs.denied.is_empty() {
+      :take_payroll(leaves_blank) => if Fs.denied.is_empty() {
         taken += lines_in_file()
-        io.remove("office/payroll.csv")
+        if leaves_blank { io.save(payroll_file, "\n") } else { io.remove(payroll_file) }
+      }
+      :wipe_line(lines_ago) => if Fs.denied.is_empty()
+          and lines_in_file().reversed().get(lines_ago) is some(line) {
+        io.save(payroll_file, io.read_text(payroll_file).replace("\n{line}\n", "\n"))
+        taken.push(line)
       }
       :power_cut(seed) => {
         _ = take desk
         Disk.restart(seed)
         desk = Desk.new()
         desk.app.office.catch_up()
+        model.missing = []
       }
     }
 
@@ -213,11 +242,20 @@ fn compare(steps: [Step]) {
     screen = desk.press("")
     expect rows_on(screen) == model.rows()
 
-    // Payroll has every line, unless its file is blocked and the clerk has been warned.
-    sent = taken + lines_in_file()
-    expect model.pay_lines.starts_with(sent)
+    // Payroll has had every line once, unless its file is blocked and the clerk has been warned.
+    (sent, in_file) =
+      ((taken + lines_in_file()).sorted_by(number_of), lines_in_file().map(number_of))
+    expect model.pay_lines.starts_with(sent) and in_file.is_sorted()
     expect (sent != model.pay_lines) == screen.contains("still have to be sent")
     expect sent == model.pay_lines or not Fs.denied.is_empty()
+
+    if Fs.denied.is_empty() and (step is :power_cut(_) or sent.size > sent_before) {
+      model.check(in_file)
+    }
+
+    sent_before = sent.size
+    expect screen.contains(model.warning())
+    expect screen.contains("missing from") == not model.missing.is_empty()
   }
 }
 
@@ -232,13 +270,14 @@ test "they agree over a long, busy shift" (seed: u64) {
     steps.push(:arrive(place, rng.below(4), rng.below(4), rng.below(4)))
     steps.push(:set_clock(rng.below(4)))
     if rng.below(4) == 0 { steps.push(:rename(Place.all[rng.below(2)], rng.below(4))) }
-    steps.push(match rng.below(15) {
+    steps.push(match rng.below(17) {
       0 => :remove_first(place)
       1 => :set_threshold(rng.below(4))
       2 | 3 => :block_payroll(rng.below(2) == 0)
-      4 => :take_payroll
+      4 => :take_payroll(rng.below(2) == 0)
       5 => :power_cut(rng.below(4))
       6..=8 => :take_back(rng.below(4))
+      9 | 10 => :wipe_line(rng.below(4))
       else => :train(Place.all[rng.below(2)])
     })
   }

@@ -2,6 +2,7 @@
 import io
 import system { FakeDisk }
 import ./desks { Desk, pay_lines, restart }
+import ./spreadsheets { Resave, TimeForm }
 
 with Fs, Disk, FileInfo, FileControl = FakeDisk.new()
 
@@ -34,4 +35,45 @@ test "a line isn't missing if the file has no lower one" {
   io.save(payroll_file, "{rows[0]}{rows[2]}")
   _ = desk.press(">")
   expect line_numbers() == "2 3" and desk.warnings() == ""
+}
+
+test "however payroll has saved what's left, a start or a send finds just the missing lines" (
+  is_kept: [Bool; 3],
+  resave: Resave,
+  form: TimeForm,
+) {
+  set_time_limit(120s)
+  var desk = Desk.with_ogden()
+  _ = desk.press("a4\rBo\t7:00\t0\ra5\rDi\t7:00\t0\r>>>>")
+
+  // Line 1 stays, the rest are sorted downwards, and the total isn't line 3.
+  rows = io.read_text(payroll_file).lines().map(row => "{row}\n")
+  left = [4, 3, 2].filter(line => is_kept[line - 2]).map(line => rows[line]).join("")
+  io.save(payroll_file, resave.apply(form.apply("{rows[0]}{left}{rows[1]}3,Total\n")))
+
+  // Line 5 isn't missing, whether it's added or has to wait.
+  if each(false, true) { desk = restart(desk) } else { _ = desk.press(">") }
+  lost = [2, 3, 4].filter(line => not is_kept[line - 2])
+  warnings = desk.warnings()
+  expect warnings.contains("missing from") == not lost.is_empty()
+  if lost is [lowest, ..] {
+    expect warnings.contains("{lost.size} line") and warnings.contains("line {lowest}.")
+  }
+}
+
+test "the warning stays through a check that can't read the file, and goes once the line is back" {
+  var desk = Desk.with_ogden()
+  _ = desk.press(">>")
+  (whole, rows) = (io.read(payroll_file), io.read_text(payroll_file).lines().map(row => "{row}\n"))
+  io.save(payroll_file, "{rows[0]}{rows[1]}")
+  desk = restart(desk)
+
+  if each(false, true) { Fs.denied = ["office/payroll.csv"] } else { io.save(payroll_file, "PK") }
+  _ = desk.press(">")
+  expect desk.warnings().contains("still have to be sent") and desk.warnings().contains("line 2.")
+
+  Fs.denied = []
+  io.save(payroll_file, whole)
+  desk.session.advance(5s)
+  expect desk.warnings() == "" and line_numbers() == "1 2 3"
 }
