@@ -33,6 +33,7 @@
 - payroll.csv is read with commas, semicolons or tabs, and any line ending. A line break inside a quoted cell doesn't end its row. A file that isn't blank, but has neither the board's header nor a whole pay line, counts as one that can't be read. The board's own lines always have commas.
 - To decide whether a line can be added, only commas divide cells, and any line ending ends a row. A quoted cell runs to the next quote that isn't doubled, even on a later row, and may have text after that. The nine names have to be whole cells, with no capitals or spaces, and a byte-order mark is skipped only at the start of the file.
 - If a file that can't be added to has some of the unsent lines, those count as sent, and the others wait.
+- The check for missing lines follows every try at a send, even one that fails, and covers calls that were taken back. If it can't read payroll.csv, the warning stays as it was. The warning isn't saved, so a start has only its own check to go by.
 - A payroll.csv is started afresh at a send if it has only Unicode's white space and byte-order marks, in UTF-8, or in UTF-16 that begins with its mark.
 - A named pipe or a device in place of payroll.csv or board.json counts as a file that can't be read or written.
 - A line that's sent again isn't added if payroll.csv has a row with its first nine cells. If neither of that row's times can be read, the other seven cells are enough. The row mustn't cancel a line that this one doesn't. It needs the note only for a cancelling line with 0 minutes held, which would otherwise look like a call.

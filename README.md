@@ -43,6 +43,18 @@ Enter asks whether to take the selected call back: `!` confirms, and Esc cancels
 
 A board from before there was a list starts with an empty one, so its calls can't be taken back. An older version of the program can't open a board that has calls in its list. Nor can one from before `=`, if a listed call's terminal has been renamed.
 
+## If a line is missing
+Payroll can wipe out a line, as by saving a copy of payroll.csv that it had open. So at each start and each send, the board looks for the lines of the listed calls. One is missing if it was sent, and the file has no line with its number, but has one with a lower number. A warning then gives the lowest missing number and how many are missing, until a check finds none. Nothing is refused or sent again, and the exit code doesn't change.
+
+Press `<`, and go through the list with payroll, from that number up. It has each line's crew, terminal, time and pay. Payroll should type any line that it hasn't paid back into the file, beginning with its line and crew numbers, and the warning goes at the next start or send. Don't take the call back to send it again, since the cancelling line would take away pay that was never added. Moving the file away ends the warning too, but pays nobody, so settle the lines first.
+
+The limits are:
+- Only listed calls are checked. That leaves out cancelling lines, calls before the last 500, and calls that the board missed. So if a call is marked as taken back, look for its cancelling line by hand.
+- A loss isn't noticed if no lower line is left in the file, or if the file is moved away before the next check.
+- Only the number is looked for, so a line whose figures were changed, or another row with its number, counts as there.
+- A line that payroll has paid and deleted counts as missing, if a lower one is left.
+- A check that can't read the file changes nothing, and the warning isn't kept from one start to the next.
+
 ## For payroll
 Each call adds a line to `office/payroll.csv`, with its times in UTC:
 

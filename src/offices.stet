@@ -11,6 +11,7 @@ import ./locked_folders { LockedFolder }
 import ./missed_lines { knows_of }
 import ./payroll
 import ./plain_files
+import ./wiped_lines
 
 pub type Office {
   folder: LockedFolder,
@@ -21,6 +22,8 @@ pub type Office {
   is_saved: Bool = false,
   // What the last `catch_up` couldn't do.
   pub readonly trouble: Text? = none,
+  // The listed calls' lines that payroll.csv had lost, when it was last read for them.
+  pub readonly missing_lines: List<Size> = [],
 }
 
 pub type OpenError = in_use | damaged(LogLine) | unknown_lines(LogLine)
@@ -65,7 +68,9 @@ pub fn Office.open(path: Path) -> Office {
 
   missed_lines.take_in(edit board, lines)
   if not lines.is_empty() { board.was_behind = true }
-  Office { folder, board }
+  var office = Office { folder, board }
+  office.find_missing_lines()
+  office
 }
 
 fn load(folder: Path) -> Board {
@@ -145,15 +150,23 @@ pub fn Office.catch_up(edit self) {
     return
   }
 
+  if @board.unsent.is_empty() { return }
   @send_pay_lines() catch e {
     @trouble = "Pay lines are kept, but still have to be sent: {e}"
   }
+
+  @find_missing_lines()
+}
+
+// If the file can't be read, nothing shows that a line is back, so the last finding stays.
+fn Office.find_missing_lines(edit self) {
+  in_file = payroll.read_numbers("{@folder.path()}/payroll.csv") catch _ { return }
+  @missing_lines = wiped_lines.missing_from(@board, in_file)
 }
 
 fn Office.send_pay_lines(edit self) {
   proved require @is_saved
 
-  if @board.unsent.is_empty() { return }
   @send(@board.unsent) catch payroll.Unfit(unfit) {
     // If the board kept these too, they'd be repeated in the next file.
     if not unfit.present.is_empty() { @send(unfit.present) }

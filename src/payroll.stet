@@ -170,15 +170,28 @@ Unrecognized is Shown {
 // Returns the lines with numbers above `known`, in the order of their numbers. A missing file has
 // none.
 pub fn read_after(path: Path, known: Size) -> List<SentLine> {
-  contents = plain_files.read(path) catch io.Error { reason: :missing, .. } { return [] }
-  if not is_recognized(contents) { fail Unrecognized {} }
+  contents = contents_of(path)
+  text = contents.utf8_lossy()
+  check_recognized(rows_in(text))
   lines_after(contents, known)
 }
 
-fn is_recognized(contents: [u8]) -> Bool {
-  text = contents.utf8_lossy()
+// Returns the number of each of the file's lines.
+pub fn read_numbers(path: Path) -> List<Size> {
+  text = contents_of(path).utf8_lossy()
   rows = rows_in(text)
-  rows.is_empty() or rows.any(row => is_header(row) or is_whole_line(row))
+  check_recognized(rows)
+  rows.filter_map(number_in)
+}
+
+fn contents_of(path: Path) -> List<u8> {
+  plain_files.read(path) catch io.Error { reason: :missing, .. } { [] }
+}
+
+fn check_recognized(rows: [Str]) {
+  if not rows.is_empty() and not rows.any(row => is_header(row) or is_whole_line(row)) {
+    fail Unrecognized {}
+  }
 }
 
 fn lines_after(contents: [u8], known: Size) -> List<SentLine> {

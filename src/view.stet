@@ -20,6 +20,7 @@ pub fn show(edit app: App, now: Minute) {
   crew_table(edit app, now)
   ui.separator()
   trouble_line(edit app)
+  loss_line(app.office.missing_lines)
   if app.dialog is none {
     notice_line(app.notice)
     ui.key_help()
@@ -70,11 +71,24 @@ fn title_line(app: App, now: Minute) {
   })
 }
 
+const warning_style = Style { color: :red, bold: true }
+
 // This stays on the screen, and the office keeps trying, until the trouble is over.
 fn trouble_line(edit app: App) {
   trouble = app.office.trouble else return
-  ui.text(trouble, style: Style { color: :red, bold: true })
+  ui.text(trouble, style: warning_style)
   if ui.every("retry", 5s) { app.office.catch_up() }
+}
+
+fn loss_line(missing: [Size]) {
+  lowest = missing.min() else return
+  loss = if missing.size == 1 {
+    "1 line is missing from payroll.csv: line {lowest}."
+  } else {
+    "{missing.size} lines are missing from payroll.csv, the lowest being line {lowest}."
+  }
+
+  ui.text("{loss} Tell payroll.", style: warning_style)
 }
 
 fn notice_line(notice: Notice?) {
