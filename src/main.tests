@@ -77,6 +77,29 @@ test "a wrong option is refused before anything is written" {
   expect main() == 2 and Fs.files.is_empty()
 }
 
+test "an option that's written as railroaders write a time is refused, with the form to use" {
+  run_as_written()
+  Stdin.after(1s, "nElko\rq")
+  expect main() == 0
+
+  (option, slip) = each(("--threshold", "1600"), ("--rest", "0800"))
+  files = copy Fs.files
+  Env.arguments = ["office", option, slip]
+  Stdin.after(1s, "q")
+  expect main() == 2 and Fs.files == files
+  expect Log.lines.any(line => line.contains("{option} takes hours and minutes, as in 10:30"))
+}
+
+test "a threshold may be two digits of hours, or any length that has a colon" {
+  run_as_written()
+  (typed, threshold) = each(("16", 960), ("100:00", 6000))
+  Env.arguments = ["office", "--threshold", typed]
+  Stdin.after(1s, "q")
+  expect main() == 0
+  office = Office.open("office")
+  expect office.board.terms.threshold == threshold
+}
+
 test "an option changes only its own term" {
   run_as_written()
   Env.arguments = ["office", "--rest", "8:30", "--threshold", "12"]

@@ -1,7 +1,7 @@
 import io
 import system { FakeDisk }
 import zone
-import ./desks { Desk, down, escape, left, name_keys, right }
+import ./desks { Desk, down, escape, left, name_keys, restart, right }
 
 with Fs, Disk, FileInfo, FileControl = FakeDisk.new()
 
@@ -94,6 +94,26 @@ test "an arrival that's refused says why, and stays open to be corrected" {
   screen = desk.press("nElko\ra7\rAda\rnOgden\ra{keys}")
   expect screen.contains(reason) and screen.contains("Arrival at Ogden")
   expect desk.app.office.board.crews.by_id.size() == 1
+}
+
+test "a rest of 1000 is refused, and one of 10 is ten hours" {
+  var desk = Desk.with_ogden()
+  screen = desk.press("a4\rBo Diaz\t\t1000\r")
+  expect screen.contains("Type the rest") and screen.contains("Arrival at Elko")
+  expect desk.press("\x7f\x7f\r").contains("Bo Diaz 4 2027-01-07 08:00 10:00 0:00 0")
+}
+
+test "an arrival can be typed 30 days back, but no more, and is then like any other" {
+  var desk = Desk.with_ogden()
+  screen = desk.press("a4\rBo Diaz\t{each("2026-12-08 07:59", "2026-01-07 08:00")}\r")
+  expect screen.contains("30 days (43,200 minutes)") and screen.contains("Arrival at Elko")
+  expect desk.press("{escape}a4\rBo Diaz\t2026-12-08 08:00\r")
+    .contains("> Bo Diaz 4 2026-12-08 08:00 rested 720:00 42240")
+
+  desk = restart(desk)
+  desk.now += 1
+  expect desk.press(">").contains("Called Bo Diaz (4) home from Elko. Pay: 42,241 minutes.")
+  expect desk.press("<\r!").contains("> Bo Diaz 4 2026-12-08 08:00 rested 720:01 42241")
 }
 
 test "a train takes the marked crew, which leaves the board" {
