@@ -190,7 +190,7 @@ pub fn Board.arrive(edit self, station: Id<Station>, crew: Crew, now: Minute) ->
 
   claim succeeds
     == ((old self).station_of(crew.number) is none
-      and crew.arrived <= now
+      and 0 <= now - crew.arrived <= 43_200
       and not @history.bars(crew.number, crew.arrived))
   claim keeps_pay(old self, self)
   claim if fails { identical(self, old self) }

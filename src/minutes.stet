@@ -25,6 +25,9 @@ pub fn length_text(minutes: Int) -> Text {
 
 // Reads hours and minutes, as in 10:30, or whole hours, as in 10.
 pub fn read_length(text: Str) -> Minutes? {
+  // A railroader writes 16:00 as 1600, which mustn't be taken for 1,600 hours.
+  claim if result is not none { text.has(':') or text.size <= 2 }
+
   (hours_text, after_colon) = text.cut(':')
   minutes_text = after_colon else "00"
   hours = try Minutes.of(try hours_text.parse_digits(10))

@@ -17,6 +17,12 @@ test "a length is hours, or hours and minutes" {
     is none
 }
 
+test "whole hours have two digits at most, unless a colon follows" (hours: u16) {
+  digits = hours.zero_pad(each(1..=4))
+  expect read_length(digits) == if digits.size <= 2 { some(Int(hours) * 60) } else { none }
+  expect read_length("{digits}:00") == Int(hours) * 60
+}
+
 test "a length reads back as it's written" (minutes: Minutes) {
   expect read_length(length_text(minutes)) == minutes
 }
