@@ -21,7 +21,7 @@
 ## Other rules
 - The board keeps time by the minute, and drops the seconds. Crews that arrive in the same minute are tied.
 - Each arrival has its own rest, which starts as the office's usual one. Pay is a number of minutes, and payroll prices it.
-- An arrival can't be in the future, or before that crew's last call that stands.
+- An arrival can't be in the future, more than 30 days back, or before that crew's last call that stands. The 30 days count even for one that's typed again after a removal or a lost board.
 - Times on the board are in the computer's time zone. A typed time that the clocks showed twice means the latest one that has passed, and one that they skipped is refused.
 - A crew is known by its number, so 007 and 7 are the same crew. Two crews may share a name.
 - A train that finds no rested crew calls nobody, and isn't remembered. The clerk marks it again when a crew is rested.

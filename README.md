@@ -13,6 +13,8 @@ A full-screen board of the crews that are held at away terminals. It sends them 
     > José Martín                   1042 2027-01-06 09:10    rested 23:16       436
       Ada King                        77 2027-01-07 02:00      3:34  6:26         0
 
+A rest or a threshold is hours and minutes, as in `16:00` or `100:00`, or whole hours in one or two digits, as in `16`. So `1600` is refused, as is an arrival that's typed more than 30 days (43,200 minutes) back. Saved boards, waiting crews and taking back aren't bound by these two limits.
+
 `>` marks the crew that the next train will take. Below 80 columns the arrival time is left out. From 50 up, the board and the search show at least the first 12 characters of each name, with the other figures if crew numbers have up to six digits and stays are under 100 hours.
 
 | Key | What it does |

@@ -4,7 +4,7 @@ import io
 import unicode
 import zone { Zone }
 import extra/fuzzy
-import ./boards { Board, Refusal, Station }
+import ./boards { Board, Refusal, Station, max_minutes_back }
 import ./crews { Crew, CrewNumber, Name }
 import ./minutes { Minute, length_text, read_length, read_time, time_text }
 import ./offices { Office }
@@ -139,6 +139,10 @@ fn App.explain(self, refusal: Refusal) -> Text {
     :terminal_has_crews => "That terminal still has crews waiting."
     :already_away(station) => "That crew is already waiting at {@station_name(station)}."
     :arrives_in_future => "That time is still to come. For an earlier day, type the date too."
+    :arrives_too_long_ago => {
+      limit = "{max_minutes_back / (24 * 60)} days ({max_minutes_back.with_commas()} minutes)"
+      "That's more than {limit} back. Check the date."
+    }
     :before_last_call(called) => {
       "That crew can't arrive before its last call, at {time_text(called, @local)}."
     }

@@ -14,11 +14,15 @@ pub data Station { name: Name }
 // `usual_rest` is only what's offered for a new arrival, since each crew has its own.
 pub data Terms { usual_rest: Minutes = 10 * 60, threshold: Minutes = 16 * 60 }
 
+// An arrival that's typed further back than this, which is 30 days, is taken for a slip.
+pub const max_minutes_back = 30 * 24 * 60
+
 pub type Refusal =
   | terminal_exists
   | terminal_has_crews
   | already_away(Id<Station>)
   | arrives_in_future
+  | arrives_too_long_ago
   | before_last_call(Minute)
   | no_line_number
   | already_taken_back
@@ -204,6 +208,7 @@ pub fn Board.arrive(edit self, station: Id<Station>, crew: Crew, now: Minute) ->
 
   if @station_of(crew.number) is some(other) { fail Refusal.already_away(other) }
   if crew.arrived > now { fail Refusal.arrives_in_future }
+  if now - crew.arrived > max_minutes_back { fail Refusal.arrives_too_long_ago }
   if @history.barring_call(crew) is some(called) { fail Refusal.before_last_call(called) }
 
   @enter(station, crew)

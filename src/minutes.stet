@@ -29,6 +29,7 @@ pub fn read_length(text: Str) -> Minutes? {
   claim if result is not none { text.has(':') or text.size <= 2 }
 
   (hours_text, after_colon) = text.cut(':')
+  if after_colon is none and hours_text.size > 2 { return none }
   minutes_text = after_colon else "00"
   hours = try Minutes.of(try hours_text.parse_digits(10))
   minutes = try Minutes.of(try minutes_text.parse_digits(10))

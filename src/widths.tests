@@ -27,6 +27,12 @@ test "names show at 50 columns, and a long one leaves a heading its count" {
   expect has_row(desk.press(""), "North Platte", " (1 waiting)")
 }
 
+// No figures are wider than this crew's. Its arrival can't be typed, but a saved board may have it.
+fn Desk.add_widest_crew(edit self) {
+  crew = Crew { number: Int.max_value(), name: "Bo", arrived: 0, rest: 600 }
+  _ = @app.office.change(board => board.arrive(board.stations.by_id.id_at(0), crew, 0))
+}
+
 type Width = Int where 50 <= it <= 100
 type SixDigits = Int where 0 <= it <= 999_999
 type Under100Hours = Int where 0 <= it < 6000
@@ -57,8 +63,9 @@ test "from 50 columns up, the board and the search show each name and its figure
   desk.app.office.change(board => board.terms.threshold = 0)
   _ = desk.press("n1{terminal.first(60)}\r")
   if follows_mistake {
-    _ = desk.press("a{Int.max_value()}\rBo\t1970-01-01 0:00\r")
-    _ = desk.press("x!")
+    desk.add_widest_crew()
+    _ = desk.press(down)
+    expect desk.press("x!").contains("Removed the arrival")
   }
 
   arrived = time_text(desk.now - stay.held, desk.app.local)
@@ -80,7 +87,8 @@ test "from 50 columns up, the board and the search show each name and its figure
 
 test "a heading shows its count, however wide the figures below it" (terminal: DrawnName) {
   var desk = Desk.new((each(20, 50, 80), 40))
-  _ = desk.press("n{terminal.first(60)}\ra{Int.max_value()}\rBo\t1970-01-01 0:00\r")
+  _ = desk.press("n{terminal.first(60)}\r")
+  desk.add_widest_crew()
   for number in 1..10 { _ = desk.press("a{number}\rBo\r") }
   expect has_row(desk.press(home), terminal.first(1), " (10 waiting)")
 }
