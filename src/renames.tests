@@ -147,3 +147,33 @@ test "an older board puts a crew back at its terminal, under the name that the c
   desk = restart(desk)
   expect desk.press("").contains("{name} (3 waiting)\n{crew_rows}\n")
 }
+
+test "a rename doesn't take over a removed terminal's calls, but a terminal that's added does" {
+  var desk = Desk.with_ogden()
+  expect desk.press(">>>x!=Elko\r<\r!").contains("That terminal was removed.")
+
+  desk = restart(desk)
+  expect desk.press("=Ogden\r<\r").contains("the call of Ada King")
+  screen = desk.press("!")
+  expect screen.contains("That terminal was removed.") and not screen.contains("renamed")
+
+  expect desk.press("{escape}{escape}nelko\r<\r!")
+    .contains("elko (1 waiting)\n> Ada King 3 2027-01-06 07:03 rested 24:57 537\nOgden (0 waiting)")
+  expect csv.rows(pay_lines()[3], ',')
+    is [["4", "3", "Ada King", "Elko", _, _, _, _, "-537", "cancels 3"]]
+}
+
+test "nor does it on a board whose terminal was removed by an earlier version" {
+  board = [
+    `{"terms":{"usual_rest":600,"threshold":960},"terminals":[{"name":"Ogden","crews":[]}],`,
+    `"last_called":[],"line_count":1,"unsent":[],"calls":[{"source":{"made":{"number":1,`,
+    `"crew":{"number":3,"name":"Ada King","arrived":29986983,"rest":600},`,
+    `"station":"Elko","called":29988480,"threshold":960,"pay":537}},"is_taken_back":false}]}`,
+  ].join("")
+  io.make_folders("office")
+  io.save("office/board.json", board)
+
+  var desk = Desk.new()
+  expect desk.press("=Elko\r<\r!").contains("That terminal was removed.")
+  expect desk.press("{escape}{escape}=Ogden\rnElko\r<\r!").contains("is waiting at Elko.")
+}
