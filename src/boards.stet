@@ -166,9 +166,9 @@ pub fn Board.rename_station(edit self, station: Id<Station>, name: Name) {
   claim identical(self, Board { ..old self, stations: @stations, history: @history })
   claim @history.has_same_calls(old @history)
 
-  // Nor would a crew go back to a different terminal, if its call were taken back.
+  // Nor does a call gain, lose or change the terminal that its crew would go back to.
   claim every at in 0..@history.recent.size {
-    if station_of_call(old self, at) is some(before) { station_of_call(self, at) == before }
+    station_of_call(self, at) == station_of_call(old self, at)
   }
 
   if not @stations.rename(station, unicode.name_key(name)) { fail Refusal.terminal_exists }

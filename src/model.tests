@@ -21,6 +21,7 @@ type Step =
   | train(Place)
   | take_back(calls_ago: Few)
   | rename(Place, name: Few)
+  | replace(Place, name: Few)
   | remove_first(Place)
   | set_clock(by: Few)
   | set_threshold(Few)
@@ -43,6 +44,8 @@ data Call {
   threshold: Int,
   pay: Int,
   stands: Bool,
+  // The last name of its terminal, if that was removed and none has been added in its place.
+  removed: Text? = none,
 }
 
 // Its times are minutes since midnight.
@@ -65,9 +68,24 @@ fn Model.name(self, place: Place) -> Text { @names[Int(place)] }
 
 fn Model.places(self) -> List<Place> { Place.all.sorted_by(place => @name(place).lower_ascii()) }
 
+fn Model.is_free_for(self, place: Place, name: Str) -> Bool {
+  Place.all.all(other => other == place or not @name(other).equals_no_case_ascii(name))
+}
+
 fn Model.rename(edit self, place: Place, name: Str) {
-  if Place.all.any(other => other != place and @name(other).equals_no_case_ascii(name)) { return }
-  @names[Int(place)] = name
+  if @is_free_for(place, name) { @names[Int(place)] = name }
+}
+
+// Removes a terminal and its crews, and adds one that's known by the same Place.
+fn Model.replace(edit self, place: Place, name: Str) {
+  @waiting.retain(stay => stay.place != place)
+  last_name = replace(edit @names[Int(place)], name)
+  for edit call in @calls {
+    if call.removed is none and call.stay.place == place { call.removed = last_name }
+    if call.removed is some(removed) and removed.equals_no_case_ascii(name) {
+      (call.removed, call.stay.place) = (none, place)
+    }
+  }
 }
 
 fn Model.queue(self, place: Place) -> List<Stay> {
@@ -113,6 +131,7 @@ fn Model.take_back(edit self, calls_ago: Int) {
   call = copy @calls.get(at) else return
   number = call.stay.number
   if not call.stands or @waiting.any(stay => stay.number == number) { return }
+  if call.removed is not none { return }
   if @calls[at + 1..].any(later => later.stands and later.stay.number == number) { return }
 
   @calls[at].stands = false
@@ -207,6 +226,11 @@ fn compare(steps: [Step]) {
         _ = desk.press("{model.go_to(place)}={new_names[name]}\r{escape}")
         model.rename(place, new_names[name])
       }
+      :replace(place, name) => if model.is_free_for(place, new_names[name]) {
+        strikes = "{down}x!".repeat(model.queue(place).size)
+        _ = desk.press("{model.go_to(place)}{strikes}x!n{new_names[name]}\r")
+        model.replace(place, new_names[name])
+      }
       :remove_first(place) => if copy model.queue(place).first() is some(stay) {
         _ = desk.press("{model.go_to(place)}{down}x!")
         model.waiting.retain(other => other != stay)
@@ -270,7 +294,7 @@ test "they agree over a long, busy shift" (seed: u64) {
     steps.push(:arrive(place, rng.below(4), rng.below(4), rng.below(4)))
     steps.push(:set_clock(rng.below(4)))
     if rng.below(4) == 0 { steps.push(:rename(Place.all[rng.below(2)], rng.below(4))) }
-    steps.push(match rng.below(17) {
+    steps.push(match rng.below(19) {
       0 => :remove_first(place)
       1 => :set_threshold(rng.below(4))
       2 | 3 => :block_payroll(rng.below(2) == 0)
@@ -278,6 +302,7 @@ test "they agree over a long, busy shift" (seed: u64) {
       5 => :power_cut(rng.below(4))
       6..=8 => :take_back(rng.below(4))
       9 | 10 => :wipe_line(rng.below(4))
+      11 | 12 => :replace(place, rng.below(4))
       else => :train(Place.all[rng.below(2)])
     })
   }
