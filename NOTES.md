@@ -1,7 +1,7 @@
 # Notes
 
 ## Open questions
-- **Where does a crew go back to, if its terminal was renamed after the call?** The ticket doesn't say. Here it goes to that same terminal, under its new name, even if another has the old name by then. Going by the name on the pay line would put it in another yard's queue, which breaks rule 9.
+None.
 
 ## Rules that must always hold
 1. No crew is called before its rest is complete.
@@ -17,6 +17,7 @@
 11. A rename changes no waiting crew's arrival, rest, turn or pay, and changes no other terminal.
 12. No two terminals ever share a name, whatever its capitals.
 13. The board lets go of a pay line only once payroll.csv has it. It never adds one to a file that isn't blank, unless that file has a row that begins with the first nine column names, with commas, and every cell that begins with a quote is closed.
+14. No rename changes which terminal a call goes back to, or whether it can be taken back.
 
 ## Other rules
 - The board keeps time by the minute, and drops the seconds. Crews that arrive in the same minute are tied.
@@ -44,7 +45,8 @@
 - An arrival that's removed as a mistake makes no pay line, and its crew counts as home. A terminal can be removed only when it's empty.
 - A terminal's new name follows the rules for a new terminal's, but may be its own, in any capitals. The terminal moves to its place in the order of names, and its heading is selected.
 - A rename writes no pay line, and changes none, even one that's still unsent. The list of calls and a cancelling line give the name that the call's line has.
-- A terminal that gets the last name of a removed one, by `n` or by `=`, takes over its listed calls, and keeps them through later renames.
+- A crew whose call is taken back goes to the same terminal, under its new name, even if another has the old name by then.
+- A terminal that's added by `n` takes over the listed calls of every removed one whose last name it has, and keeps them through later renames.
 - A name that its column would cut to fewer than 12 characters gets a row of its own, above its figures. Below 72 columns, the search puts each match's terminal above it. A heading's name is cut to leave room for its count.
 - Search ignores capitals and accents, and matches the typed letters in order, even with others between them.
 - A call is later than another if its line came after, whatever the clock said.

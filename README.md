@@ -40,10 +40,12 @@ Enter asks whether to take the selected call back: `!` confirms, and Esc cancels
 - the call was already taken back
 - the crew is waiting somewhere
 - the crew has a later call that stands
-- the terminal was removed, and no other has its last name, whatever its capitals
+- the terminal was removed, and none has since been added by `n` with its last name, in any capitals
 - no line number is left, or the board can't be saved.
 
-A board from before there was a list starts with an empty one, so its calls can't be taken back. An older version of the program can't open a board that has calls in its list. Nor can one from before `=`, if a listed call's terminal has been renamed.
+A rename never takes over a removed terminal's calls. If another terminal has been given that name, rename it before you add the removed one again. Calls that a rename took over in an earlier version stay where it put them.
+
+A board from before there was a list starts with an empty one, so its calls can't be taken back. An older version of the program can't open a board that has calls in its list. Nor can one from before `=`, if a listed call's terminal has been renamed. Nor can one in which a rename took over calls, once a terminal has been renamed to the last name of a listed call's removed one.
 
 ## If a line is missing
 Payroll can wipe out a line, as by saving a copy of payroll.csv that it had open. So at each start and each send, the board looks for the lines of the listed calls. One is missing if it was sent, and the file has no line with its number, but has one with a lower number. A warning then gives the lowest missing number and how many are missing, until a check finds none. Nothing is refused or sent again, and the exit code doesn't change.

@@ -149,7 +149,7 @@ fn App.explain(self, refusal: Refusal) -> Text {
     :no_line_number => "No pay line number is left, so nobody was called. Check payroll.csv."
     :already_taken_back => "That call was already taken back."
     :called_again => "That crew has a later call that stands."
-    :terminal_gone(name) => "No terminal is named {name} any more. Add it first."
+    :terminal_gone(name) => "That terminal was removed. Add {name} with n first."
     :no_number_to_cancel => "No pay line number is left, so the call stands. Check payroll.csv."
   }
 }

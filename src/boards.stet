@@ -95,7 +95,7 @@ pub type Board {
   }
 
   // Only the methods that are there to do so can change a terminal, or drop a pay line.
-  claim every method except [add_station, rename_station, remove_station, restore] {
+  claim every method except [add_station, enter_station, rename_station, remove_station, restore] {
     identical(@stations, old @stations)
   }
   claim every method except [mark_sent] { @unsent.starts_with(old @unsent) }
@@ -138,8 +138,8 @@ pub fn Board.queue(self, station: Id<Station>) -> List<Id<Crew>> {
 }
 
 pub fn Board.add_station(edit self, name: Name) -> Id<Station> {
-  claim identical(@crews, old @crews) and identical(@waiting, old @waiting)
-  claim keeps_pay(old self, self)
+  claim identical(self, Board { ..old self, stations: @stations, history: @history })
+  claim @history.has_same_calls(old @history)
   claim succeeds == ((old @stations).find(unicode.name_key(name)) is none)
   claim if fails { identical(self, old self) }
   claim if succeeds {
@@ -149,6 +149,25 @@ pub fn Board.add_station(edit self, name: Name) -> Id<Station> {
       and keeps_other_stations(old self, self, result)
   }
 
+  // It takes over the calls of a removed terminal whose last name it has, and no others.
+  claim if succeeds {
+    every at in 0..@history.recent.size {
+      station_of_call(self, at)
+        == if key_of_call(old self, at) == unicode.name_key(name) {
+          some(result)
+        } else {
+          station_of_call(old self, at)
+        }
+    }
+  }
+
+  station = @enter_station(name)
+  @history.add_station(name)
+  station
+}
+
+// Takes over no calls, as is right for a terminal that's only being loaded.
+fn Board.enter_station(edit self, name: Name) -> Id<Station> {
   @stations.add(unicode.name_key(name), Station { name }) else fail Refusal.terminal_exists
 }
 
@@ -365,6 +384,7 @@ fn Board.station_to_return_to(self, at: Size) -> Id<Station> {
   if @station_of(line.crew.number) is some(other) { fail Refusal.already_away(other) }
   if @history.is_called_again(at) { fail Refusal.called_again }
   name = @history.station_at(at)
+  if @history.recent[at].is_detached { fail Refusal.terminal_gone(name) }
   @stations.find(unicode.name_key(name)) else fail Refusal.terminal_gone(name)
 }
 
@@ -495,10 +515,15 @@ spec fn lists_no_more(before: Board, after: Board) -> Bool {
   }
 }
 
-spec fn station_of_call(board: Board, at: Size) -> Id<Station>? {
+spec fn key_of_call(board: Board, at: Size) -> Text? {
   some(PastCall { source: :made(line), renamed_to, .. }) =
     board.history.recent.get(at) else return none
-  board.stations.find(unicode.name_key(renamed_to else line.station))
+  unicode.name_key(renamed_to else line.station)
+}
+
+spec fn station_of_call(board: Board, at: Size) -> Id<Station>? {
+  key = try key_of_call(board, at)
+  if board.history.recent[at].is_detached { none } else { board.stations.find(key) }
 }
 
 spec fn can_return(board: Board, at: Size, line: PayLine) -> Bool {

@@ -47,6 +47,9 @@ pub data PastCall {
   is_taken_back: Bool = false,
   // The latest name of its terminal, if that isn't the one on its line.
   renamed_to: Name? = none,
+  // True if its terminal was removed and another was then renamed to that name, which so no longer
+  // leads to this call's terminal.
+  is_detached: Bool = false,
 }
 
 pub fn PastCall.number(self) -> Size {
@@ -122,11 +125,12 @@ pub spec fn History.has_cancelled(self, before: History, at: Size) -> Bool {
     and every each in 0..@recent.size {
       @recent[each].source == before.recent[each].source
         and @recent[each].renamed_to == before.recent[each].renamed_to
+        and @recent[each].is_detached == before.recent[each].is_detached
         and @recent[each].is_taken_back == (each == at or before.recent[each].is_taken_back)
     }
 }
 
-// Whether this is `before`, apart from the names that its calls' terminals now have.
+// Whether this is `before`, apart from the terminals that its calls now belong to.
 pub spec fn History.has_same_calls(self, before: History) -> Bool {
   identical(@older, before.older)
     and @recent.size == before.recent.size
@@ -138,9 +142,21 @@ pub spec fn History.has_same_calls(self, before: History) -> Bool {
 
 spec fn follows_rename(before: PastCall, after: PastCall, old_name: Name, new_name: Name) -> Bool {
   if before.source is :made(line) {
-    name = before.renamed_to else line.station
-    (after.renamed_to else line.station)
-      == if unicode.name_key(name) == unicode.name_key(old_name) { new_name } else { name }
+    key = unicode.name_key(before.renamed_to else line.station)
+    if not before.is_detached and key == unicode.name_key(old_name) {
+      (after.renamed_to else line.station) == new_name and not after.is_detached
+    } else {
+      after.renamed_to == before.renamed_to
+        and after.is_detached == (before.is_detached or key == unicode.name_key(new_name))
+    }
+  }
+}
+
+spec fn follows_addition(before: PastCall, after: PastCall, name: Name) -> Bool {
+  if before.source is :made(line) {
+    key = unicode.name_key(before.renamed_to else line.station)
+    after.renamed_to == before.renamed_to
+      and after.is_detached == (before.is_detached and key != unicode.name_key(name))
   }
 }
 
@@ -329,19 +345,40 @@ pub fn History.rename_station(edit self, old_name: Name, new_name: Name) {
     follows_rename((old @recent)[at], @recent[at], old_name, new_name)
   }
 
-  old_key = unicode.name_key(old_name)
+  (old_key, new_key) = (unicode.name_key(old_name), unicode.name_key(new_name))
   for at in 0..@recent.size {
     invariant @has_same_calls(old self)
     invariant every done in 0..at {
       follows_rename((old @recent)[done], @recent[done], old_name, new_name)
     }
 
-    invariant every left in at..@recent.size {
-      @recent[left].renamed_to == (old @recent)[left].renamed_to
-    }
+    invariant every left in at..@recent.size { @recent[left] == (old @recent)[left] }
 
-    if @recent[at].source is :made(line) and unicode.name_key(@station_at(at)) == old_key {
-      @recent[at].renamed_to = if new_name == line.station { none } else { new_name }
+    if @recent[at].source is :made(line) and not @recent[at].is_detached {
+      key = unicode.name_key(@station_at(at))
+      if key == old_key {
+        @recent[at].renamed_to = if new_name == line.station { none } else { new_name }
+      } else if key == new_key {
+        // The name was free, so this call's terminal has been removed.
+        @recent[at].is_detached = true
+      }
+    }
+  }
+}
+
+// A terminal that's added takes over the calls of any removed one whose last name it has.
+pub fn History.add_station(edit self, name: Name) {
+  claim @has_same_calls(old self)
+  claim every at in 0..@recent.size { follows_addition((old @recent)[at], @recent[at], name) }
+
+  key = unicode.name_key(name)
+  for at in 0..@recent.size {
+    invariant @has_same_calls(old self)
+    invariant every done in 0..at { follows_addition((old @recent)[done], @recent[done], name) }
+    invariant every left in at..@recent.size { @recent[left] == (old @recent)[left] }
+
+    if @recent[at].source is :made(_) and unicode.name_key(@station_at(at)) == key {
+      @recent[at].is_detached = false
     }
   }
 }
@@ -372,7 +409,7 @@ pub fn History.line_at(self, at: Size) -> PayLine {
   line
 }
 
-// Returns the name of the terminal that the crew of the call at this position would go back to.
+// Returns the latest name of the terminal of the call at this position.
 pub fn History.station_at(self, at: Size) -> Name {
   require at < @recent.size
 

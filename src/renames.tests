@@ -128,10 +128,10 @@ test "a call from before a rename is taken back to the same terminal, with the o
   ]
 }
 
-test "a renamed terminal that was removed is known by its last name, which another can take" {
+test "a renamed terminal that was removed is known by its last name, which a new one can take" {
   var desk = Desk.with_ogden()
-  expect desk.press(">>>=Carlin\rx!nElko\r<\r!").contains("No terminal is named Carlin any more.")
-  _ = desk.press("{escape}{escape}{each("n", "=")}CARLIN\r=Wells\r")
+  expect desk.press(">>>=Carlin\rx!nElko\r<\r!").contains("was removed. Add Carlin with n first.")
+  _ = desk.press("{escape}{escape}nCARLIN\r=Wells\r")
   expect desk.press("<\r!").contains("Ada King (3) is waiting at Wells.")
 }
 

@@ -114,7 +114,7 @@ fn Board.restore(edit self, terminal: SavedStation) {
     gains_terminal(old self, self, terminal.name, terminal.crews)
   }
 
-  station = @add_station(terminal.name)
+  station = @enter_station(terminal.name)
   for at, crew in terminal.crews {
     invariant keeps_pay(old self, self) and @stations.get(station)?.name == terminal.name
     invariant gains_terminal(old self, self, terminal.name, terminal.crews[..at])

@@ -83,7 +83,7 @@ test "a crew's calls are taken back from the latest, and only while it's home" {
 test "a crew goes back to the terminal that has the name now, whatever its capitals" {
   var desk = Desk.at_elko()
   _ = desk.press(">>>x!")
-  desk.expect_refusal("", "No terminal is named Elko")
+  desk.expect_refusal("", "That terminal was removed. Add Elko with n first.")
   expect desk.press("nELKO\r<\r!")
     .contains("ELKO (1 waiting)\n> Ada King 3 2027-01-06 07:03 rested 24:57 537\n")
   expect pay_lines()[3].starts_with("4,3,Ada King,Elko,")
