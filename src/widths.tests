@@ -129,3 +129,18 @@ test "from 50 columns up, the list shows each call, however long its names and n
   expect list.contains(time_text(call.held, desk.app.local))
   expect desk.frame().columns < 80 or list.contains("1{terminal.first(6)}")
 }
+
+// Returns the rows of the help, which are the last on the screen.
+fn Desk.help_rows(edit self) -> List<Text> {
+  rows = @press("").lines().map(row => Text(row))
+  first = rows.find_last_where(row => row.starts_with("a arrival")) else panic("the help shows")
+  copy rows[first..]
+}
+
+test "the help doesn't wrap between a key and what it does" {
+  var desk = Desk.with_ogden()
+  _ = desk.press("=Carlin\r")
+  (width, shortcut) = each((80, "q quit"), (50, "/ find"))
+  desk.session.resize((width, 24))
+  expect desk.help_rows().any(row => row.contains(shortcut))
+}
