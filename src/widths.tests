@@ -144,3 +144,26 @@ test "the help doesn't wrap between a key and what it does" {
   desk.session.resize((width, 24))
   expect desk.help_rows().any(row => row.contains(shortcut))
 }
+
+fn expect_whole_help(terminal: Str, width: Int) {
+  var desk = Desk.new((width, 24))
+  _ = desk.press("n{terminal}\r")
+  rows = desk.help_rows()
+  help = "a arrival > train ready at {terminal} x remove / find < calls n terminal q quit = rename"
+
+  // A word that's wider than the window is broken in two.
+  expect rows.join("").replace(" ", "") == help.replace(" ", "")
+  for key in "a>x/<nq=".chars { expect rows.all(row => not " {row}".ends_with(" {key}")) }
+}
+
+test "at no width from 50 to 100 does a row of the help end with a key" {
+  expect_whole_help("Carlin", each(50..=100))
+}
+
+test "nor does one whatever the terminal's name, and no word is lost" (
+  width: Width,
+  first: DrawnName,
+  second: DrawnName,
+) {
+  expect_whole_help("{first.first(60)} {second.first(60)}", width)
+}
