@@ -48,6 +48,7 @@ None.
 - A crew whose call is taken back goes to the same terminal, under its new name, even if another has the old name by then.
 - A terminal that's added by `n` takes over the listed calls of every removed one whose last name it has, and keeps them through later renames.
 - A name that its column would cut to fewer than 12 characters gets a row of its own, above its figures. Below 72 columns, the search puts each match's terminal above it. A heading's name is cut to leave room for its count.
+- The help wraps between words, but never between a key and its first word.
 - Search ignores capitals and accents, and matches the typed letters in order, even with others between them.
 - A call is later than another if its line came after, whatever the clock said.
 - Taking a call back is refused at `!`, with the first reason that applies in README.md's order. Esc at the question goes back to the list, as it was.

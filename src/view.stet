@@ -6,6 +6,7 @@ import ./app { App, Notice, Row }
 import ./boards { Station }
 import ./call_layouts { CallLayout }
 import ./histories { PayLine }
+import ./key_helps { KeyHelp }
 import ./layouts { Layout }
 import ./minutes { Minute, length_text, time_text }
 
@@ -21,21 +22,21 @@ pub fn show(edit app: App, now: Minute) {
   ui.separator()
   trouble_line(edit app)
   loss_line(app.office.missing_lines)
-  if app.dialog is none {
-    notice_line(app.notice)
-    ui.key_help()
-  }
 
+  var help = KeyHelp.new()
   selected = app.selected_station()
-  if selected is some(station) { station_keys(edit app, station, now) }
-  if ui.is_pressed(:char('/'), help: "find") { app.open(:find) }
-  if ui.is_pressed(:char('<'), help: "calls") { app.open(:calls) }
-  if ui.is_pressed(:char('n'), help: "terminal") { app.open(:new_station) }
-  if ui.is_pressed(:char('q'), help: "quit") { ui.quit() }
+  if selected is some(station) { station_keys(edit app, edit help, station, now) }
+  if help.is_pressed('/', "find") { app.open(:find) }
+  if help.is_pressed('<', "calls") { app.open(:calls) }
+  if help.is_pressed('n', "terminal") { app.open(:new_station) }
+  if help.is_pressed('q', "quit") { ui.quit() }
 
   // This comes last, since the help of the others just fills a row of 80 columns.
-  if selected is some(station) and ui.is_pressed(:char('='), help: "rename") {
-    app.open(:renaming(station))
+  if selected is some(station) and help.is_pressed('=', "rename") { app.open(:renaming(station)) }
+
+  if app.dialog is none {
+    notice_line(app.notice)
+    help.show()
   }
 
   match app.dialog {
@@ -50,15 +51,16 @@ pub fn show(edit app: App, now: Minute) {
   }
 }
 
-fn station_keys(edit app: App, station: Id<Station>, now: Minute) {
-  if ui.is_pressed(:char('a'), help: "arrival") { app.open(:arrival(station)) }
+fn station_keys(edit app: App, edit help: KeyHelp, station: Id<Station>, now: Minute) {
+  if help.is_pressed('a', "arrival") { app.open(:arrival(station)) }
 
   // A call goes to payroll at once, so its key isn't one that a name typed in the wrong place has.
   // The help names the terminal, whose heading may have scrolled out of sight.
-  help = "train ready at {app.station_name(station)}"
-  if ui.is_pressed(:char('>'), help: help) { app.train_ready(station, now) }
+  if help.is_pressed('>', "train ready at {app.station_name(station)}") {
+    app.train_ready(station, now)
+  }
 
-  if ui.is_pressed(:char('x'), help: "remove") { app.ask_to_remove() }
+  if help.is_pressed('x', "remove") { app.ask_to_remove() }
   if ui.is_pressed(:left) { app.step_to_station(-1) }
   if ui.is_pressed(:right) { app.step_to_station(1) }
 }
@@ -252,8 +254,7 @@ fn take_back_dialog(edit app: App, at: Size) {
   })
 }
 
-// A box that Esc closes, which shows why an action in it was refused. `keys` is its help,
-// since `key_help` doesn't list the keys of inputs and lists.
+// A box that Esc closes, which shows why an action in it was refused. `keys` is its help.
 fn dialog(
   edit app: App,
   title: Str,
