@@ -68,6 +68,7 @@ fn with_lines(before: [u8], lines: [PayLine]) -> List<u8> {
   if flaw_in(before) is some(flaw) {
     present = lines.filter(line => is_among(found, line) or before.contains("\n{row_of(line)}"))
     if present.size < lines.size { fail Unfit { flaw, present } }
+    prove every line in lines { is_among(found, line) or has_row(before, row_of(line)) }
     return copy before
   }
 

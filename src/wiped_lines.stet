@@ -12,14 +12,12 @@ pub fn missing_from(board: Board, in_file: [Size]) -> List<Size> {
   }
 
   lowest = in_file.min() else return []
-  var missing = Set<Size>()
-  for call in board.history.recent {
-    if call.source is :made(line) and line.number > lowest { _ = missing.add(line.number) }
-  }
-
-  for line in board.unsent { _ = missing.swap_remove(line.number) }
-  for number in in_file { _ = missing.swap_remove(number) }
-  missing.keys()
+  (found, unsent) = (Set.of(in_file), Set.of(board.unsent.map(line => line.number)))
+  board.history.recent.filter_map(call => {
+    :made(line) = call.source else return none
+    is_missing = line.number > lowest and not found.has(line.number) and not unsent.has(line.number)
+    if is_missing { line.number } else { none }
+  })
 }
 
 spec fn was_sent(board: Board, number: Size) -> Bool {
