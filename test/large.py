@@ -8,6 +8,7 @@ import json
 import os
 import pty
 import random
+import re
 import shutil
 import struct
 import subprocess
@@ -32,7 +33,8 @@ for index, number in enumerate(rng.sample(range(CREWS), CREWS)):
 terminals[42]["crews"][0]["name"] = "Zebulon Pike"
 
 
-def type_into_program(folder, keys):
+def type_into_program(folder, keys, exit_code=0):
+    """Returns what the program drew before the keys were typed."""
     keyboard, terminal = pty.openpty()
     fcntl.ioctl(terminal, termios.TIOCSWINSZ, struct.pack("4H", 24, 80, 0, 0))
     program = subprocess.Popen([os.environ["PROGRAM"], folder], stdin=terminal, stdout=terminal)
@@ -47,7 +49,8 @@ def type_into_program(folder, keys):
             pass
     except OSError:
         pass  # On Linux, this is how a read says that the program has closed the terminal.
-    assert program.wait() == 0
+    assert program.wait() == exit_code
+    return screen
 
 
 with tempfile.TemporaryDirectory() as folder:
@@ -78,6 +81,17 @@ with tempfile.TemporaryDirectory() as folder:
         numbers = [int(line["line"]) for line in csv.DictReader(file)]
     assert numbers == list(range(1, OLD_LINES + TRAINS + 2)), numbers[-3:]
 
+    # A quote at the very end holds lines back, until the file is moved away.
+    with open(f"{folder}/payroll.csv", "a") as file:
+        file.write('"checked by Sue\n')
+    size = os.path.getsize(f"{folder}/payroll.csv")
+    type_into_program(folder, b"".join(b"a%d\rBo\t\t0\r>" % (20_000 + n) for n in range(3)) + b"q", 1)
+    assert os.path.getsize(f"{folder}/payroll.csv") == size
+    os.rename(f"{folder}/payroll.csv", f"{folder}/january.csv")
+    type_into_program(folder, b"q")
+    with open(f"{folder}/payroll.csv") as file:
+        assert [line["crew"] for line in csv.DictReader(file)] == ["20000", "20001", "20002"]
+
 # A full list of calls from a terminal that's then renamed. The oldest are taken back, and then a
 # copy from before that is put back.
 with tempfile.TemporaryDirectory() as folder:
@@ -105,6 +119,12 @@ with tempfile.TemporaryDirectory() as folder:
             {"name": "Carlin", "crews": crews[1:TRAINS + 1]},
             {"name": "Elko", "crews": []},
         ]
+
+    # Only the header and line 1 are left, so the whole list is missing.
+    with open(f"{folder}/payroll.csv", "r+") as file:
+        file.truncate(len(file.readline() + file.readline()))
+    words = re.sub(rb"(\x1b\[[0-9;?]*[a-zA-Z]| )+", b" ", type_into_program(folder, b"q"))
+    assert b"500 lines are missing from payroll.csv, the lowest being line 2." in words, words
 
 rested = [crew for crew in terminals[42]["crews"] if crew["rest"] != NEVER_RESTED]
 expected = sorted(rested, key=lambda crew: (crew["arrived"], crew["number"]))[:TRAINS]
