@@ -45,7 +45,7 @@ Enter asks whether to take the selected call back: `!` confirms, and Esc cancels
 
 A rename never takes over a removed terminal's calls. If another terminal has been given that name, rename it before you add the removed one again. Calls that a rename took over in an earlier version stay where it put them.
 
-A board from before there was a list starts with an empty one, so its calls can't be taken back. An older version of the program can't open a board that has calls in its list. Nor can one from before `=`, if a listed call's terminal has been renamed. Nor can one in which a rename took over calls, once a terminal has been renamed to the last name of a listed call's removed one.
+A board from before there was a list starts with an empty one, so its calls can't be taken back. An older version of the program can't open a board that has calls in its list. Nor can one from before `=`, if a listed call's terminal has been renamed. Nor can any earlier one, if a listed call's terminal was removed and another was then renamed to its name.
 
 ## If a line is missing
 Payroll can wipe out a line, as by saving a copy of payroll.csv that it had open. So at each start and each send, the board looks for the lines of the listed calls. One is missing if it was sent, and the file has no line with its number, but has one with a lower number. A warning then gives the lowest missing number and how many are missing, until a check finds none. Nothing is refused or sent again, and the exit code doesn't change.
@@ -102,13 +102,16 @@ A proof covers the steps that finish without a panic, and trusts the claims of S
 - A train takes the earliest-arrived rested crew at its terminal, with a tie going to the lower number. It takes nobody only if nobody there is rested or no line number is left, and then nothing changes.
 - A call's pay is the minutes since arrival less the threshold, and is never negative.
 - A crew that's on the board is at exactly one terminal. After a call no terminal lists it, and no other crew has changed or moved.
+- An arrival is refused if it's in the future or more than 30 days back, or if its crew is waiting or has a later call that stands. Any other is recorded.
 - An arrival, a call, taking one back or the removal of an arrival changes no terminal. Adding or removing a terminal changes no other terminal, and no crew.
-- A rename is refused only if another terminal has that name, and then nothing changes. Otherwise the terminal has the new name. No other terminal and no crew has changed or moved, no pay line is made or changed, and each listed call that had a terminal to go back to has the same one. Dropping spaces and refusing a blank name are only tested.
+- A rename is refused only if another terminal has that name, and then nothing changes. Otherwise the terminal has the new name. No other terminal and no crew has changed or moved, no pay line is made or changed, and each listed call has the same terminal to go back to, or still has none. Dropping spaces and refusing a blank name are only tested.
 - No two terminals share a name, whatever its capitals.
 - A call makes one pay line, with the next number, and the numbers never go back. No two unsent lines share a number, or have one that a later call will get. While a call stands, its crew can't be waiting from before it, so the lines that stand on one board never pay a crew for the same minute. That lasts once the call has left the list.
 - A listed call is taken back unless one of the reasons above applies, and if it's refused nothing changes. Its crew is then waiting with its old arrival and rest, and no other crew has changed or moved. That call stops counting, and every other still does. This goes by the details that the list holds. That later calls leave those alone is only tested.
-- The crew goes back to the terminal with the name that the list holds for its call, which follows renames. That may not be the terminal it left. One that takes a removed terminal's name gets its calls too, and keeps them even if it's renamed back.
+- The crew goes back to its call's terminal, and no rename changes which that is. A terminal that's added takes over just the calls of removed ones whose last name it has.
 - Taking a call back makes one line, which is the call's with the next number, marked as cancelling it. The two lines' held and pay minutes add up to nothing, and a call's are never negative. Writing them in the cells is only tested. One board never takes a call back twice.
+
+**Typed lengths** (src/minutes.stet). One with no colon is refused if it has more than two characters. What the others are read as, and that the options and the form use this rule, are only tested.
 
 **Saving** (src/saved_boards.stet, src/offices.stet, src/missed_lines.stet and src/main.stet). These stop at the call that reads or writes a file.
 - A board that loads from what was saved has the same terminals, crews, terms, past calls and unsent lines. That a start loads the saved board is only tested.
@@ -118,11 +121,13 @@ A proof covers the steps that finish without a panic, and trusts the claims of S
 - A crew can't be waiting from before a missed call that stands. If that line's times can't be read, it's proved only that no crew with its number and name is waiting at the start. A listed call that a missed line cancels no longer stands.
 - The rest of catching up is only tested: finding the missed lines and reading them, comparing names, leaving other crews alone, putting crews back and letting them arrive again after a cancelled call, and showing the warning.
 
-**Payroll** (src/payroll.stet and src/offices.stet).
-- The board lets go of its pay lines only after a send of all of them has succeeded. If a try leaves any unsent, the office records a warning.
-- The new contents worked out for payroll.csv begin with the old, and add the text of each line that isn't there yet. That payroll can read that text isn't proved. If the file was saved as UTF-16, or has a quote that's never closed, new lines can be unreadable, with no warning (see REVIEWS.md).
+**Payroll** (src/payroll.stet, src/offices.stet and src/wiped_lines.stet).
+- The board lets go of a pay line only after a send of that line has succeeded. If a try leaves any unsent, the office records a warning.
+- The new contents worked out for payroll.csv begin with the old, or with the header if the file was blank, and add the text of each line that isn't there yet.
+- Nothing is added to a file that fails the check of its header and quotes, and the contents of one that passes are never refused. That check, telling a blank file, and that payroll can read what's added are only tested, against a plain reader of CSV.
 - A line is left out only if the file already has it. That means its exact text, or a row with its number, crew, name, terminal and three figures of minutes, whose times either match or are both unreadable. That row must cancel what the line does, though a negative one may have lost its note.
-- If every line's text is there already, in a file that ends with a line ending, nothing is added.
+- If every line's text is there already, in a file that isn't blank and ends with a line ending, nothing is added.
+- Given the numbers of the file's lines, those that count as missing are just the listed calls' lines that were sent, aren't there, and have a lower one there. Reading those numbers, when the check is made and the warning are only tested.
 - Splitting the file into rows and cells, reading a time or a note, what's in the cells of a new row, and writing the new contents are only tested.
 
 ## What's checked as it runs

@@ -47,8 +47,8 @@ pub data PastCall {
   is_taken_back: Bool = false,
   // The latest name of its terminal, if that isn't the one on its line.
   renamed_to: Name? = none,
-  // True if its terminal was removed and another was then renamed to that name, which so no longer
-  // leads to this call's terminal.
+  // True if its terminal was removed and another was then renamed to that name. The call then has
+  // no terminal, until one is added with the name.
   is_detached: Bool = false,
 }
 
