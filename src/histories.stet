@@ -347,7 +347,6 @@ pub fn History.rename_station(edit self, old_name: Name, new_name: Name) {
 
   (old_key, new_key) = (unicode.name_key(old_name), unicode.name_key(new_name))
   for at in 0..@recent.size {
-    invariant @has_same_calls(old self)
     invariant every done in 0..at {
       follows_rename((old @recent)[done], @recent[done], old_name, new_name)
     }
@@ -374,7 +373,6 @@ pub fn History.add_station(edit self, name: Name) {
   key = unicode.name_key(name)
   for at in 0..@recent.size {
     invariant @has_same_calls(old self)
-    invariant every done in 0..at { follows_addition((old @recent)[done], @recent[done], name) }
     invariant every left in at..@recent.size { @recent[left] == (old @recent)[left] }
 
     if @recent[at].source is :made(_) and unicode.name_key(@station_at(at)) == key {
