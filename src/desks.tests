@@ -5,6 +5,7 @@ import extra/term_ui as ui
 import extra/tui
 import ./app { App }
 import ./minutes { Minute }
+import ./office_files { payroll_file }
 import ./offices { Office }
 import ./view
 
@@ -34,13 +35,9 @@ pub fn restart(take desk: Desk) -> Desk {
   next
 }
 
-pub fn pay_lines() -> List<Text> {
-  io.read_text("office/payroll.csv").lines()[1..].map(row => Text(row))
-}
-
 // Payroll takes its file, and the lines that the board had kept go to a new one.
 pub fn Desk.move_payroll_away(edit self) {
-  io.rename("office/payroll.csv", "january.csv")
+  io.rename(payroll_file, "january.csv")
   @app.office.catch_up()
 }
 

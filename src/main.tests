@@ -2,6 +2,7 @@
 import sockets { FakeSignals }
 import system { FakeDisk, FakeEnv, FakeLog, FakeStdin, FakeStdout }
 import unix { FakeTerminal }
+import ./office_files { board_file, payroll_file }
 
 with Env = FakeEnv { vars: Map(), arguments: ["office"] },
   Fs, Disk, FileInfo, FileControl = FakeDisk.new(),
@@ -61,7 +62,7 @@ test "times are typed and shown in the computer's time zone, and paid in UTC" {
   Stdin.after(2s, ">q")
   expect main() == 0
   expect Stdout.out.contains("02:00") and not Stdout.out.contains("16:15")
-  expect io.read_text("office/payroll.csv")
+  expect io.read_text(payroll_file)
     .ends_with("\n1,7,Ada,Elko,2027-02-28T16:15:00Z,2027-03-01T09:00:00Z,1005,960,45,\n")
 }
 
@@ -117,7 +118,7 @@ test "an option changes only its own term" {
 test "it says so if the board is damaged" {
   run_as_written()
   io.make_folders("office")
-  io.save("office/board.json", "shopping list")
+  io.save(board_file, "shopping list")
   expect main() == 1
     and Log.lines.any(line => line.starts_with("pool-board: board.json is damaged"))
 }
@@ -130,13 +131,13 @@ test "quitting with a pay line unsent is a failure, and the next start sends it"
 
   Fs.denied = []
   Stdin.after(1s, "q")
-  expect main() == 0 and io.read_text("office/payroll.csv").contains("\n1,7,Ada,Elko,")
+  expect main() == 0 and io.read_text(payroll_file).contains("\n1,7,Ada,Elko,")
 }
 
 test "quitting is a failure too if payroll couldn't have read the line, and says what to do" {
   run_as_written()
   io.make_folders("office")
-  io.save("office/payroll.csv", "line;crew;name;terminal;arrived;called\n")
+  io.save(payroll_file, "line;crew;name;terminal;arrived;called\n")
   Stdin.after(1s, "nElko\ra7\rAda\t\t0\r>q")
   expect main() == 1 and Log.lines.any(line => line.contains("Move the file away."))
 }
@@ -145,11 +146,11 @@ test "a missing line is shown, but isn't a failure" {
   run_as_written()
   Stdin.after(1s, "nElko\ra7\rAda\t\t0\r>q")
   expect main() == 0
-  open_copy = io.read("office/payroll.csv")
+  open_copy = io.read(payroll_file)
   Stdin.after(1s, "a8\rBo\t\t0\r>q")
   expect main() == 0 and not Stdout.out.contains("missing")
 
-  io.save("office/payroll.csv", open_copy)
+  io.save(payroll_file, open_copy)
   Stdin.after(1s, "q")
   expect main() == 0 and Stdout.out.contains("missing")
 }
@@ -158,16 +159,16 @@ test "a board whose count of lines is below an unsent line's number is damaged" 
   run_as_written()
   Stdin.after(1s, "nElko\ra7\rAda\t\t0\rq")
   expect main() == 0
-  io.make_folders("office/payroll.csv")
+  io.make_folders(payroll_file)
   Stdin.after(1s, ">q")
   expect main() == 1
 
-  lowered = io.read_text("office/board.json").replace(`"line_count":1`, `"line_count":0`)
-  io.save("office/board.json", lowered)
+  lowered = io.read_text(board_file).replace(`"line_count":1`, `"line_count":0`)
+  io.save(board_file, lowered)
   Stdin.after(1s, "q")
   expect main() == 1
     and Log.lines.any(line => line.starts_with("pool-board: board.json is damaged"))
-  expect io.read_text("office/board.json") == lowered
+  expect io.read_text(board_file) == lowered
 }
 
 test "the clerk is told if board.json is gone, and payroll gets no second line 1" {
@@ -175,10 +176,10 @@ test "the clerk is told if board.json is gone, and payroll gets no second line 1
   Stdin.after(1s, "nElko\ra7\rAda\t\t0\r>q")
   expect main() == 0 and not Stdout.out.contains("lost")
 
-  io.remove("office/board.json")
+  io.remove(board_file)
   Stdin.after(1s, "nElko\ra8\rBo\t\t0\r>q")
   expect main() == 0 and Stdout.out.contains("lost")
-  expect io.read_text("office/payroll.csv").contains("\n2,8,Bo,Elko,")
+  expect io.read_text(payroll_file).contains("\n2,8,Bo,Elko,")
 }
 
 test "the clerk is still told of the loss if the first start had no terminal" {
@@ -186,7 +187,7 @@ test "the clerk is still told of the loss if the first start had no terminal" {
   Stdin.after(1s, "nElko\ra7\rAda\t\t0\r>q")
   expect main() == 0
 
-  io.remove("office/board.json")
+  io.remove(board_file)
   Terminal.attached = false
   expect main() == 1
 

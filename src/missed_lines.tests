@@ -6,12 +6,11 @@ import system { FakeDisk }
 import zone { Zone }
 import ./desks { Desk, down, escape, home }
 import ./minutes { Minute, time_text }
+import ./office_files { board_file, last_row, payroll_file }
 import ./spreadsheets { Resave, TimeForm }
 
 with Fs, Disk, FileInfo, FileControl = FakeDisk.new()
 
-const board_file: Path = "office/board.json"
-const payroll_file: Path = "office/payroll.csv"
 const pat = "1,Pat Huxley,Elko,2027-01-06T07:01:00Z,2027-01-07T08:00:00Z"
 const pat_arrives = "a1\rPat Huxley\t2027-01-06 7:01\r"
 
@@ -23,10 +22,6 @@ fn restart_with(take desk: Desk, backup: [u8]?) -> Desk {
   next.app.office.catch_up()
   expect next.press("").contains("board.json was lost or older")
   next
-}
-
-fn last_row() -> Text {
-  io.read_text(payroll_file).lines().last() else panic("it has a header")
 }
 
 test "a call that was cancelled counts as never made, however payroll has saved its file" (

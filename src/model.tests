@@ -4,10 +4,9 @@ import io
 import random
 import system { FakeDisk }
 import ./desks { Desk, down, escape, left, right }
+import ./office_files { line_numbers, pay_lines, payroll_file }
 
 with Fs, Disk, FileInfo, FileControl = FakeDisk.new()
-
-const payroll_file: Path = "office/payroll.csv"
 
 // The ranges are small, so that ties and repeated numbers are common.
 type Few = Int where 0 <= it <= 3
@@ -190,11 +189,6 @@ fn rows_on(screen: Str) -> List<Text> {
   rows[..rows.find("") else panic("the table has room to spare")].map(row => Text(row))
 }
 
-fn lines_in_file() -> List<Text> {
-  text = Fs.files.get("office/payroll.csv")?.utf8() else return []
-  text.lines()[1..].map(line => Text(line))
-}
-
 fn number_of(line: Str) -> Int { line.cut(',').0.to_int() else panic("a line has its number") }
 
 fn compare(steps: [Step]) {
@@ -245,11 +239,11 @@ fn compare(steps: [Step]) {
         desk.session.advance(5s)
       }
       :take_payroll(leaves_blank) => if Fs.denied.is_empty() {
-        taken += lines_in_file()
+        taken += pay_lines()
         if leaves_blank { io.save(payroll_file, "\n") } else { io.remove(payroll_file) }
       }
       :wipe_line(lines_ago) => if Fs.denied.is_empty()
-          and lines_in_file().reversed().get(lines_ago) is some(line) {
+          and pay_lines().reversed().get(lines_ago) is some(line) {
         io.save(payroll_file, io.read_text(payroll_file).replace("\n{line}\n", "\n"))
         taken.push(line)
       }
@@ -267,8 +261,7 @@ fn compare(steps: [Step]) {
     expect rows_on(screen) == model.rows()
 
     // Payroll has had every line once, unless its file is blocked and the clerk has been warned.
-    (sent, in_file) =
-      ((taken + lines_in_file()).sorted_by(number_of), lines_in_file().map(number_of))
+    (sent, in_file) = ((taken + pay_lines()).sorted_by(number_of), line_numbers())
     expect model.pay_lines.starts_with(sent) and in_file.is_sorted()
     expect (sent != model.pay_lines) == screen.contains("still have to be sent")
     expect sent == model.pay_lines or not Fs.denied.is_empty()

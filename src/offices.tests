@@ -4,6 +4,7 @@ import system { FakeDisk }
 import ./boards { Refusal }
 import ./crews { Crew }
 import ./minutes { Minute }
+import ./office_files { board_file, line_numbers, paid_crews, payroll_file }
 import ./spreadsheets { Resave, TimeForm }
 
 with Fs, Disk, FileInfo, FileControl = FakeDisk.new()
@@ -47,9 +48,9 @@ test "only one board can be open on a folder" {
 test "a damaged file is refused, and left alone" {
   io.make_folders("office")
   contents = each("", "shopping list", "\{}")
-  io.save("office/board.json", contents)
+  io.save(board_file, contents)
   expect Office.open("office") fails OpenError.damaged(_)
-  expect io.read_text("office/board.json") == contents
+  expect io.read_text(board_file) == contents
 }
 
 test "a file that can't be read isn't taken for an empty board" {
@@ -64,7 +65,7 @@ test "a file that breaks the board's rules is refused" {
   var office = Office.open("office")
   for name in ["Elko", "Ogden"] { office.add(name) }
   _ = take office
-  io.save("office/board.json", io.read_text("office/board.json").replace("Ogden", "ELKO"))
+  io.save(board_file, io.read_text(board_file).replace("Ogden", "ELKO"))
   expect Office.open("office") fails OpenError.damaged(_)
 }
 
@@ -85,12 +86,6 @@ fn Office.call(edit self) {
   _ = @change(board => board.call(board.stations.by_id.id_at(0), 1000))
 }
 
-// Returns the crew number on each line of the payroll file.
-fn paid_crews() -> List<Text> {
-  text = io.read_text("office/payroll.csv") catch io.Error { reason: :missing, .. } { return [] }
-  text.lines()[1..].map(row => Text(row.split(',').get(1) else panic("a row has a crew")))
-}
-
 test "a pay line waits while the payroll file can't be written, even across a restart" {
   var office = office_with_crews()
   Fs.denied = ["office/payroll.csv"]
@@ -101,7 +96,7 @@ test "a pay line waits while the payroll file can't be written, even across a re
   Fs.denied = []
   var next = Office.open("office")
   next.catch_up()
-  expect next.trouble is none and paid_crews() == ["1"]
+  expect next.trouble is none and paid_crews() == [1]
 }
 
 test "every line that had to wait is sent, whether or not the board is restarted" {
@@ -116,18 +111,18 @@ test "every line that had to wait is sent, whether or not the board is restarted
   }
 
   office.catch_up()
-  expect paid_crews() == ["1", "2"] and load("office").unsent.is_empty()
+  expect paid_crews() == [1, 2] and load("office").unsent.is_empty()
 }
 
 test "payroll can take the file away, and gets only new lines in the next" {
   var office = office_with_crews()
   office.call()
-  io.rename("office/payroll.csv", "january.csv")
+  io.rename(payroll_file, "january.csv")
   _ = take office
 
   var next = Office.open("office")
   next.call()
-  expect paid_crews() == ["2"]
+  expect paid_crews() == [2]
 }
 
 test "wherever the power fails in a call, the crew is either waiting or paid once" {
@@ -142,7 +137,7 @@ test "wherever the power fails in a call, the crew is either waiting or paid onc
   is_home = next.board.station_of(1) is none
   expect is_home or not is_called
   expect not next.board.was_behind  // No line reaches payroll before its call is on the disk.
-  expect paid_crews() == if is_home { ["1"] } else { [] }
+  expect paid_crews() == if is_home { [1] } else { [] }
 }
 
 test "whichever write fails in a call, the crew is either waiting or paid once" {
@@ -154,7 +149,7 @@ test "whichever write fails in a call, the crew is either waiting or paid once" 
   Disk.restart(each(0..10))
 
   expect (load("office").station_of(1) is none) == is_called
-  expect paid_crews() == if is_called { ["1"] } else { [] }
+  expect paid_crews() == if is_called { [1] } else { [] }
 }
 
 test "wherever the power fails as waiting lines are sent, each is sent once" {
@@ -170,11 +165,7 @@ test "wherever the power fails as waiting lines are sent, each is sent once" {
 
   var next = Office.open("office")
   next.catch_up()
-  expect paid_crews() == ["1", "2"]
-}
-
-fn line_numbers() -> List<Text> {
-  io.read_text("office/payroll.csv").lines()[1..].map(row => Text(row.cut(',').0))
+  expect paid_crews() == [1, 2]
 }
 
 fn Office.arrive(edit self, number: Size, arrived: Minute) {
@@ -187,26 +178,26 @@ test "with board.json gone, lines are numbered on, and time that was paid can't 
   office.call()
   office.call()
   _ = take office
-  io.remove("office/board.json")
+  io.remove(board_file)
 
   var next = Office.open("office")
   next.add("Elko")
   expect next.arrive(each(1, 2), 999) fails Refusal.before_last_call(1000)
   next.arrive(1, 1000)
   next.call()
-  expect line_numbers() == ["1", "2", "3"] and next.board.was_behind
+  expect line_numbers() == [1, 2, 3] and next.board.was_behind
 }
 
 test "with an older board.json put back, a crew that was paid isn't called again" {
   var office = office_with_crews()
-  backup = io.read("office/board.json")
+  backup = io.read(board_file)
   office.call()
   _ = take office
-  io.save("office/board.json", backup)
+  io.save(board_file, backup)
 
   var next = Office.open("office")
   next.call()
-  expect paid_crews() == ["1", "2"] and line_numbers() == ["1", "2"]
+  expect paid_crews() == [1, 2] and line_numbers() == [1, 2]
 }
 
 test "a crew that came back in the minute of its call is still waiting at the next start" {
@@ -226,19 +217,19 @@ test "a payroll file that can't be read stops the start only if board.json is go
   Fs.denied = ["office/payroll.csv"]
   _ = Office.open("office")
 
-  io.remove("office/board.json")
+  io.remove(board_file)
   expect Office.open("office") fails OpenError.unknown_lines(_)
 }
 
 test "a pipe in place of either file counts as a file that can't be read" {
   _ = office_with_crews()
-  file_details.make_pipe("office/payroll.csv", 0x1a4)
+  file_details.make_pipe(payroll_file, 0x1a4)
   expect Office.open("office").unchecked is not none
 
-  io.remove("office/board.json")
+  io.remove(board_file)
   expect Office.open("office") fails OpenError.unknown_lines(_)
 
-  file_details.make_pipe("office/board.json", 0x1a4)
+  file_details.make_pipe(board_file, 0x1a4)
   expect Office.open("office") fails io.Error { reason: :not_file, .. }
 }
 
@@ -246,8 +237,8 @@ test "with board.json gone, lines are numbered on from a file that was saved wit
   var office = office_with_crews()
   office.call()
   _ = take office
-  io.save("office/payroll.csv", io.read_text("office/payroll.csv").replace(",", ";"))
-  io.remove("office/board.json")
+  io.save(payroll_file, io.read_text(payroll_file).replace(",", ";"))
+  io.remove(board_file)
 
   next = Office.open("office")
   expect next.board.line_count == 1 and next.board.was_behind
@@ -258,14 +249,14 @@ fn lose_the_board() -> Text {
   var office = office_with_crews()
   office.call()
   office.call()
-  io.remove("office/board.json")
-  io.read_text("office/payroll.csv")
+  io.remove(board_file)
+  io.read_text(payroll_file)
 }
 
 test "a lost board learns of every call, however a spreadsheet has saved the file" (
   resave: Resave,
 ) {
-  io.save("office/payroll.csv", resave.apply(lose_the_board()))
+  io.save(payroll_file, resave.apply(lose_the_board()))
   next = Office.open("office")
   expect next.board.line_count == 2 and next.board.was_behind
   expect next.board.history.older.is_empty()
@@ -283,13 +274,13 @@ test "a lost board doesn't take a file that it can't make out for one with no li
     else => concat(["PK\x03\x04", codec.base64(resave.apply(file))])  // a workbook
   }
 
-  io.save("office/payroll.csv", changed)
+  io.save(payroll_file, changed)
   expect Office.open("office") fails OpenError.unknown_lines(_)
 }
 
 test "a payroll file that has been emptied doesn't stop a new board" {
-  header = lose_the_board().lines()[0]
-  io.save("office/payroll.csv", each("", "\r\n", "\u{feff}", header, "\u{feff}{header}\r\n"))
+  titles = lose_the_board().lines()[0]
+  io.save(payroll_file, each("", "\r\n", "\u{feff}", titles, "\u{feff}{titles}\r\n"))
   next = Office.open("office")
   expect next.board.line_count == 0
 }
@@ -298,32 +289,32 @@ test "a line that's sent again isn't repeated in a file that payroll has saved w
   var office = office_with_crews()
   Fs.denied = ["office/payroll.csv"]
   office.call()
-  backup = io.read("office/board.json")
+  backup = io.read(board_file)
   Fs.denied = []
   office.catch_up()
   _ = take office
-  io.save("office/board.json", backup)
-  io.save("office/payroll.csv", io.read_text("office/payroll.csv").replace("\n", "\r\n"))
+  io.save(board_file, backup)
+  io.save(payroll_file, io.read_text(payroll_file).replace("\n", "\r\n"))
 
   var next = Office.open("office")
   next.catch_up()
-  expect paid_crews() == ["1"]
+  expect paid_crews() == [1]
 }
 
 test "a line that's sent again isn't repeated once payroll has reformatted its times" {
   var office = office_with_crews()
   Fs.denied = ["office/payroll.csv"]
   office.call()
-  backup = io.read("office/board.json")
+  backup = io.read(board_file)
   Fs.denied = []
   office.catch_up()
   _ = take office
-  io.save("office/board.json", backup)
-  io.save("office/payroll.csv", TimeForm.american.apply(io.read_text("office/payroll.csv")))
+  io.save(board_file, backup)
+  io.save(payroll_file, TimeForm.american.apply(io.read_text(payroll_file)))
 
   var next = Office.open("office")
   next.catch_up()
-  expect paid_crews() == ["1"]
+  expect paid_crews() == [1]
 }
 
 test "a board whose folder was replaced doesn't save over the board that's open there now" {
@@ -346,10 +337,10 @@ test "a board writes nothing in a folder that isn't the one that it locked" {
     Fs.denied = []
   }
 
-  saved = io.read("office/board.json")
+  saved = io.read(board_file)
   if each(false, true) { io.rename("office", "old") } else { io.remove_tree("office") }
   io.make_folders("office")
-  if each(false, true) { io.save("office/board.json", saved) }
+  if each(false, true) { io.save(board_file, saved) }
 
   files = copy Fs.files
   first.catch_up()
@@ -363,5 +354,5 @@ test "a board carries on once its own folder is put back" {
   expect office.call() fails io.Error { .. }
   io.rename("old", "office")
   office.call()
-  expect paid_crews() == ["1"] and office.trouble is none
+  expect paid_crews() == [1] and office.trouble is none
 }

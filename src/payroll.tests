@@ -1,4 +1,5 @@
 import ./crews { Crew, Name }
+import ./office_files { old_header }
 import ./spreadsheets { Encoding, Resave, TimeForm }
 
 fn line_for(number: Size, name: Name) -> PayLine {
@@ -8,10 +9,7 @@ fn line_for(number: Size, name: Name) -> PayLine {
 
 const ada_row = "1,7,Ada,Elko,2027-01-07T08:00:00Z,2027-01-08T00:45:00Z,1005,960,45,\n"
 
-// As they were written before lines had a note.
-const old_header =
-  "line,crew,name,terminal,arrived,called,held_minutes,threshold_minutes,pay_minutes\n"
-
+// As it was written before lines had a note.
 const old_ada_row = "1,7,Ada,Elko,2027-01-07T08:00:00Z,2027-01-08T00:45:00Z,1005,960,45\n"
 
 test "a new file begins with the header" {

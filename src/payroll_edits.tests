@@ -6,15 +6,11 @@ import system { FakeDisk }
 import ./crews { Crew, Name }
 import ./desks { Desk, restart }
 import ./histories { PayLine }
+import ./office_files { header, payroll_file }
 import ./payroll
 import ./spreadsheets { Encoding, Resave, read_as_payroll }
 
 with Fs, Disk, FileInfo, FileControl = FakeDisk.new()
-
-const payroll_file: Path = "office/payroll.csv"
-
-const header =
-  "line,crew,name,terminal,arrived,called,held_minutes,threshold_minutes,pay_minutes,note\n"
 
 const cy_row = "2,2,Cy Young,Elko,2027-01-06T07:02:00Z,2027-01-07T08:00:00Z,1498,960,538,\n"
 const ada_row = "3,3,Ada King,Elko,2027-01-06T07:03:00Z,2027-01-07T08:00:00Z,1497,960,537,\n"

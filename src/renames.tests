@@ -3,11 +3,11 @@ import csv
 import io
 import system { FakeDisk }
 import extra/term_ui as ui
-import ./desks { Desk, down, escape, home, pay_lines, restart, right }
+import ./desks { Desk, down, escape, home, restart, right }
+import ./office_files { board_file, pay_lines, payroll_file }
 
 with Fs, Disk, FileInfo, FileControl = FakeDisk.new()
 
-const payroll_file: Path = "office/payroll.csv"
 const pat_times = "2027-01-06T07:01:00Z,2027-01-07T08:00:00Z"
 
 const crew_rows = """
@@ -140,10 +140,10 @@ test "an older board puts a crew back at its terminal, under the name that the c
     each((">", "=Carlin\rnElko\r<\r!", "Elko"), (">=Carlin\rnElko\r", "<\r!", "Carlin"))
   var desk = Desk.with_ogden()
   _ = desk.press(before_copy)
-  backup = io.read("office/board.json")
+  backup = io.read(board_file)
   _ = desk.press(after_copy)
 
-  io.save("office/board.json", backup)
+  io.save(board_file, backup)
   desk = restart(desk)
   expect desk.press("").contains("{name} (3 waiting)\n{crew_rows}\n")
 }
@@ -171,7 +171,7 @@ test "nor does it on a board whose terminal was removed by an earlier version" {
     `"station":"Elko","called":29988480,"threshold":960,"pay":537}},"is_taken_back":false}]}`,
   ].join("")
   io.make_folders("office")
-  io.save("office/board.json", board)
+  io.save(board_file, board)
 
   var desk = Desk.new()
   expect desk.press("=Elko\r<\r!").contains("That terminal was removed.")

@@ -2,14 +2,12 @@
 import csv
 import io
 import system { FakeDisk }
-import ./desks { Desk, pay_lines }
+import ./desks { Desk }
+import ./office_files { board_file, last_row, old_header, pay_lines, payroll_file }
 import ./spreadsheets { Resave, TimeForm }
 
 with Fs, Disk, FileInfo, FileControl = FakeDisk.new()
 
-const board_file: Path = "office/board.json"
-const payroll_file: Path = "office/payroll.csv"
-const header = "line,crew,name,terminal,arrived,called,held_minutes,threshold_minutes,pay_minutes\n"
 const loss_warning = "board.json was lost or older"
 
 // Quits, lets `meanwhile` change the files, and starts again.
@@ -19,10 +17,6 @@ fn restart<E>(take desk: Desk, meanwhile: fn() fails E) -> Desk {
   var next = Desk.new()
   next.app.office.catch_up()
   next
-}
-
-fn last_row() -> Text {
-  io.read_text(payroll_file).lines().last() else panic("it has a header")
 }
 
 test "a crew whose line has reformatted times isn't paid again by an older board" {
@@ -101,7 +95,7 @@ test "a line whose times can't be read sends home only a crew with its number an
     // These times can be read, and are of an earlier stay.
     ("1,2,Cy Young,Elko,2027-01-01T07:00:00Z,2027-01-02T07:00:00Z", "1 2 3"),
   )
-  var desk = restart(Desk.at_elko(), () => io.save(payroll_file, "{header}{row}\n"))
+  var desk = restart(Desk.at_elko(), () => io.save(payroll_file, "{old_header}{row}\n"))
   expect desk.press("").contains(loss_warning)
   expect desk.waiting().map(number => "{number}").join(" ") == waiting
 }
@@ -117,7 +111,7 @@ test "reformatting a line that the board knows of doesn't end its crew's next st
 
 test "a line reaches payroll though another crew's line has its number" {
   var desk = Desk.at_elko()
-  file = "{header}1,8,Bo,Elko,2027-01-06T07:01:00Z,2027-01-07T08:00:00Z,1499,960,539\n"
+  file = "{old_header}1,8,Bo,Elko,2027-01-06T07:01:00Z,2027-01-07T08:00:00Z,1499,960,539\n"
   io.save(payroll_file, file)
   _ = desk.press(">")
   expect io.read_text(payroll_file)
@@ -136,7 +130,7 @@ test "payroll's notes aren't taken for lines, and are kept" {
 }
 
 test "a note that begins with two whole numbers does count as a line" {
-  var desk = restart(Desk.at_elko(), () => io.save(payroll_file, "{header}2027,3,checked\n"))
+  var desk = restart(Desk.at_elko(), () => io.save(payroll_file, "{old_header}2027,3,checked\n"))
   expect desk.press("").contains(loss_warning) and desk.waiting() == [1, 2, 3]
   _ = desk.press(">")
   expect last_row().starts_with("2028,1,Pat Huxley,")
@@ -194,7 +188,7 @@ test "a row that isn't a line changes nothing on the board" (note: Note, resave:
 const last_number = 72_057_594_037_927_936
 
 test "a call is refused when no line number is left, and nothing changes" {
-  file = "{header}{last_number},8\n"
+  file = "{old_header}{last_number},8\n"
   var desk = restart(Desk.at_elko(), () => io.save(payroll_file, file))
   files = copy Fs.files
   expect desk.press(">").contains("No pay line number is left")
@@ -205,7 +199,7 @@ test "whatever line payroll has reached, a train gets the next number or calls n
   drawn: Size,
 ) {
   highest = each(drawn, last_number - 1, last_number - 2)
-  file = "{header}{highest},8\n"
+  file = "{old_header}{highest},8\n"
   var desk = restart(Desk.at_elko(), () => io.save(payroll_file, file))
   _ = desk.press(">>>")
 

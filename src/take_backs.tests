@@ -3,11 +3,11 @@ import csv
 import io
 import system { FakeDisk }
 import extra/term_ui as ui
-import ./desks { Desk, down, escape, name_keys, pay_lines, restart }
+import ./desks { Desk, down, escape, name_keys, restart }
+import ./office_files { board_file, old_header, pay_lines, payroll_file }
 
 with Fs, Disk, FileInfo, FileControl = FakeDisk.new()
 
-const payroll_file: Path = "office/payroll.csv"
 const pat = "1,Pat Huxley,Elko,2027-01-06T07:01:00Z,2027-01-07T08:00:00Z"
 
 // Expects `!` to be refused for the call that these keys select in the list.
@@ -122,8 +122,7 @@ test "so can one whose crew arrived while it was ahead" {
 }
 
 test "a folder from before there was a list opens as it was, and its new calls can be taken back" {
-  header = "line,crew,name,terminal,arrived,called,held_minutes,threshold_minutes,pay_minutes"
-  file = "{header}\n1,{pat},1499,960,539\n"
+  file = "{old_header}1,{pat},1499,960,539\n"
   board = [
     `{"terms":{"usual_rest":600,"threshold":960},"terminals":[{"name":"Elko","crews":[`,
     `{"number":2,"name":"Cy Young","arrived":29986982,"rest":600},`,
@@ -131,7 +130,7 @@ test "a folder from before there was a list opens as it was, and its new calls c
     `"last_called":[[1,29988480]],"line_count":1,"unsent":[]}`,
   ].join("")
   io.make_folders("office")
-  io.save("office/board.json", board)
+  io.save(board_file, board)
   io.save(payroll_file, file)
 
   var desk = Desk.new()

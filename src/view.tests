@@ -2,6 +2,7 @@ import io
 import system { FakeDisk }
 import zone
 import ./desks { Desk, down, escape, left, name_keys, restart, right }
+import ./office_files { board_file, payroll_file }
 
 with Fs, Disk, FileInfo, FileControl = FakeDisk.new()
 
@@ -47,7 +48,7 @@ test "the board, the search and payroll agree on pay, even once the threshold ha
   expect screen.contains("Pay starts after {title}") and screen.contains(" rested 17:00 {pay}\n")
   expect desk.press("/").contains("Elko > Ada 7 rested 17:00 {pay} ")
   expect desk.press("{escape}>").contains("Pay: {pay.with_commas()} minute")
-  expect io.read_text("office/payroll.csv").ends_with(",1020,{threshold},{pay},\n")
+  expect io.read_text(payroll_file).ends_with(",1020,{threshold},{pay},\n")
 }
 
 test "a new usual rest applies only to later arrivals" {
@@ -70,7 +71,7 @@ test "an arrival can have its own time and rest" {
 test "spaces around what's typed are dropped" {
   var desk = Desk.new()
   _ = desk.press("n Elko \ra 7 \r Ada \t 7:00 \t 1 \r>")
-  expect io.read_text("office/payroll.csv").contains("\n1,7,Ada,Elko,2027-01-07T07:00:00Z,")
+  expect io.read_text(payroll_file).contains("\n1,7,Ada,Elko,2027-01-07T07:00:00Z,")
 }
 
 test "an arrival goes to the selected terminal, which Left and Right change" {
@@ -177,7 +178,7 @@ test "the warning stays until every pay line has been sent, which is tried every
   expect desk.press("").contains("still have to be sent")
   desk.session.advance(1s)
   expect not desk.press("").contains("still have to be sent")
-  paid = io.read_text("office/payroll.csv")
+  paid = io.read_text(payroll_file)
   expect paid.contains("\n1,7,Ada,") and paid.contains("\n2,8,Bo,")
 }
 
@@ -253,7 +254,7 @@ test "the message after a removal has all that's needed to type the arrival agai
   expect desk.press("x").contains("! remove Esc cancel")
   expect desk.press("!")
     .contains("Removed the arrival of Ada King (3) at Elko.\nArrived 2027-01-06 07:03, rest 10:00.")
-  expect desk.waiting() == [1, 2] and not io.exists("office/payroll.csv")
+  expect desk.waiting() == [1, 2] and not io.exists(payroll_file)
 }
 
 test "that message has the crew's own terminal and rest, and its local time" {
@@ -319,7 +320,7 @@ test "whatever is pressed, the board lists each crew once and matches its file" 
 
   board = desk.app.office.board
   expect desk.app.rows().size == board.stations.by_id.size() + board.crews.by_id.size()
-  expect io.read_text("office/board.json") == board.to_json()
+  expect io.read_text(board_file) == board.to_json()
 }
 
 test "every dialog can be drawn on a screen of any size" (columns: u8, rows: u8) {
@@ -342,10 +343,10 @@ test "the help names the terminal that a train would leave from, and a dialog's 
 fn desk_with_older_board(damage: fn() fails io.Error) -> Desk {
   var desk = Desk.new()
   _ = desk.press("nElko\ra7\rAda\t\t0\r")
-  backup = io.read("office/board.json")
+  backup = io.read(board_file)
   _ = desk.press(">")
   _ = take desk
-  io.save("office/board.json", backup)
+  io.save(board_file, backup)
   damage()
   Desk.new()
 }
@@ -356,19 +357,18 @@ test "the clerk is told if payroll.csv can't be checked for missed calls" {
 }
 
 test "whatever has become of payroll.csv's lines, an older board never starts without a warning" {
-  path: Path = "office/payroll.csv"
   var desk = desk_with_older_board(() => {
-    file = io.read_text(path)
+    file = io.read_text(payroll_file)
     match each(0..6) {
       0 => {}
       1 => Fs.denied = ["office/payroll.csv"]
       2 => {
-        io.remove(path)
-        io.make_folders(path)
+        io.remove(payroll_file)
+        io.make_folders(payroll_file)
       }
-      3 => io.save(path, file.bytes.flat_map(byte => [byte, 0]))
-      4 => io.save(path, file.lines().map(row => "paid,{row}\n").join(""))
-      else => io.save(path, file.replace("2027-01-07T08:00:00Z", "1/7/27 8:00"))
+      3 => io.save(payroll_file, file.bytes.flat_map(byte => [byte, 0]))
+      4 => io.save(payroll_file, file.lines().map(row => "paid,{row}\n").join(""))
+      else => io.save(payroll_file, file.replace("2027-01-07T08:00:00Z", "1/7/27 8:00"))
     }
   })
 

@@ -1,14 +1,11 @@
 // The warning about lines that were sent, and that payroll.csv has since lost.
 import io
 import system { FakeDisk }
-import ./desks { Desk, pay_lines, restart }
+import ./desks { Desk, restart }
+import ./office_files { line_numbers, payroll_file }
 import ./spreadsheets { Resave, TimeForm }
 
 with Fs, Disk, FileInfo, FileControl = FakeDisk.new()
-
-const payroll_file: Path = "office/payroll.csv"
-
-fn line_numbers() -> Text { pay_lines().map(row => row.cut(',').0).join(" ") }
 
 test "the clerk is told of a line that payroll's open copy wiped out, until the file is moved" {
   var desk = Desk.with_ogden()
@@ -19,9 +16,9 @@ test "the clerk is told of a line that payroll's open copy wiped out, until the 
   _ = desk.press(">")
 
   warning = "1 line is missing from payroll.csv: line 2."
-  expect line_numbers() == "1 3" and desk.warnings().starts_with(warning)
+  expect line_numbers() == [1, 3] and desk.warnings().starts_with(warning)
   desk = restart(desk)
-  expect line_numbers() == "1 3" and desk.warnings().starts_with(warning)
+  expect line_numbers() == [1, 3] and desk.warnings().starts_with(warning)
 
   io.rename(payroll_file, "january.csv")
   desk = restart(desk)
@@ -34,7 +31,7 @@ test "a line isn't missing if the file has no lower one" {
   rows = io.read_text(payroll_file).lines().map(row => "{row}\n")
   io.save(payroll_file, "{rows[0]}{rows[2]}")
   _ = desk.press(">")
-  expect line_numbers() == "2 3" and desk.warnings() == ""
+  expect line_numbers() == [2, 3] and desk.warnings() == ""
 }
 
 test "however payroll has saved what's left, a start or a send finds just the missing lines" (
@@ -75,5 +72,5 @@ test "the warning stays through a check that can't read the file, and goes once 
   Fs.denied = []
   io.save(payroll_file, whole)
   desk.session.advance(5s)
-  expect desk.warnings() == "" and line_numbers() == "1 2 3"
+  expect desk.warnings() == "" and line_numbers() == [1, 2, 3]
 }
