@@ -3,7 +3,7 @@ import system { FakeDisk }
 import zone
 import extra/term_ui as ui
 import ./crews { Crew }
-import ./desks { Desk, down, escape }
+import ./desks { Desk, down, escape, restart }
 
 with Fs, Disk, FileInfo, FileControl = FakeDisk.new()
 
@@ -27,10 +27,9 @@ test "the list has each call's figures, newest first and selected, and Esc close
 test "the list survives a restart, and opens on a board with no terminals" {
   var desk = Desk.at_elko()
   _ = desk.press(">>>x!")
-  _ = take desk
-  var next = Desk.new()
-  expect next.press("<").contains("1 Pat Huxley 1 Elko 2027-01-07 08:00 539")
-  expect next.listed() == [3, 2, 1]
+  desk = restart(desk)
+  expect desk.press("<").contains("1 Pat Huxley 1 Elko 2027-01-07 08:00 539")
+  expect desk.listed() == [3, 2, 1]
 }
 
 test "typing narrows the list by name or by a whole crew number, and keeps its order" {

@@ -5,7 +5,7 @@ import extra/term_ui as ui
 import extra/tui
 import ./app { App }
 import ./minutes { Minute }
-import ./office_files { payroll_file }
+import ./office_files { board_file, payroll_file }
 import ./offices { Office }
 import ./view
 
@@ -18,6 +18,8 @@ pub const right = "\x1b[C"
 // What a name may be typed with, and Enter.
 pub const name_keys = "abcdefghijklmnopqrstuvwxyzABCDEFGHIJKLMNOPQRSTUVWXYZéñÖ -'’\r"
 
+pub const lost_board_warning = "board.json was lost or older"
+
 // 2027-01-07 08:00 in UTC.
 const morning = 29_988_480
 
@@ -28,10 +30,19 @@ pub fn Desk.new(size: (Int, Int) = (80, 24)) -> Desk {
   Desk { app, session: ui.Session.new(size) }
 }
 
+// Quits, and starts again. A desk writes nothing as it quits, so change its files before this.
 pub fn restart(take desk: Desk) -> Desk {
   _ = take desk
   var next = Desk.new()
   next.app.office.catch_up()
+  next
+}
+
+// Restarts with this copy of board.json, or with none, and expects the warning that it's behind.
+pub fn restart_behind(take desk: Desk, backup: [u8]?) -> Desk {
+  if backup is some(bytes) { io.save(board_file, bytes) } else { io.remove(board_file) }
+  var next = restart(desk)
+  expect next.press("").contains(lost_board_warning)
   next
 }
 

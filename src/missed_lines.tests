@@ -4,7 +4,7 @@ import io
 import random
 import system { FakeDisk }
 import zone { Zone }
-import ./desks { Desk, down, escape, home }
+import ./desks { Desk, down, escape, home, restart, restart_behind }
 import ./minutes { Minute, time_text }
 import ./office_files { board_file, last_row, payroll_file }
 import ./spreadsheets { Resave, TimeForm }
@@ -13,16 +13,6 @@ with Fs, Disk, FileInfo, FileControl = FakeDisk.new()
 
 const pat = "1,Pat Huxley,Elko,2027-01-06T07:01:00Z,2027-01-07T08:00:00Z"
 const pat_arrives = "a1\rPat Huxley\t2027-01-06 7:01\r"
-
-// Quits, and starts again with this board.json, or with none.
-fn restart_with(take desk: Desk, backup: [u8]?) -> Desk {
-  _ = take desk
-  if backup is some(bytes) { io.save(board_file, bytes) } else { io.remove(board_file) }
-  var next = Desk.new()
-  next.app.office.catch_up()
-  expect next.press("").contains("board.json was lost or older")
-  next
-}
 
 test "a call that was cancelled counts as never made, however payroll has saved its file" (
   resave: Resave,
@@ -38,16 +28,16 @@ test "a call that was cancelled counts as never made, however payroll has saved 
 
   match each(0..3) {
     0 => {
-      desk = restart_with(desk, before_call)
+      desk = restart_behind(desk, before_call)
       expect desk.waiting() == [1, 2, 3] and desk.listed().is_empty()
     }
     1 => {
-      desk = restart_with(desk, after_call)
+      desk = restart_behind(desk, after_call)
       expect desk.waiting() == [1, 2, 3] and desk.press("<").contains("539 taken back")
       expect desk.press("\r!").contains("already taken back")
     }
     else => {
-      desk = restart_with(desk, none)
+      desk = restart_behind(desk, none)
       expect desk.press("nElko\r{pat_arrives}").contains("Pat Huxley (1) is waiting")
     }
   }
@@ -70,7 +60,7 @@ test "a listed call's crew doesn't go back if it's waiting, was called again or 
   backup = io.read(board_file)
   _ = desk.press(after_copy)
 
-  desk = restart_with(desk, backup)
+  desk = restart_behind(desk, backup)
   expect desk.waiting().map(number => "{number}").join(" ") == waiting
   expect desk.press("<hux").contains("539 taken back")
 }
@@ -83,7 +73,7 @@ test "a crew that was called again stays home, though the clock was ahead for it
   desk.now -= 24 * 60
   _ = desk.press("<\r!x!a7\rAda\t7:00\t0\r>")
 
-  desk = restart_with(desk, backup)
+  desk = restart_behind(desk, backup)
   expect desk.waiting().is_empty()
   expect desk.press("a7\rAda\t7:59\r").contains("before its last call, at 2027-01-07 08:00")
   expect desk.press("{escape}a7\rAda\r").contains("Ada (7) is waiting")
@@ -98,7 +88,7 @@ test "a crew with two cancelled calls goes back to the one that was cancelled la
   // Payroll may have sorted its file.
   rows = io.read_text(payroll_file).lines().map(row => Text(row))
   io.save(payroll_file, each(rows, rows.reversed()).join("\n"))
-  desk = restart_with(desk, backup)
+  desk = restart_behind(desk, backup)
   expect desk.press("").contains("Elko (3 waiting)\n> Pat Huxley 1 2027-01-06 07:01")
 }
 
@@ -116,9 +106,9 @@ test "a missed call counts as a later one, even in the same minute or if it can'
   io.append_lines(payroll_file, "{row}\n")
 
   // The second start has only board.json to go by.
-  desk = restart_with(desk, io.read(board_file))
+  desk = restart_behind(desk, io.read(board_file))
   io.remove(payroll_file)
-  desk = restart_with(desk, io.read(board_file))
+  desk = restart_behind(desk, io.read(board_file))
   expect desk.press("<\r!").contains("has a later call that stands") and desk.waiting() == [2, 3]
 }
 
@@ -130,9 +120,9 @@ test "a missed call stops counting once a later start finds that it was cancelle
   _ = desk.press("a1\rPat Huxley\t8:10\t0\r>>>")
   io.append_lines(payroll_file, each("", TimeForm.american.apply(last_row())))
 
-  desk = restart_with(desk, older)
+  desk = restart_behind(desk, older)
   io.append_lines(payroll_file, "5,1,Pat Huxley,Elko,noon,noon,-20,960,0,cancels 4\n")
-  desk = restart_with(desk, io.read(board_file))
+  desk = restart_behind(desk, io.read(board_file))
   expect desk.waiting().is_empty()
   expect desk.press("a1\rPat Huxley\t7:59\r").contains("before its last call, at 2027-01-07 08:00")
   expect desk.press("{escape}<\r!").contains("Took back line 1.")
@@ -142,7 +132,7 @@ test "a line doesn't cancel another crew's call that has the number" {
   var desk = Desk.at_elko()
   _ = desk.press(">")
   io.append_lines(payroll_file, "2,8,Bo,Elko,noon,noon,-1499,960,-539,cancels 1\n")
-  desk = restart_with(desk, io.read(board_file))
+  desk = restart_behind(desk, io.read(board_file))
   expect desk.waiting() == [2, 3] and not desk.press("<").contains("taken back")
 }
 
@@ -152,7 +142,7 @@ test "a crew goes back though more calls were missed than the list holds" {
   backup = io.read(board_file)
   _ = desk.press("<\r!")
   io.append_lines(payroll_file, List.filled_by(600, at => "{at + 3},8,Bo\n").join(""))
-  desk = restart_with(desk, backup)
+  desk = restart_behind(desk, backup)
   expect desk.waiting() == [1, 2, 3]
 }
 
@@ -160,7 +150,7 @@ test "a file with only a cancelling line, whose times were reformatted, can be r
   var desk = Desk.at_elko()
   _ = desk.press("><\r!")
   io.save(payroll_file, TimeForm.american.apply(last_row()))
-  desk = restart_with(desk, none)
+  desk = restart_behind(desk, none)
   expect desk.app.office.board.line_count == 2
 }
 
@@ -185,9 +175,8 @@ test "whichever copies of board.json are put back, nothing is cancelled or paid 
     _ = desk.press(busy_keys(edit rng, now))
     backups.push(io.read(board_file))
     if rng.below(6) == 0 {
-      _ = take desk
       io.save(board_file, backups[rng.below(backups.size)])
-      desk = Desk.new()
+      desk = restart(desk)
     }
   }
 

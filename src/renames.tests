@@ -3,7 +3,7 @@ import csv
 import io
 import system { FakeDisk }
 import extra/term_ui as ui
-import ./desks { Desk, down, escape, home, restart, right }
+import ./desks { Desk, down, escape, restart, restart_behind, right }
 import ./office_files { board_file, pay_lines, payroll_file }
 
 with Fs, Disk, FileInfo, FileControl = FakeDisk.new()
@@ -143,8 +143,7 @@ test "an older board puts a crew back at its terminal, under the name that the c
   backup = io.read(board_file)
   _ = desk.press(after_copy)
 
-  io.save(board_file, backup)
-  desk = restart(desk)
+  desk = restart_behind(desk, backup)
   expect desk.press("").contains("{name} (3 waiting)\n{crew_rows}\n")
 }
 

@@ -2,36 +2,30 @@
 import csv
 import io
 import system { FakeDisk }
-import ./desks { Desk }
+import ./desks { Desk, home, left, lost_board_warning, restart, restart_behind }
 import ./office_files { board_file, last_row, old_header, pay_lines, payroll_file }
 import ./spreadsheets { Resave, TimeForm }
 
 with Fs, Disk, FileInfo, FileControl = FakeDisk.new()
 
-const loss_warning = "board.json was lost or older"
-
-// Quits, lets `meanwhile` change the files, and starts again.
-fn restart<E>(take desk: Desk, meanwhile: fn() fails E) -> Desk {
-  _ = take desk
-  meanwhile()
-  var next = Desk.new()
-  next.app.office.catch_up()
-  next
+// Starts the board of `Desk.at_elko` beside this payroll.csv.
+fn start_with_payroll(file: Str) -> Desk {
+  desk = Desk.at_elko()
+  io.save(payroll_file, file)
+  restart(desk)
 }
 
 test "a crew whose line has reformatted times isn't paid again by an older board" {
   var desk = Desk.at_elko()
   backup = io.read(board_file)
   expect desk.press(">").contains("Called Pat Huxley (1) home from Elko. Pay: 539 minutes.")
-  desk = restart(desk, () => {
-    file = io.read_text(payroll_file)
-      .replace("2027-01-06T07:01:00Z", "1/6/2027 07:01")
-      .replace("2027-01-07T08:00:00Z", "1/7/2027 08:00")
-    io.save(payroll_file, file)
-    io.save(board_file, backup)
-  })
+  file = io.read_text(payroll_file)
+    .replace("2027-01-06T07:01:00Z", "1/6/2027 07:01")
+    .replace("2027-01-07T08:00:00Z", "1/7/2027 08:00")
+  io.save(payroll_file, file)
 
-  expect desk.press("").contains(loss_warning) and desk.waiting() == [2, 3]
+  desk = restart_behind(desk, backup)
+  expect desk.waiting() == [2, 3]
   _ = desk.press(">")
   expect last_row().starts_with("2,2,Cy Young,")
 }
@@ -69,14 +63,12 @@ test "however payroll has saved its file, an older board gives each crew one lin
   _ = desk.press(">".repeat(backup.missed + 1))
 
   saved = resave.apply(form.apply(io.read_text(payroll_file)))
-  desk = restart(desk, () => {
-    io.save(payroll_file, saved)
-    io.save(board_file, older)
-  })
+  io.save(payroll_file, saved)
+  desk = restart_behind(desk, older)
 
   paid = backup.sent + backup.unsent + backup.missed + 1
   unpaid = List.filled_by(names.size - paid, at => paid + at + 1)
-  expect desk.press("").contains(loss_warning) and desk.waiting() == unpaid
+  expect desk.waiting() == unpaid
 
   _ = desk.press(">".repeat(names.size))
   expect rows_added(edit desk, resave, saved).map(row => row[..2].join(","))
@@ -95,8 +87,8 @@ test "a line whose times can't be read sends home only a crew with its number an
     // These times can be read, and are of an earlier stay.
     ("1,2,Cy Young,Elko,2027-01-01T07:00:00Z,2027-01-02T07:00:00Z", "1 2 3"),
   )
-  var desk = restart(Desk.at_elko(), () => io.save(payroll_file, "{old_header}{row}\n"))
-  expect desk.press("").contains(loss_warning)
+  var desk = start_with_payroll("{old_header}{row}\n")
+  expect desk.press("").contains(lost_board_warning)
   expect desk.waiting().map(number => "{number}").join(" ") == waiting
 }
 
@@ -105,8 +97,9 @@ test "reformatting a line that the board knows of doesn't end its crew's next st
 ) {
   var desk = Desk.at_elko()
   _ = desk.press(">a1\rPat Huxley\r")
-  desk = restart(desk, () => io.save(payroll_file, form.apply(io.read_text(payroll_file))))
-  expect not desk.press("").contains(loss_warning) and desk.waiting() == [2, 3, 1]
+  io.save(payroll_file, form.apply(io.read_text(payroll_file)))
+  desk = restart(desk)
+  expect not desk.press("").contains(lost_board_warning) and desk.waiting() == [2, 3, 1]
 }
 
 test "a line reaches payroll though another crew's line has its number" {
@@ -122,7 +115,8 @@ test "payroll's notes aren't taken for lines, and are kept" {
   notes = "2027,Total,,,,,,,539\n20270107,checked\n72057594037927936,x\n"
   var desk = Desk.at_elko()
   _ = desk.press(">")
-  desk = restart(desk, () => io.append_lines(payroll_file, notes))
+  io.append_lines(payroll_file, notes)
+  desk = restart(desk)
   expect desk.app.notice is none
 
   _ = desk.press(">")
@@ -130,8 +124,8 @@ test "payroll's notes aren't taken for lines, and are kept" {
 }
 
 test "a note that begins with two whole numbers does count as a line" {
-  var desk = restart(Desk.at_elko(), () => io.save(payroll_file, "{old_header}2027,3,checked\n"))
-  expect desk.press("").contains(loss_warning) and desk.waiting() == [1, 2, 3]
+  var desk = start_with_payroll("{old_header}2027,3,checked\n")
+  expect desk.press("").contains(lost_board_warning) and desk.waiting() == [1, 2, 3]
   _ = desk.press(">")
   expect last_row().starts_with("2028,1,Pat Huxley,")
 }
@@ -179,7 +173,8 @@ test "a row that isn't a line changes nothing on the board" (note: Note, resave:
   for row in rows { csv.add_exact_row(edit file, row, ',') }
   saved = resave.apply(file)
 
-  desk = restart(desk, () => io.save(payroll_file, saved))
+  io.save(payroll_file, saved)
+  desk = restart(desk)
   expect desk.app.notice is none and io.read_text(board_file) == board
   _ = desk.press(">")
   expect rows_added(edit desk, resave, saved) is [["2", "2", "Cy Young", ..]]
@@ -189,7 +184,7 @@ const last_number = 72_057_594_037_927_936
 
 test "a call is refused when no line number is left, and nothing changes" {
   file = "{old_header}{last_number},8\n"
-  var desk = restart(Desk.at_elko(), () => io.save(payroll_file, file))
+  var desk = start_with_payroll(file)
   files = copy Fs.files
   expect desk.press(">").contains("No pay line number is left")
   expect desk.waiting() == [1, 2, 3] and Fs.files == files
@@ -200,7 +195,7 @@ test "whatever line payroll has reached, a train gets the next number or calls n
 ) {
   highest = each(drawn, last_number - 1, last_number - 2)
   file = "{old_header}{highest},8\n"
-  var desk = restart(Desk.at_elko(), () => io.save(payroll_file, file))
+  var desk = start_with_payroll(file)
   _ = desk.press(">>>")
 
   calls = min(last_number - highest, 3)
