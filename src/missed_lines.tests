@@ -1,195 +1,319 @@
-// What an older or lost board makes of the calls that payroll.csv shows were taken back.
+// How a lost or older board catches up with payroll.csv as it starts. Calls that were taken back
+// are in missed_cancellations.tests.
+import codec
 import csv
 import io
-import random
 import system { FakeDisk }
-import zone { Zone }
-import ./desks { Desk, down, escape, home, restart, restart_behind }
-import ./minutes { Minute, time_text }
-import ./office_files { board_file, last_row, payroll_file }
+import ./desks { Desk, escape, home, left, lost_board_warning, restart, restart_behind }
+import ./office_files {
+  board_file, last_row, line_numbers, old_header, paid_crews, pay_lines, payroll_file,
+}
+import ./offices { Office, OpenError }
 import ./spreadsheets { Resave, TimeForm }
 
 with Fs, Disk, FileInfo, FileControl = FakeDisk.new()
 
-const pat = "1,Pat Huxley,Elko,2027-01-06T07:01:00Z,2027-01-07T08:00:00Z"
-const pat_arrives = "a1\rPat Huxley\t2027-01-06 7:01\r"
+// Starts the board of `Desk.at_elko` beside this payroll.csv.
+fn start_with_payroll(file: Str) -> Desk {
+  desk = Desk.at_elko()
+  io.save(payroll_file, file)
+  restart(desk)
+}
 
-test "a call that was cancelled counts as never made, however payroll has saved its file" (
+test "with board.json gone, lines are numbered on, and time that was paid can't be entered again" {
+  var desk = Desk.at_elko()
+  _ = desk.press(">>")
+  desk = restart_behind(desk, none)
+  expect desk.press("nElko\ra{each(1, 2)}\rAda\t7:59\r")
+    .contains("before its last call, at 2027-01-07 08:00")
+  _ = desk.press("{escape}a1\rAda\t8:00\t0\r>")
+  expect line_numbers() == [1, 2, 3]
+}
+
+test "with an older board.json put back, a crew that was paid isn't called again" {
+  var desk = Desk.at_elko()
+  backup = io.read(board_file)
+  _ = desk.press(">")
+  desk = restart_behind(desk, backup)
+  _ = desk.press(">")
+  expect paid_crews() == [1, 2] and line_numbers() == [1, 2]
+}
+
+test "a crew that came back in the minute of its call is still waiting at the next start" {
+  var desk = Desk.at_elko()
+  _ = desk.press(">a1\rPat Huxley\r")
+  desk = restart(desk)
+  expect desk.waiting() == [2, 3, 1] and not desk.app.office.board.was_behind
+}
+
+test "with board.json gone, lines are numbered on from a file that was saved with semicolons" {
+  var desk = Desk.at_elko()
+  _ = desk.press(">")
+  io.save(payroll_file, io.read_text(payroll_file).replace(",", ";"))
+  desk = restart_behind(desk, none)
+  expect desk.app.office.board.line_count == 1
+}
+
+// Calls crews 1 and 2, quits, loses board.json, and returns the payroll file.
+fn lose_the_board() -> Text {
+  var desk = Desk.at_elko()
+  _ = desk.press(">>")
+  io.remove(board_file)
+  io.read_text(payroll_file)
+}
+
+test "a lost board learns of every call, however a spreadsheet has saved the file" (
+  resave: Resave,
+) {
+  io.save(payroll_file, resave.apply(lose_the_board()))
+  desk = Desk.new()
+  board = desk.app.office.board
+  expect board.line_count == 2 and board.was_behind and board.history.older.is_empty()
+  expect board.history.recent.map(call => (call.crew(), call.called()))
+    == [(1, some(desk.now)), (2, some(desk.now))]
+}
+
+test "a payroll file that has been emptied doesn't stop a new board" {
+  titles = lose_the_board().lines()[0]
+  io.save(payroll_file, each("", "\r\n", "\u{feff}", titles, "\u{feff}{titles}\r\n"))
+  expect Office.open("office").board.line_count == 0
+}
+
+test "a lost board doesn't take a file that it can't make out for one with no lines" (
+  resave: Resave,
+) {
+  file = lose_the_board()
+  changed: List<u8> = match each(0..3) {
+    0 => resave.apply(file).bytes.flat_map(byte => [byte, 0])  // much as UTF-16 is
+    1 => resave.apply(file.lines().map(row => "1,{row}\n").join("")).into_bytes()
+    else => concat(["PK\x03\x04", codec.base64(resave.apply(file))])  // a workbook
+  }
+
+  io.save(payroll_file, changed)
+  expect Office.open("office") fails OpenError.unknown_lines(_)
+}
+
+test "a payroll file that can't be read stops the start only if board.json is gone" {
+  var desk = Desk.at_elko()
+  _ = desk.press(">")
+  _ = take desk
+  Fs.denied = ["office/payroll.csv"]
+  _ = Office.open("office")
+
+  io.remove(board_file)
+  expect Office.open("office") fails OpenError.unknown_lines(_)
+}
+
+test "the clerk is told if payroll.csv can't be checked for missed calls" {
+  var desk = Desk.at_elko()
+  backup = io.read(board_file)
+  _ = desk.press(">")
+  io.save(board_file, backup)
+  Fs.denied = ["office/payroll.csv"]
+  desk = restart(desk)
+  expect desk.press("").contains("payroll.csv can't be read")
+}
+
+test "whatever has become of payroll.csv's lines, an older board never starts without a warning" {
+  var desk = Desk.new()
+  _ = desk.press("nElko\ra7\rAda\t\t0\r")
+  backup = io.read(board_file)
+  _ = desk.press(">")
+  io.save(board_file, backup)
+
+  file = io.read_text(payroll_file)
+  match each(0..6) {
+    0 => {}
+    1 => Fs.denied = ["office/payroll.csv"]
+    2 => {
+      io.remove(payroll_file)
+      io.make_folders(payroll_file)
+    }
+    3 => io.save(payroll_file, file.bytes.flat_map(byte => [byte, 0]))
+    4 => io.save(payroll_file, file.lines().map(row => "paid,{row}\n").join(""))
+    else => io.save(payroll_file, file.replace("2027-01-07T08:00:00Z", "1/7/27 8:00"))
+  }
+
+  desk = restart(desk)
+  expect desk.press("").contains("Check who is waiting.")
+}
+
+test "a crew whose line has reformatted times isn't paid again by an older board" {
+  var desk = Desk.at_elko()
+  backup = io.read(board_file)
+  expect desk.press(">").contains("Called Pat Huxley (1) home from Elko. Pay: 539 minutes.")
+  file = io.read_text(payroll_file)
+    .replace("2027-01-06T07:01:00Z", "1/6/2027 07:01")
+    .replace("2027-01-07T08:00:00Z", "1/7/2027 08:00")
+  io.save(payroll_file, file)
+
+  desk = restart_behind(desk, backup)
+  expect desk.waiting() == [2, 3]
+  _ = desk.press(">")
+  expect last_row().starts_with("2,2,Cy Young,")
+}
+
+// Returns what payroll gets after saving its file as `saved`, in that file or else in the next.
+fn rows_added(edit desk: Desk, resave: Resave, saved: Str) -> List<List<Text>> {
+  added = io.read_text(payroll_file).strip_prefix(saved) else panic("payroll's rows are kept")
+  if resave.takes_lines() { return csv.rows(added, ',') }
+  expect added.is_empty()
+  desk.move_payroll_away()
+  if io.exists(payroll_file) { csv.rows(pay_lines().join("\n"), ',') } else { [] }
+}
+
+type Calls = Int where 0 <= it <= 2
+
+// The copy of board.json is made after the `sent` and `unsent` calls, and before the `missed` ones.
+data Backup { sent: Calls, unsent: Calls, missed: Calls }
+
+test "however payroll has saved its file, an older board gives each crew one line" (
+  backup: Backup,
   resave: Resave,
   form: TimeForm,
 ) {
-  set_time_limit(120s)
-  var desk = Desk.at_elko()
-  before_call = io.read(board_file)
-  _ = desk.press(">")
-  after_call = io.read(board_file)
-  _ = desk.press("<\r!")
-  io.save(payroll_file, resave.apply(form.apply(io.read_text(payroll_file))))
-
-  match each(0..3) {
-    0 => {
-      desk = restart_behind(desk, before_call)
-      expect desk.waiting() == [1, 2, 3] and desk.listed().is_empty()
-    }
-    1 => {
-      desk = restart_behind(desk, after_call)
-      expect desk.waiting() == [1, 2, 3] and desk.press("<").contains("539 taken back")
-      expect desk.press("\r!").contains("already taken back")
-    }
-    else => {
-      desk = restart_behind(desk, none)
-      expect desk.press("nElko\r{pat_arrives}").contains("Pat Huxley (1) is waiting")
-    }
-  }
-
-  _ = desk.press("{escape}{escape}>")
-  if not resave.takes_lines() { desk.move_payroll_away() }
-  expect last_row() == "3,{pat},1499,960,539,"
-}
-
-test "a listed call's crew doesn't go back if it's waiting, was called again or has no terminal" {
-  (before_copy, after_copy, waiting) = each(
-    (">nOgden\ra1\rPat Huxley\r", "x!<\r!", "2 3 1"),
-    (">", "<\r!>", "2 3"),
-    (">>>x!", "nElko\r<hux\r!", ""),
-    // The call that came after was cancelled too.
-    (">", "<\r!><\r!", "1 2 3"),
-  )
-  var desk = Desk.at_elko()
-  _ = desk.press(before_copy)
-  backup = io.read(board_file)
-  _ = desk.press(after_copy)
-
-  desk = restart_behind(desk, backup)
-  expect desk.waiting().map(number => "{number}").join(" ") == waiting
-  expect desk.press("<hux").contains("539 taken back")
-}
-
-test "a crew that was called again stays home, though the clock was ahead for its first stay" {
+  // Two crews share a name, and the file has to quote or mark the others.
+  names = ["King, Ada", "José", "José", "=Bo", `Cy "Red" Young`, "-Di; Jr", "Ed"]
   var desk = Desk.new()
-  desk.now += 24 * 60
-  _ = desk.press("nElko\ra7\rAda\t\t0\r>")
-  backup = io.read(board_file)
-  desk.now -= 24 * 60
-  _ = desk.press("<\r!x!a7\rAda\t7:00\t0\r>")
-
-  desk = restart_behind(desk, backup)
-  expect desk.waiting().is_empty()
-  expect desk.press("a7\rAda\t7:59\r").contains("before its last call, at 2027-01-07 08:00")
-  expect desk.press("{escape}a7\rAda\r").contains("Ada (7) is waiting")
-}
-
-test "a crew with two cancelled calls goes back to the one that was cancelled last" {
-  var desk = Desk.at_elko()
-  _ = desk.press(">nOgden\ra1\rPat Huxley\t\t0\r>")
-  backup = io.read(board_file)
-  _ = desk.press("<\r!x!<{down}\r!")
-
-  // Payroll may have sorted its file.
-  rows = io.read_text(payroll_file).lines().map(row => Text(row))
-  io.save(payroll_file, each(rows, rows.reversed()).join("\n"))
-  desk = restart_behind(desk, backup)
-  expect desk.press("").contains("Elko (3 waiting)\n> Pat Huxley 1 2027-01-06 07:01")
-}
-
-test "a missed call counts as a later one, even in the same minute or if it can't be read" {
-  var desk = Desk.at_elko()
-  _ = desk.press(">")
-  row = each(
-    "2,1,Pat Huxley,Elko,2027-01-07T08:00:00Z,2027-01-07T08:00:00Z,0,960,0,",
-    "2,1,P. Huxley,Elko,noon,noon,0,960,0,",
-    "2,1",
-    // Only a line that takes time away cancels, and only with its note.
-    "2,{pat},1499,960,539,cancels 1",
-    "2,{pat},-1499,960,-539,paid",
-  )
-  io.append_lines(payroll_file, "{row}\n")
-
-  // The second start has only board.json to go by.
-  desk = restart_behind(desk, io.read(board_file))
-  io.remove(payroll_file)
-  desk = restart_behind(desk, io.read(board_file))
-  expect desk.press("<\r!").contains("has a later call that stands") and desk.waiting() == [2, 3]
-}
-
-test "a missed call stops counting once a later start finds that it was cancelled" {
-  var desk = Desk.at_elko()
-  _ = desk.press(">")
-  older = io.read(board_file)
-  desk.now += 30
-  _ = desk.press("a1\rPat Huxley\t8:10\t0\r>>>")
-  io.append_lines(payroll_file, each("", TimeForm.american.apply(last_row())))
-
-  desk = restart_behind(desk, older)
-  io.append_lines(payroll_file, "5,1,Pat Huxley,Elko,noon,noon,-20,960,0,cancels 4\n")
-  desk = restart_behind(desk, io.read(board_file))
-  expect desk.waiting().is_empty()
-  expect desk.press("a1\rPat Huxley\t7:59\r").contains("before its last call, at 2027-01-07 08:00")
-  expect desk.press("{escape}<\r!").contains("Took back line 1.")
-}
-
-test "a line doesn't cancel another crew's call that has the number" {
-  var desk = Desk.at_elko()
-  _ = desk.press(">")
-  io.append_lines(payroll_file, "2,8,Bo,Elko,noon,noon,-1499,960,-539,cancels 1\n")
-  desk = restart_behind(desk, io.read(board_file))
-  expect desk.waiting() == [2, 3] and not desk.press("<").contains("taken back")
-}
-
-test "a crew goes back though more calls were missed than the list holds" {
-  var desk = Desk.at_elko()
-  _ = desk.press(">")
-  backup = io.read(board_file)
-  _ = desk.press("<\r!")
-  io.append_lines(payroll_file, List.filled_by(600, at => "{at + 3},8,Bo\n").join(""))
-  desk = restart_behind(desk, backup)
-  expect desk.waiting() == [1, 2, 3]
-}
-
-test "a file with only a cancelling line, whose times were reformatted, can be read" {
-  var desk = Desk.at_elko()
-  _ = desk.press("><\r!")
-  io.save(payroll_file, TimeForm.american.apply(last_row()))
-  desk = restart_behind(desk, none)
-  expect desk.app.office.board.line_count == 2
-}
-
-// Few crews and short times, so that they're often called again, and in the same minute.
-fn busy_keys(edit rng: random.Rng, now: Minute) -> Text {
-  match rng.below(8) {
-    0..=2 => "a{rng.below(3)}\rAda\t{time_text(now - rng.below(4), Zone.new_utc())}\t0\r{escape}"
-    3 | 4 => ">"
-    5 | 6 => "<{down.repeat(rng.below(3))}\r!{escape}{escape}"
-    else => "{home}{down}x!{escape}nElko\r{escape}"
-  }
-}
-
-test "whichever copies of board.json are put back, nothing is cancelled or paid twice" (seed: u64) {
-  set_time_limit(120s)
-  var rng = random.new(seed), desk = Desk.new(), now = desk.now
   _ = desk.press("nElko\r")
-  var backups = List<List<u8>>()
-  for _ in 0..40 {
-    now += rng.below(4) - 1  // It sometimes goes back.
-    desk.now = now
-    _ = desk.press(busy_keys(edit rng, now))
-    backups.push(io.read(board_file))
-    if rng.below(6) == 0 {
-      io.save(board_file, backups[rng.below(backups.size)])
-      desk = restart(desk)
-    }
-  }
+  for at, name in names { _ = desk.press("a{at + 1}\r{name}\t7:00\t0\r") }
 
-  if not io.exists(payroll_file) { return }
-  var standing = List<List<Text>>()
-  for at, row in csv.rows(io.read_text(payroll_file), ',')[1..] {
-    expect row[0] == "{at + 1}"
-    if row[9].strip_prefix("cancels ") is some(number) {
-      found = standing.find_where(call => call[0] == number) else panic("only a call that stands")
-      expect standing.remove(found)[1..6] == row[1..6]
-    } else {
-      expect standing.all(call => call[1] != row[1] or call[5] <= row[4])
-      standing.push(row)
-    }
-  }
+  _ = desk.press(">".repeat(backup.sent))
+  Fs.denied = ["office/payroll.csv"]
+  _ = desk.press(">".repeat(backup.unsent))
+  older = io.read(board_file)
+  Fs.denied = []
+  _ = desk.press(">".repeat(backup.missed + 1))
+
+  saved = resave.apply(form.apply(io.read_text(payroll_file)))
+  io.save(payroll_file, saved)
+  desk = restart_behind(desk, older)
+
+  paid = backup.sent + backup.unsent + backup.missed + 1
+  unpaid = List.filled_by(names.size - paid, at => paid + at + 1)
+  expect desk.waiting() == unpaid
+
+  _ = desk.press(">".repeat(names.size))
+  expect rows_added(edit desk, resave, saved).map(row => row[..2].join(","))
+    == unpaid.map(n => "{n},{n}")
+}
+
+test "a line whose times can't be read sends home only a crew with its number and name" {
+  (row, waiting) = each(
+    ("1,2,Cy Young", "1 3"),
+    ("1,002, CY YOUNG ,Ogden,noon,2027-01-07T08:00:00Z", "1 3"),
+    ("1,2,Cy Young,Elko,2027-01-06T07:02:00Z,noon", "1 3"),
+    ("1,2,Ada King,Elko,noon,noon", "1 2 3"),
+    ("1,4,Cy Young,Elko,noon,noon", "1 2 3"),
+    ("1,2,Cy,Elko,noon,noon", "1 2 3"),
+    ("1,2", "1 2 3"),
+    // These times can be read, and are of an earlier stay.
+    ("1,2,Cy Young,Elko,2027-01-01T07:00:00Z,2027-01-02T07:00:00Z", "1 2 3"),
+  )
+  var desk = start_with_payroll("{old_header}{row}\n")
+  expect desk.press("").contains(lost_board_warning)
+  expect desk.waiting().map(number => "{number}").join(" ") == waiting
+}
+
+test "reformatting a line that the board knows of doesn't end its crew's next stay" (
+  form: TimeForm,
+) {
+  var desk = Desk.at_elko()
+  _ = desk.press(">a1\rPat Huxley\r")
+  io.save(payroll_file, form.apply(io.read_text(payroll_file)))
+  desk = restart(desk)
+  expect not desk.press("").contains(lost_board_warning) and desk.waiting() == [2, 3, 1]
+}
+
+test "payroll's notes aren't taken for lines, and are kept" {
+  notes = "2027,Total,,,,,,,539\n20270107,checked\n72057594037927936,x\n"
+  var desk = Desk.at_elko()
+  _ = desk.press(">")
+  io.append_lines(payroll_file, notes)
+  desk = restart(desk)
+  expect desk.app.notice is none
+
+  _ = desk.press(">")
+  expect last_row().starts_with("2,2,Cy Young,") and io.read_text(payroll_file).contains(notes)
+}
+
+test "a note that begins with two whole numbers does count as a line" {
+  var desk = start_with_payroll("{old_header}2027,3,checked\n")
+  expect desk.press("").contains(lost_board_warning) and desk.waiting() == [1, 2, 3]
+  _ = desk.press(">")
+  expect last_row().starts_with("2028,1,Pat Huxley,")
+}
+
+// None of these is a whole number, though most have one in them.
+table Remark    | text: Str {
+  empty         | ""
+  word          | "Total"
+  date          | "2027-01-07"
+  negative      | "-5"
+  fraction      | "5.5"
+  counted       | "5 crews"
+  decimal_comma | "5,2"
+  commas        | `5,2,"Cy"`
+  semicolons    | `5;2;"Cy"`
+  quoted        | "\"5\""
+  several_lines | "Checked, so far:\n5,2,Cy Young,\n6;3;Ada King;\nJo"
+}
+
+// The note is a row that would send Cy Young home, but for a remark in its first or second cell.
+data Note { number: Size, remark: Remark, is_in_first_cell: Bool, size: NoteSize }
+type NoteSize = Int where 2 <= it <= 6
+
+fn Note.cells(self) -> List<Text> {
+  var cells: List<Text> = [
+    "{@number}",
+    "2",
+    "Cy Young",
+    "Elko",
+    "2027-01-06T07:02:00Z",
+    "2027-01-07T08:00:00Z",
+  ]
+  cells[if @is_in_first_cell { 0 } else { 1 }] = @remark.text
+  cells.truncate(@size)
+  cells
+}
+
+test "a row that isn't a line changes nothing on the board" (note: Note, resave: Resave) {
+  var desk = Desk.at_elko()
+  _ = desk.press(">")
+  board = io.read_text(board_file)
+
+  var rows = csv.rows(io.read_text(payroll_file), ','), file = ""
+  rows.insert(each(1, 2), note.cells())
+  for row in rows { csv.add_exact_row(edit file, row, ',') }
+  saved = resave.apply(file)
+
+  io.save(payroll_file, saved)
+  desk = restart(desk)
+  expect desk.app.notice is none and io.read_text(board_file) == board
+  _ = desk.press(">")
+  expect rows_added(edit desk, resave, saved) is [["2", "2", "Cy Young", ..]]
+}
+
+const last_number = 72_057_594_037_927_936
+
+test "a call is refused when no line number is left, and nothing changes" {
+  file = "{old_header}{last_number},8\n"
+  var desk = start_with_payroll(file)
+  files = copy Fs.files
+  expect desk.press(">").contains("No pay line number is left")
+  expect desk.waiting() == [1, 2, 3] and Fs.files == files
+}
+
+test "whatever line payroll has reached, a train gets the next number or calls nobody" (
+  drawn: Size,
+) {
+  highest = each(drawn, last_number - 1, last_number - 2)
+  file = "{old_header}{highest},8\n"
+  var desk = start_with_payroll(file)
+  _ = desk.press(">>>")
+
+  calls = min(last_number - highest, 3)
+  expect desk.waiting() == [1, 2, 3][calls..]
+  expect csv.rows(io.read_text(payroll_file), ',')[2..].map(row => row[..2].join(","))
+    == List.filled_by(calls, at => "{highest + at + 1},{at + 1}")
 }

@@ -1,11 +1,8 @@
-import codec
 import file_details
 import system { FakeDisk }
-import ./boards { Refusal }
 import ./crews { Crew }
-import ./minutes { Minute }
-import ./office_files { board_file, line_numbers, paid_crews, payroll_file }
-import ./spreadsheets { Resave, TimeForm }
+import ./office_files { board_file, paid_crews, payroll_file }
+import ./spreadsheets { TimeForm }
 
 with Fs, Disk, FileInfo, FileControl = FakeDisk.new()
 
@@ -168,59 +165,6 @@ test "wherever the power fails as waiting lines are sent, each is sent once" {
   expect paid_crews() == [1, 2]
 }
 
-fn Office.arrive(edit self, number: Size, arrived: Minute) {
-  crew = Crew { number, name: "Ada", arrived, rest: 0 }
-  _ = @change(board => board.arrive(board.stations.by_id.id_at(0), crew, 1000))
-}
-
-test "with board.json gone, lines are numbered on, and time that was paid can't be entered again" {
-  var office = office_with_crews()
-  office.call()
-  office.call()
-  _ = take office
-  io.remove(board_file)
-
-  var next = Office.open("office")
-  next.add("Elko")
-  expect next.arrive(each(1, 2), 999) fails Refusal.before_last_call(1000)
-  next.arrive(1, 1000)
-  next.call()
-  expect line_numbers() == [1, 2, 3] and next.board.was_behind
-}
-
-test "with an older board.json put back, a crew that was paid isn't called again" {
-  var office = office_with_crews()
-  backup = io.read(board_file)
-  office.call()
-  _ = take office
-  io.save(board_file, backup)
-
-  var next = Office.open("office")
-  next.call()
-  expect paid_crews() == [1, 2] and line_numbers() == [1, 2]
-}
-
-test "a crew that came back in the minute of its call is still waiting at the next start" {
-  var office = office_with_crews()
-  office.call()
-  office.arrive(1, 1000)
-  _ = take office
-
-  next = Office.open("office")
-  expect next.board.station_of(1) is not none and not next.board.was_behind
-}
-
-test "a payroll file that can't be read stops the start only if board.json is gone" {
-  var office = office_with_crews()
-  office.call()
-  _ = take office
-  Fs.denied = ["office/payroll.csv"]
-  _ = Office.open("office")
-
-  io.remove(board_file)
-  expect Office.open("office") fails OpenError.unknown_lines(_)
-}
-
 test "a pipe in place of either file counts as a file that can't be read" {
   _ = office_with_crews()
   file_details.make_pipe(payroll_file, 0x1a4)
@@ -231,58 +175,6 @@ test "a pipe in place of either file counts as a file that can't be read" {
 
   file_details.make_pipe(board_file, 0x1a4)
   expect Office.open("office") fails io.Error { reason: :not_file, .. }
-}
-
-test "with board.json gone, lines are numbered on from a file that was saved with semicolons" {
-  var office = office_with_crews()
-  office.call()
-  _ = take office
-  io.save(payroll_file, io.read_text(payroll_file).replace(",", ";"))
-  io.remove(board_file)
-
-  next = Office.open("office")
-  expect next.board.line_count == 1 and next.board.was_behind
-}
-
-// Calls crews 1 and 2, loses board.json, and returns the payroll file.
-fn lose_the_board() -> Text {
-  var office = office_with_crews()
-  office.call()
-  office.call()
-  io.remove(board_file)
-  io.read_text(payroll_file)
-}
-
-test "a lost board learns of every call, however a spreadsheet has saved the file" (
-  resave: Resave,
-) {
-  io.save(payroll_file, resave.apply(lose_the_board()))
-  next = Office.open("office")
-  expect next.board.line_count == 2 and next.board.was_behind
-  expect next.board.history.older.is_empty()
-  expect next.board.history.recent.map(call => (call.crew(), call.called()))
-    == [(1, some(1000)), (2, some(1000))]
-}
-
-test "a lost board doesn't take a file that it can't make out for one with no lines" (
-  resave: Resave,
-) {
-  file = lose_the_board()
-  changed: List<u8> = match each(0..3) {
-    0 => resave.apply(file).bytes.flat_map(byte => [byte, 0])  // much as UTF-16 is
-    1 => resave.apply(file.lines().map(row => "1,{row}\n").join("")).into_bytes()
-    else => concat(["PK\x03\x04", codec.base64(resave.apply(file))])  // a workbook
-  }
-
-  io.save(payroll_file, changed)
-  expect Office.open("office") fails OpenError.unknown_lines(_)
-}
-
-test "a payroll file that has been emptied doesn't stop a new board" {
-  titles = lose_the_board().lines()[0]
-  io.save(payroll_file, each("", "\r\n", "\u{feff}", titles, "\u{feff}{titles}\r\n"))
-  next = Office.open("office")
-  expect next.board.line_count == 0
 }
 
 test "a line that's sent again isn't repeated in a file that payroll has saved with CR LF" {

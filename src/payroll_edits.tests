@@ -6,7 +6,7 @@ import system { FakeDisk }
 import ./crews { Crew, Name }
 import ./desks { Desk, restart }
 import ./histories { PayLine }
-import ./office_files { header, payroll_file }
+import ./office_files { header, old_header, payroll_file }
 import ./payroll
 import ./spreadsheets { Encoding, Resave, read_as_payroll }
 
@@ -153,4 +153,13 @@ test "whatever form the file has, the board lets go of just the lines that are i
   expect desk.app.office.board.unsent == if is_sent { [] } else { unsent[found..] }
   expect (desk.warnings() == "") == is_sent
   expect resave.takes_lines() or io.read_text(payroll_file) == saved
+}
+
+test "a line reaches payroll though another crew's line has its number" {
+  var desk = Desk.at_elko()
+  file = "{old_header}1,8,Bo,Elko,2027-01-06T07:01:00Z,2027-01-07T08:00:00Z,1499,960,539\n"
+  io.save(payroll_file, file)
+  _ = desk.press(">")
+  expect io.read_text(payroll_file)
+    == "{file}1,1,Pat Huxley,Elko,2027-01-06T07:01:00Z,2027-01-07T08:00:00Z,1499,960,539,\n"
 }

@@ -338,37 +338,3 @@ test "the help names the terminal that a train would leave from, and a dialog's 
   expect desk.press(left).contains("> train ready at Elko")
   expect desk.press("a").contains("Tab next field Enter record Esc cancel")
 }
-
-test "the clerk is told if payroll.csv can't be checked for missed calls" {
-  var desk = Desk.at_elko()
-  backup = io.read(board_file)
-  _ = desk.press(">")
-  io.save(board_file, backup)
-  Fs.denied = ["office/payroll.csv"]
-  desk = restart(desk)
-  expect desk.press("").contains("payroll.csv can't be read")
-}
-
-test "whatever has become of payroll.csv's lines, an older board never starts without a warning" {
-  var desk = Desk.new()
-  _ = desk.press("nElko\ra7\rAda\t\t0\r")
-  backup = io.read(board_file)
-  _ = desk.press(">")
-  io.save(board_file, backup)
-
-  file = io.read_text(payroll_file)
-  match each(0..6) {
-    0 => {}
-    1 => Fs.denied = ["office/payroll.csv"]
-    2 => {
-      io.remove(payroll_file)
-      io.make_folders(payroll_file)
-    }
-    3 => io.save(payroll_file, file.bytes.flat_map(byte => [byte, 0]))
-    4 => io.save(payroll_file, file.lines().map(row => "paid,{row}\n").join(""))
-    else => io.save(payroll_file, file.replace("2027-01-07T08:00:00Z", "1/7/27 8:00"))
-  }
-
-  desk = restart(desk)
-  expect desk.press("").contains("Check who is waiting.")
-}
