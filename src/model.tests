@@ -279,7 +279,7 @@ fn compare(steps: [Step]) {
 test "the screen and the payroll file agree with the model" (steps: Steps) { compare(steps) }
 
 // A generated shift seldom has many calls.
-test "they agree over a long, busy shift" (seed: u64) {
+test "the screen and the payroll file agree with the model over a long, busy shift" (seed: u64) {
   set_time_limit(120s)
   var rng = random.new(seed), steps = List<Step>()
   for _ in 0..30 {

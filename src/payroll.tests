@@ -27,7 +27,10 @@ test "a file with nothing to see in it is started afresh" (choices: List<u8>, en
     == "{header}{ada_row}"
 }
 
-test "one with anything else in it isn't" (choices: List<u8>, encoding: Encoding) {
+test "a file with anything but blanks in it isn't started afresh" (
+  choices: List<u8>,
+  encoding: Encoding,
+) {
   // In UTF-16, both of a dagger's bytes are those of a space.
   blank = blank_text(choices)
   file = encoding.apply("{blank}{each("x", ",", "\x00", "†")}{blank}")

@@ -162,7 +162,7 @@ test "a rename doesn't take over a removed terminal's calls, but a terminal that
     is [["4", "3", "Ada King", "Elko", _, _, _, _, "-537", "cancels 3"]]
 }
 
-test "nor does it on a board whose terminal was removed by an earlier version" {
+test "a rename doesn't take over the calls of a terminal that an earlier version removed" {
   board = [
     `{"terms":{"usual_rest":600,"threshold":960},"terminals":[{"name":"Ogden","crews":[]}],`,
     `"last_called":[],"line_count":1,"unsent":[],"calls":[{"source":{"made":{"number":1,`,

@@ -111,7 +111,7 @@ test "a call that was made while the clock was ahead can be taken back" {
   expect again == "3,{pat},1499,960,539,"
 }
 
-test "so can one whose crew arrived while it was ahead" {
+test "a call whose crew arrived while the clock was ahead can be taken back" {
   var desk = Desk.new()
   desk.now += 24 * 60
   _ = desk.press("nElko\ra7\rAda\t\t0\r>")

@@ -257,7 +257,7 @@ test "the message after a removal has all that's needed to type the arrival agai
   expect desk.waiting() == [1, 2] and not io.exists(payroll_file)
 }
 
-test "that message has the crew's own terminal and rest, and its local time" {
+test "the message after a removal has the crew's own terminal and rest, and its local time" {
   var desk = Desk.at_elko()
   desk.app.local = zone.parse_posix("MST7") else panic("that's a zone")
   expect desk.press("nOgden\ra4\rBo\t0:30\t8:15\rx!")

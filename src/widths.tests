@@ -160,7 +160,7 @@ test "at no width from 50 to 100 does a row of the help end with a key" {
   expect_whole_help("Carlin", each(50..=100))
 }
 
-test "nor does one whatever the terminal's name, and no word is lost" (
+test "whatever the terminal's name, no row of the help ends with a key, and no word is lost" (
   width: Width,
   first: DrawnName,
   second: DrawnName,
