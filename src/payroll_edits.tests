@@ -163,3 +163,16 @@ test "a line reaches payroll though another crew's line has its number" {
   expect io.read_text(payroll_file)
     == "{file}1,1,Pat Huxley,Elko,2027-01-06T07:01:00Z,2027-01-07T08:00:00Z,1499,960,539,\n"
 }
+
+test "a second stray quote closes the first, and the line that was kept goes in below both" {
+  var desk = Desk.with_ogden()
+  _ = desk.press(">")
+  io.append_lines(payroll_file, "ditto,\"\n")
+  _ = desk.press(">")
+  expect desk.warnings().contains("quote that's never closed")
+
+  io.append_lines(payroll_file, "ditto,\"\n")
+  desk.session.advance(5s)
+  expect desk.warnings() == ""
+  expect io.read_text(payroll_file).ends_with(",539,\nditto,\"\nditto,\"\n{cy_row}")
+}

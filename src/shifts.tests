@@ -1,16 +1,21 @@
 // These tests run copies of the real program on one simulated machine.
 import extra/tui
 import server/scenarios {
-  HostProcess, becomes_true, main_host, read_file, start_command, wait, write_file,
+  HostProcess, becomes_true, main_host, read_file, remove_file, run_command, start_command, wait,
+  write_file,
 }
+import ./desks { left, lost_board_warning }
 import ./main
+import ./office_files { header }
+
+fn screen_of(board: HostProcess) -> Text {
+  var pane = tui.Pane.new(80, 24, 0)
+  _ = pane.push(board.terminal_output().bytes)
+  pane.frame(0).text()
+}
 
 fn shows(board: HostProcess, text: Str) -> Bool {
-  becomes_true(2s, () => {
-    var pane = tui.Pane.new(80, 24, 0)
-    _ = pane.push(board.terminal_output().bytes)
-    pane.frame(0).text().contains(text)
-  })
+  becomes_true(2s, () => screen_of(board).contains(text))
 }
 
 fn start_board() -> HostProcess { start_command("office", has_terminal: true) }
@@ -170,5 +175,71 @@ test "whatever becomes of a start, a loss is shown until the clerk changes the b
 
     last = start_board()
     expect shows(last, "Elko (1 waiting)") and not shows(last, "Check who is waiting")
+  })
+}
+
+// Starts the board of `Desk.with_ogden`, by a test's clock.
+fn start_with_ogden() -> HostProcess {
+  board = start_board()
+  board.type_text("nElko\r")
+  for at, name in ["Pat Huxley", "Cy Young", "Ada King"] {
+    board.type_text("a{at + 1}\r{name}\t2027-02-28 8:0{at + 1}\r")
+  }
+
+  board.type_text("nOgden\r{left}")
+  board
+}
+
+test "an emptied UTF-16 payroll.csv can't be read at a start, but is started afresh at a send"
+    with scenarios {
+  scenarios.run(main.main, autostart: false, () => {
+    setup = start_with_ogden()
+    setup.type_text(">q")
+    expect setup.wait_for_exit(1s) == 0
+    write_file("office/payroll.csv", [0xff, 0xfe])
+
+    board = start_board()
+    expect shows(board, "payroll.csv can't be read")
+    board.type_text(">")
+    expect shows(board, "Called Cy Young") and not screen_of(board).contains("payroll.csv")
+    expect read_file("office/payroll.csv")
+      == "{header}2,2,Cy Young,Elko,2027-02-28T08:02:00Z,2027-03-01T09:00:00Z,1498,960,538,\n"
+    board.type_text("q")
+    expect board.wait_for_exit(1s) == 0
+
+    write_file("office/payroll.csv", [0xff, 0xfe])
+    remove_file("office/board.json")
+    refused = run_command("office")
+    expect refused.exit_code == 1
+    expect refused.stderr.contains("board.json is gone, and payroll.csv can't be read")
+  })
+}
+
+test "an older board, a wiped line and a file that takes no lines each have their warning"
+    with scenarios {
+  scenarios.run(main.main, autostart: false, () => {
+    setup = start_with_ogden()
+    setup.type_text(">>")
+    expect shows(setup, "Called Cy Young")
+    backup = read_file("office/board.json") else panic("the board was saved")
+    setup.type_text(">q")
+    expect setup.wait_for_exit(1s) == 0
+
+    file = read_file("office/payroll.csv") else panic("the lines were sent")
+    kept = file.lines().filter(row => not row.starts_with("2,"))
+    write_file("office/payroll.csv", kept.map(row => "{row.replace(",", ";")}\n").join(""))
+    write_file("office/board.json", backup)
+
+    board = start_board()
+    wiped = "1 line is missing from payroll.csv: line 2."
+    expect shows(board, "Elko (0 waiting)")
+    expect shows(board, wiped) and shows(board, lost_board_warning)
+
+    board.type_text("<\r!")
+    expect shows(board, "Cy Young (2) is waiting at Elko.") and shows(board, "Elko (1 waiting)")
+    screen = screen_of(board)
+    expect screen.cut_text("payroll.csv has no header").1 is some(below) and below.contains(wiped)
+    board.type_text("q")
+    expect board.wait_for_exit(1s) == 1
   })
 }

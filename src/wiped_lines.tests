@@ -2,7 +2,7 @@
 import io
 import system { FakeDisk }
 import ./desks { Desk, restart }
-import ./office_files { line_numbers, payroll_file }
+import ./office_files { last_row, line_numbers, payroll_file }
 import ./spreadsheets { Resave, TimeForm }
 
 with Fs, Disk, FileInfo, FileControl = FakeDisk.new()
@@ -73,4 +73,33 @@ test "the warning stays through a check that can't read the file, and goes once 
   io.save(payroll_file, whole)
   desk.session.advance(5s)
   expect desk.warnings() == "" and line_numbers() == [1, 2, 3]
+}
+
+test "a line between two stray quotes counts as wiped, and the next is still added" {
+  var desk = Desk.with_ogden()
+  _ = desk.press(">>")
+  file = "{io.read_text(payroll_file).replace("\n2,", "\nditto,\"\n2,")}ditto,\"\n"
+  io.save(payroll_file, file)
+  _ = desk.press(">")
+  expect last_row().starts_with("3,3,Ada King,")
+  expect io.read_text(payroll_file) == "{file}{last_row()}\n"
+  expect desk.warnings() == "1 line is missing from payroll.csv: line 2. Tell payroll."
+}
+
+test "only a call's own line is looked for, and any row with its number will do" {
+  var desk = Desk.with_ogden()
+  expect desk.press(">><\r!").contains("Took back line 2. Cy Young")
+  rows = io.read_text(payroll_file).lines().map(row => "{row}\n")
+
+  io.save(payroll_file, "{rows[0]}{rows[1]}{rows[2]}")
+  desk = restart(desk)
+  expect desk.warnings() == "" and desk.app.notice is none
+
+  io.save(payroll_file, "{rows[0]}{rows[1]}{rows[3]}")
+  desk = restart(desk)
+  expect desk.warnings() == "1 line is missing from payroll.csv: line 2. Tell payroll."
+
+  io.append_lines(payroll_file, "2,2\n")
+  desk = restart(desk)
+  expect desk.warnings() == "" and desk.app.notice is none
 }
