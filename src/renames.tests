@@ -176,3 +176,15 @@ test "a rename doesn't take over the calls of a terminal that an earlier version
   expect desk.press("=Elko\r<\r!").contains("That terminal was removed.")
   expect desk.press("{escape}{escape}=Ogden\rnElko\r<\r!").contains("is waiting at Elko.")
 }
+
+test "a terminal that's added takes over the calls of two removed ones that had its name last" {
+  var desk = Desk.with_ogden()
+  _ = desk.press(">>>x!a4\rBo Diaz\t2027-01-06 15:20\r>=Elko\r")
+  expect desk.press("nElko\r").contains("That terminal is already on the board.")
+  expect desk.press("{escape}x!nELKO\r<\r").contains("That terminal was renamed Elko.")
+  expect desk.press("!<king\r!").contains("ELKO (2 waiting)") and desk.waiting() == [3, 4]
+  expect csv.rows(pay_lines()[4..].join("\n"), ',') is [
+    ["5", "4", "Bo Diaz", "Ogden", _, _, _, _, "-40", "cancels 4"],
+    ["6", "3", "Ada King", "Elko", _, _, _, _, "-537", "cancels 3"],
+  ]
+}

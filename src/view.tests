@@ -27,6 +27,15 @@ test "a terminal needs a name of its own, and Esc cancels it" {
   expect desk.app.rows().size == 1
 }
 
+test "a terminal's name is the same in any capitals, but for Turkish ones, and its spaces count" {
+  var desk = Desk.with_ogden()
+  _ = desk.press("nStraße\rnIşık\rnSalt Lake\r")
+  expect desk.press("nSTRASSE\r").contains("That terminal is already on the board.")
+  expect desk.press("{escape}nIŞIK\r").contains("Added IŞIK.")
+  _ = desk.press("nSalt  Lake\r")
+  expect desk.app.notice == :done("Added Salt  Lake.")
+}
+
 test "a crew's row has its arrival, rest left, time held and pay" {
   var desk = Desk.new()
   expect desk.press("nElko\ra7\rAda\r").contains("Ada (7) is waiting at Elko.")
@@ -117,6 +126,15 @@ test "an arrival can be typed 30 days back, but no more, and is then like any ot
   expect desk.press("<\r!").contains("> Bo Diaz 4 2026-12-08 08:00 rested 720:01 42241")
 }
 
+test "an arrival that's removed after 30 days can't be typed again" {
+  var desk = Desk.with_ogden()
+  _ = desk.press("a4\rBo Diaz\t2026-12-08 08:00\r")
+  desk.now += 1
+  expect desk.press("x!").contains("Bo Diaz (4) at Elko.\nArrived 2026-12-08 08:00, rest 10:00.")
+  screen = desk.press("a4\rBo Diaz\t2026-12-08 08:00\r")
+  expect screen.contains("30 days (43,200 minutes)") and screen.contains("Arrival at Elko")
+}
+
 test "a train takes the marked crew, which leaves the board" {
   var desk = Desk.new()
   _ = desk.press("nElko\ra9\rAda\t7:00\t30\ra8\rBo\ra7\rCy\r")
@@ -198,6 +216,20 @@ test "part of a name finds crews at every terminal, whatever its capitals and ac
   screen = desk.press("/{each("martin", "MART", "mrtn", "ARTÍN")}")
   expect desk.matching_numbers().sorted() == [1, 3]
   expect screen.contains("Ogden > Bo Martinez 3 rested 17:00 60")
+}
+
+test "the search doesn't take SS for ß, or a straight apostrophe for a curly one" {
+  var desk = Desk.with_ogden()
+  _ = desk.press("a4\rHans Groß\ra5\rAl O’Brien\r")
+  for (typed, found) in [
+    ("groß", some(4)),
+    ("obrien", some(5)),
+    ("GROSS", none),
+    ("o'brien", none),
+  ] {
+    _ = desk.press("{escape}/{typed}")
+    expect desk.matching_numbers() == if found is some(number) { [number] } else { [] }
+  }
 }
 
 test "the search marks only the crew that each terminal's next train will take" {
