@@ -1,0 +1,89 @@
+// What the board learns by reading payroll.csv back.
+part of payroll
+
+// A call is undated if its line's times can't be read, as when a spreadsheet has reformatted them.
+pub type Call =
+  | dated(crew: CrewNumber, called: Minute)
+  | undated(crew: CrewNumber, name: Text)
+  | cancelled(crew: CrewNumber, line: Size)
+
+// A line that's read back from the file. Payroll may have edited it, and its number is used up even
+// if the rest can't be read.
+pub data SentLine { number: Size, call: Call? }
+
+// Nothing in the file is the board's header or one of its lines, so its lines can't be told.
+pub type Unrecognized {}
+
+Unrecognized is Shown {
+  fn text(self) -> LogLine { "it isn't UTF-8 CSV with the board's columns" }
+}
+
+// Returns the lines with numbers above `known`, in the order of their numbers. A missing file has
+// none.
+pub fn read_after(path: Path, known: Size) -> List<SentLine> {
+  contents = contents_of(path)
+  text = contents.utf8_lossy()
+  check_recognized(rows_in(text))
+  lines_after(contents, known)
+}
+
+// Returns the number of each of the file's lines.
+pub fn read_numbers(path: Path) -> List<Size> {
+  text = contents_of(path).utf8_lossy()
+  rows = rows_in(text)
+  check_recognized(rows)
+  rows.filter_map(number_in)
+}
+
+fn contents_of(path: Path) -> List<u8> {
+  plain_files.read(path) catch io.Error { reason: :missing, .. } { [] }
+}
+
+fn check_recognized(rows: [Str]) {
+  if not rows.is_empty() and not rows.any(row => is_header(row) or is_whole_line(row)) {
+    fail Unrecognized {}
+  }
+}
+
+fn lines_after(contents: [u8], known: Size) -> List<SentLine> {
+  text = contents.utf8_lossy()
+  var lines = rows_in(text).filter_map(row => {
+    number = try number_in(row)
+    if number > known { some(SentLine { number, call: call_in(row) }) } else { none }
+  })
+
+  // Payroll may have sorted the file, or put back lines that it still had.
+  lines.sort_by_int(line => line.number)
+  lines.dedup()
+  lines
+}
+
+fn is_header(row: Str) -> Bool {
+  cells_in(row) is some(["line", "crew", _, _, _, "called", ..])
+}
+
+// The lengths show that the columns are in place, even if the times have been reformatted.
+fn is_whole_line(row: Str) -> Bool {
+  if number_in(row) is none { return false }
+  if call_in(row) is some(:dated(_, _) | :cancelled(_, _)) { return true }
+  some([_, _, _, _, _, _, held, threshold, pay, ..]) = cells_in(row) else return false
+  [held, threshold, pay].all(cell => digits_in(cell) is not none)
+}
+
+fn call_in(row: Str) -> Call? {
+  crew = try CrewNumber.of(try (try leading_digits(row)).1.parse_digits(10))
+
+  // No crew has a blank name, so this sends nobody home. It still counts as a later call.
+  cells = cells_in(row) else return :undated(crew, "")
+  [_, _, name, ..] = cells else return :undated(crew, "")
+  if cancelled_in(cells) is some(line) { return :cancelled(crew, line) }
+
+  // If the columns have been moved, the arrival mustn't be taken for the call.
+  if cells is [_, _, _, _, arrived, called, ..]
+      and minute_in(arrived) is not none
+      and minute_in(called) is some(minute) {
+    return :dated(crew, minute)
+  }
+
+  :undated(crew, csv.unescape_formula(name))
+}
