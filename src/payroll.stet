@@ -1,6 +1,7 @@
 // The CSV file that payroll reads. This file adds lines to it, and each part has one other job.
 part payroll_cells, payroll_forms, payroll_reading, payroll_repeats, payroll_rows
 
+import arrays
 import csv
 import io
 import time

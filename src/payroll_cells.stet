@@ -40,12 +40,14 @@ fn first_row(text: Str) -> Str {
 
 // Returns none unless the row is a line, which takes whole numbers in its first two cells. The rest
 // isn't read, and may be damaged.
-fn number_in(row: Str) -> Size? { Size.of(try (try leading_digits(row)).0.parse_digits(10)) }
+fn number_in(row: Str) -> Size? { Size.of(try (try leading_digits(row)).line.parse_digits(10)) }
 
-fn leading_digits(row: Str) -> (Str, Str)? {
+data LeadingDigits { line: Str, crew: Str }
+
+fn leading_digits(row: Str) -> LeadingDigits? {
   separator = row[try row.find_in(separators)]
   (number, some(rest)) = row.cut(separator) else return none
-  (try digits_in(number), try digits_in(rest.cut(separator).0))
+  LeadingDigits { line: try digits_in(number), crew: try digits_in(rest.cut(separator).0) }
 }
 
 fn digits_in(cell: Str) -> Str? {
@@ -60,12 +62,17 @@ fn cells_in(row: Str) -> List<Text>? {
   copy rows.first()
 }
 
+// Returns none if the row ends before this column.
+fn cell(cells: [Text], column: Column) -> read Text? { cells.get(Int(column)) }
+
 fn minute_in(cell: Str) -> Minute? { minutes.minute_of(try time.parse(cell)) }
+
+fn time_in(cells: [Text], column: Column) -> Minute? { minute_in(try cell(cells, column)) }
 
 // Returns the number of the line that this one cancels. Payroll may have notes of its own in the
 // tenth cell, so a line that adds time cancels nothing.
 fn cancelled_in(cells: [Text]) -> Size? {
-  [_, _, _, _, _, _, held, _, _, note, ..] = cells else return none
+  (held, note) = (try cell(cells, :held_minutes), try cell(cells, :note))
   if held.trim().to_int() is some(length) and length > 0 { return none }
   Size.of(try note.trim().strip_prefix("cancels ")?.parse_digits(10))
 }

@@ -14,9 +14,6 @@ Unfit is Shown {
   fn text(self) -> LogLine { "{@flaw.message}. Move the file away." }
 }
 
-// A file from before there were notes has only these.
-const needed_names: List<Text> = header.split(',').list()[..9].map(name => Text(name))
-
 const cell_endings = ascii_set(",\r\n")
 
 fn flaw_in(contents: [u8]) -> Flaw? {
@@ -36,9 +33,10 @@ fn flaw_in(contents: [u8]) -> Flaw? {
 
 fn starts_with_header(row: [u8]) -> Bool {
   var rest = row
-  for at, name in needed_names {
+  for at, column in needed_columns {
     if at > 0 { rest = rest.strip_prefix(",") else return false }
-    rest = rest.strip_prefix(name) else rest.strip_prefix("\"{name}\"") else return false
+    rest =
+      rest.strip_prefix(column.name) else rest.strip_prefix("\"{column.name}\"") else return false
   }
 
   rest.is_empty() or cell_endings.has(rest[0])

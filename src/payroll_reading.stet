@@ -59,29 +59,30 @@ fn lines_after(contents: [u8], known: Size) -> List<SentLine> {
 }
 
 fn is_header(row: Str) -> Bool {
-  cells_in(row) is some(["line", "crew", _, _, _, "called", ..])
+  cells = cells_in(row) else return false
+  [Column.line, :crew, :called].all(column => cell(cells, column) == column.name)
 }
 
 // The lengths show that the columns are in place, even if the times have been reformatted.
 fn is_whole_line(row: Str) -> Bool {
   if number_in(row) is none { return false }
   if call_in(row) is some(:dated(_, _) | :cancelled(_, _)) { return true }
-  some([_, _, _, _, _, _, held, threshold, pay, ..]) = cells_in(row) else return false
-  [held, threshold, pay].all(cell => digits_in(cell) is not none)
+  cells = cells_in(row) else return false
+  [Column.held_minutes, :threshold_minutes, :pay_minutes].all(
+    column => cell(cells, column) is some(length) and digits_in(length) is not none
+  )
 }
 
 fn call_in(row: Str) -> Call? {
-  crew = try CrewNumber.of(try (try leading_digits(row)).1.parse_digits(10))
+  crew = try CrewNumber.of(try (try leading_digits(row)).crew.parse_digits(10))
 
   // No crew has a blank name, so this sends nobody home. It still counts as a later call.
   cells = cells_in(row) else return :undated(crew, "")
-  [_, _, name, ..] = cells else return :undated(crew, "")
+  name = cell(cells, :name) else return :undated(crew, "")
   if cancelled_in(cells) is some(line) { return :cancelled(crew, line) }
 
   // If the columns have been moved, the arrival mustn't be taken for the call.
-  if cells is [_, _, _, _, arrived, called, ..]
-      and minute_in(arrived) is not none
-      and minute_in(called) is some(minute) {
+  if time_in(cells, :arrived) is not none and time_in(cells, :called) is some(minute) {
     return :dated(crew, minute)
   }
 

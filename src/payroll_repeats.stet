@@ -13,6 +13,17 @@ fn rows_for(contents: [u8], lines: [PayLine]) -> List<List<Text>> {
     .filter_map(row => if numbers.has(try number_in(row)) { cells_in(row) } else { none })
 }
 
+// All but the times and the note.
+const exact_columns: [Column; 7] = [
+  :line,
+  :crew,
+  :name,
+  :terminal,
+  :held_minutes,
+  :threshold_minutes,
+  :pay_minutes,
+]
+
 // Payroll may have saved a row with other quotes or separators, added cells to its end, or
 // reformatted both of its times. A row from before there were notes has only nine cells.
 fn is_among(rows: [List<Text>], line: PayLine) -> Bool {
@@ -20,9 +31,9 @@ fn is_among(rows: [List<Text>], line: PayLine) -> Bool {
 
   cells = cells_of(line)
   rows.any(row => {
-    if row.size < 9 { return false }
-    times = (minute_in(row[4]), minute_in(row[5]))
-    [0, 1, 2, 3, 6, 7, 8].all(at => csv.unescape_formula(row[at]) == cells[at])
+    if row.size < needed_columns.size { return false }
+    times = (time_in(row, :arrived), time_in(row, :called))
+    exact_columns.all(column => csv.unescape_formula(row[Int(column)]) == cells[Int(column)])
       and (times is (none, none) or times == (some(line.crew.arrived), some(line.called)))
       and match cancelled_in(row) {
         some(number) => line.cancels == number

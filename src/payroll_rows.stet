@@ -1,35 +1,52 @@
 // How a pay line is written as a row of payroll.csv.
 part of payroll
 
-const header =
-  "line,crew,name,terminal,arrived,called,held_minutes,threshold_minutes,pay_minutes,note\n"
+// These are in the file's order, and have the names that its header gives them.
+type Column =
+  | line
+  | crew
+  | name
+  | terminal
+  | arrived
+  | called
+  | held_minutes
+  | threshold_minutes
+  | pay_minutes
+  | note
+
+const header: Text = "{Column.all.map(column => column.name).join(",")}\n"
+
+// A file from before there were notes has only these.
+const needed_columns: List<Column> = Column.all.filter(column => column is not :note)
 
 // In UTC, so that a line's text is the same whenever and wherever it's written.
 fn timestamp(minute: Minute) -> Text {
   zone.format("%Y-%m-%dT%H:%M:%SZ", minutes.moment_of(minute))
 }
 
-fn cells_of(line: PayLine) -> [Text; 10] {
-  [
-    "{line.number}",
-    "{line.crew.number}",
-    line.crew.name,
-    line.station,
-    timestamp(line.crew.arrived),
-    timestamp(line.called),
-    "{line.held_minutes()}",
-    "{line.threshold}",
-    "{line.pay_minutes()}",
-    if line.cancels is some(number) { "cancels {number}" } else { "" },
-  ]
+fn Column.text(self, line: PayLine) -> Text {
+  match self {
+    :line => "{line.number}"
+    :crew => "{line.crew.number}"
+    :name => line.crew.name
+    :terminal => line.station
+    :arrived => timestamp(line.crew.arrived)
+    :called => timestamp(line.called)
+    :held_minutes => "{line.held_minutes()}"
+    :threshold_minutes => "{line.threshold}"
+    :pay_minutes => "{line.pay_minutes()}"
+    :note => if line.cancels is some(number) { "cancels {number}" } else { "" }
+  }
 }
+
+fn cells_of(line: PayLine) -> [Text; 10] { arrays.map(Column.all, column => column.text(line)) }
 
 fn row_of(line: PayLine) -> Text {
   claim result.ends_with("\n")
 
   // The writer would quote a row that has a minus sign. The last cells hold nothing that was typed.
-  cells = cells_of(line)
+  (cells, first_figure) = (cells_of(line), Int(Column.held_minutes))
   var writer = csv.Writer.for_people(',', line_ending: :lf)
-  writer.write_row(cells[..6])
-  "{writer.take_text().trim_suffix("\n")},{cells[6..].join(",")}\n"
+  writer.write_row(cells[..first_figure])
+  "{writer.take_text().trim_suffix("\n")},{cells[first_figure..].join(",")}\n"
 }
