@@ -7,6 +7,11 @@ fn line_for(number: Size, name: Name) -> PayLine {
   PayLine { number, crew, station: "Elko", called: crew.arrived + 1005, threshold: 960, pay: 45 }
 }
 
+fn sent_after(file: [u8], known: Size) -> List<SentLine> {
+  text = file.utf8_lossy()
+  lines_after(rows_in(text), known)
+}
+
 const ada_row = "1,7,Ada,Elko,2027-01-07T08:00:00Z,2027-01-08T00:45:00Z,1005,960,45,\n"
 
 // As it was written before lines had a note.
@@ -41,7 +46,7 @@ test "an old file keeps its header, and its lines of nine cells still count" {
   file = "{old_header}{old_ada_row}"
   second = line_for(2, "Bo")
   expect with_lines(file, [line_for(1, "Ada"), second]) == "{file}{row_of(second)}"
-  expect lines_after(file, 0) == lines_after("{header}{ada_row}", 0)
+  expect sent_after(file, 0) == sent_after("{header}{ada_row}", 0)
 }
 
 test "a line that's there already isn't repeated" {
@@ -95,8 +100,8 @@ test "a line's number, crew and call are read back" (line: PayLine) {
 
   sent = SentLine { number: line.number, call }
 
-  expect lines_after(with_lines([], [line]), 0) == if line.number > 0 { [sent] } else { [] }
-  expect lines_after(with_lines([], [line]), line.number).is_empty()
+  expect sent_after(with_lines([], [line]), 0) == if line.number > 0 { [sent] } else { [] }
+  expect sent_after(with_lines([], [line]), line.number).is_empty()
 }
 
 test "lines are still read back once payroll has edited the file" {
@@ -105,14 +110,14 @@ test "lines are still read back once payroll has edited the file" {
     `"4","7","King, Ada","Elko","2027-01-07T08:00:00Z","2027-01-08T00:45:00Z","1005","960","45"`,
     "4,7,Ada,Elko,2027-01-07T08:00:00Z,2027-01-08T00:45:00Z,1005,960,45,paid",
   )
-  expect lines_after("{header}checked by Jo\n\n{row}\n{ada_row}", 1)
+  expect sent_after("{header}checked by Jo\n\n{row}\n{ada_row}", 1)
     == [SentLine { number: 4, call: :dated(7, 29_988_480 + 1005) }]
 }
 
 test "a line that can't be read still has its number" {
   row = each("4,7", "4, 7", `4,7,"Ada`)
-  expect lines_after("{header}{row}\n", 0) == [SentLine { number: 4, call: :undated(7, "") }]
-  expect lines_after("{header}4,99999999999999999999,Ada\n", 0)
+  expect sent_after("{header}{row}\n", 0) == [SentLine { number: 4, call: :undated(7, "") }]
+  expect sent_after("{header}4,99999999999999999999,Ada\n", 0)
     == [SentLine { number: 4, call: none }]
 }
 
@@ -120,16 +125,16 @@ test "a note with a stray quote, or with several lines in a cell, hides no line"
   note = each(`Jo,"checked`, `5" of snow`, "Jo,\"checked\r\nagain\"")
   name = each("Ada", "King, Ada")
   file = "{header}{note}\n{row_of(line_for(1, name))}{note}\n{row_of(line_for(2, name))}"
-  expect lines_after(file, 0).map(line => line.number) == [1, 2]
+  expect sent_after(file, 0).map(line => line.number) == [1, 2]
 }
 
 test "a line whose times can't be read still has its crew's number and name" (name: Name) {
   row = TimeForm.american.apply(row_of(line_for(4, name)))
-  expect lines_after("{header}{row}", 0) == [SentLine { number: 4, call: :undated(7, name) }]
+  expect sent_after("{header}{row}", 0) == [SentLine { number: 4, call: :undated(7, name) }]
 }
 
 test "no file causes a panic" (contents: List<u8>) {
-  _ = lines_after(concat([each("4,", "4,7,", "4,7,\""), contents]), 0)
+  _ = sent_after(concat([each("4,", "4,7,", "4,7,\""), contents]), 0)
   _ = flaw_in(contents)
 }
 

@@ -18,36 +18,30 @@ Unrecognized is Shown {
   fn text(self) -> LogLine { "it isn't UTF-8 CSV with the board's columns" }
 }
 
-// Returns the lines with numbers above `known`, in the order of their numbers. A missing file has
-// none.
+// Returns the lines with numbers above `known`, in the order of their numbers.
 pub fn read_after(path: Path, known: Size) -> List<SentLine> {
-  contents = contents_of(path)
-  text = contents.utf8_lossy()
-  check_recognized(rows_in(text))
-  lines_after(contents, known)
+  read_rows(path, rows => lines_after(rows, known))
 }
 
 // Returns the number of each of the file's lines.
 pub fn read_numbers(path: Path) -> List<Size> {
-  text = contents_of(path).utf8_lossy()
+  read_rows(path, rows => rows.filter_map(number_in))
+}
+
+// Returns what `pick` finds in the file's rows. A file that isn't there has none.
+fn read_rows<T: Owned>(path: Path, pick: fn([Str]) -> List<T>) -> List<T> {
+  contents = plain_files.read(path) catch io.Error { reason: :missing, .. } { return [] }
+  text = contents.utf8_lossy()
   rows = rows_in(text)
-  check_recognized(rows)
-  rows.filter_map(number_in)
-}
-
-fn contents_of(path: Path) -> List<u8> {
-  plain_files.read(path) catch io.Error { reason: :missing, .. } { [] }
-}
-
-fn check_recognized(rows: [Str]) {
   if not rows.is_empty() and not rows.any(row => is_header(row) or is_whole_line(row)) {
     fail Unrecognized {}
   }
+
+  pick(rows)
 }
 
-fn lines_after(contents: [u8], known: Size) -> List<SentLine> {
-  text = contents.utf8_lossy()
-  var lines = rows_in(text).filter_map(row => {
+fn lines_after(rows: [Str], known: Size) -> List<SentLine> {
+  var lines = rows.filter_map(row => {
     number = try number_in(row)
     if number > known { some(SentLine { number, call: call_in(row) }) } else { none }
   })
