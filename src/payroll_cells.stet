@@ -1,4 +1,5 @@
-// How the board splits payroll.csv into rows and cells, to find its own lines there.
+// How the board splits payroll.csv into rows and cells, to find its own lines there. This is
+// *lenient*, since a line that's overlooked could be paid twice. payroll_forms.stet is strict.
 part of payroll
 
 // A spreadsheet saves the file with its own computer's separator and line ending.
@@ -10,7 +11,7 @@ const line_endings = ascii_set("\r\n")
 fn rows_in(text: Str) -> List<Str> {
   var rows = List<Str>(), rest = text
   while not rest.is_empty() {
-    row = first_row(rest)
+    row = first_lenient_row(rest)
     trimmed = row.trim_prefix("\u{feff}").trim_end().trim_chars(" ")
     if not trimmed.is_empty() { rows.push(trimmed) }
     rest = rest[rest.skip(row.size, line_endings)..]
@@ -20,7 +21,7 @@ fn rows_in(text: Str) -> List<Str> {
 }
 
 // A quoted cell may have line breaks, but a stray quote mustn't hide the rows below it.
-fn first_row(text: Str) -> Str {
+fn first_lenient_row(text: Str) -> Str {
   first_line = text[..text.find_in(line_endings) else text.size]
   if first_line.count("\"") % 2 == 0 { return first_line }
 

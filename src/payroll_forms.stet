@@ -1,5 +1,5 @@
-// Whether payroll could read a line that's added to its file. This takes the file as payroll's
-// programs do, and so forgives less than the board does when it reads its own lines back.
+// Whether payroll could read a line that's added to its file. This is *strict*: it takes the file
+// as payroll's programs do, and so has to forgive less than payroll_cells.stet does.
 part of payroll
 
 pub table Flaw | message: LogLine {
@@ -21,8 +21,8 @@ fn flaw_in(contents: [u8]) -> Flaw? {
 
   var rest = contents.strip_prefix("\u{feff}") else contents, starts_row = true, has_header = false
   loop {
-    if starts_row and not has_header { has_header = starts_with_header(rest) }
-    end = cell_size(rest) else return :open_quote
+    if starts_row and not has_header { has_header = starts_with_strict_header(rest) }
+    end = strict_cell_size(rest) else return :open_quote
     if end == rest.size { break }
     starts_row = rest[end] != ','
     rest = rest[end + 1..]
@@ -31,7 +31,7 @@ fn flaw_in(contents: [u8]) -> Flaw? {
   if has_header { none } else { :no_header }
 }
 
-fn starts_with_header(row: [u8]) -> Bool {
+fn starts_with_strict_header(row: [u8]) -> Bool {
   var rest = row
   for at, column in needed_columns {
     if at > 0 { rest = rest.strip_prefix(",") else return false }
@@ -43,7 +43,7 @@ fn starts_with_header(row: [u8]) -> Bool {
 }
 
 // Returns the size of the first cell, or none if it begins with a quote that's never closed.
-fn cell_size(text: [u8]) -> Size? {
+fn strict_cell_size(text: [u8]) -> Size? {
   // A doubled quote closes the cell, and opens it again at once.
   var rest = text
   while rest.strip_prefix("\"") is some(inside) { rest = try inside.cut('"').1 }

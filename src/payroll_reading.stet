@@ -33,7 +33,7 @@ fn read_rows<T: Owned>(path: Path, pick: fn([Str]) -> List<T>) -> List<T> {
   contents = plain_files.read(path) catch io.Error { reason: :missing, .. } { return [] }
   text = contents.utf8_lossy()
   rows = rows_in(text)
-  if not rows.is_empty() and not rows.any(row => is_header(row) or is_whole_line(row)) {
+  if not rows.is_empty() and not rows.any(row => is_lenient_header(row) or is_whole_line(row)) {
     fail Unrecognized {}
   }
 
@@ -52,7 +52,8 @@ fn lines_after(rows: [Str], known: Size) -> List<SentLine> {
   lines
 }
 
-fn is_header(row: Str) -> Bool {
+// Any separator will do, and only the columns that say who was called, and when, are looked for.
+fn is_lenient_header(row: Str) -> Bool {
   cells = cells_in(row) else return false
   [Column.line, :crew, :called].all(column => cell(cells, column) == column.name)
 }
