@@ -1,7 +1,6 @@
 // The CSV file that payroll reads. This file adds lines to it, and each part has one other job.
 part payroll_cells, payroll_forms, payroll_reading, payroll_repeats, payroll_rows
 
-import arrays
 import csv
 import io
 import time
@@ -13,7 +12,12 @@ import ./plain_files
 
 // Leaves out a line that's there already, so it's safe to send one again after a crash.
 fn with_lines(before: [u8], lines: [PayLine]) -> List<u8> {
-  claim if flaw_in(before) is none { succeeds } else { fails or result == before }
+  claim if is_blank(before) or flaw_in(before) is none {
+    succeeds
+  } else {
+    fails or result == before
+  }
+
   claim if succeeds {
     if is_blank(before) { result.starts_with(header) } else { result.starts_with(before) }
   }
@@ -32,32 +36,32 @@ fn with_lines(before: [u8], lines: [PayLine]) -> List<u8> {
     succeeds and result == before
   }
 
-  found = rows_for(before, lines)
-  if flaw_in(before) is some(flaw) {
-    present = lines.filter(line => is_among(found, line) or before.contains("\n{row_of(line)}"))
-    if present.size < lines.size { fail Unfit { flaw, present } }
-    prove every line in lines { is_among(found, line) or has_row(before, row_of(line)) }
-    return copy before
-  }
+  if is_blank(before) { return extended(header, lines) }
+  absent = absent_from(before, lines)
+  flaw = flaw_in(before) else return extended(before, absent)
+  if absent.is_empty() { return copy before }
+  fail Unfit { flaw, present: lines.filter(line => not absent.has(line)) }
+}
 
-  var contents = if is_blank(before) { copy header.bytes } else { copy before }
+fn extended(start: [u8], lines: [PayLine]) -> List<u8> {
+  claim result.starts_with(start) and every line in lines { has_row(result, row_of(line)) }
+  claim if lines.is_empty() and start.ends_with("\n") { result == start }
+
+  var contents = copy start
   if not contents.ends_with("\n") { contents.push('\n') }
-  for line in lines {
-    if not is_among(found, line) { add_row(edit contents, row_of(line)) }
-  }
-
+  for line in lines { add_row(edit contents, row_of(line)) }
   contents
 }
 
 fn add_row(edit contents: List<u8>, row: Str) {
   proved require contents.ends_with("\n") and row.ends_with("\n")
-  claim contents == if has_row(old contents, row) { old contents } else { old contents + row.bytes }
+  claim contents == old contents + row.bytes
   claim has_row(contents, row) and contents.ends_with("\n")
   claim every other: List<u8> {
     if has_row(old contents, other) { has_row(contents, other) }
   }
 
-  if not contents.contains("\n{row}") { contents.extend(row) }
+  contents.extend(row)
 }
 
 // Replaces the whole file, since an append that's cut short could leave 12 minutes in place of 120.

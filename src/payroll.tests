@@ -71,6 +71,14 @@ test "what's in the file is kept, even with no line ending" {
   expect with_lines(file, [line_for(1, "Ada")]) == "{file}\n{ada_row}"
 }
 
+test "a last line that has lost its line ending isn't repeated, even below a stray quote" (
+  line: PayLine,
+) {
+  note = each("Jo", `5" of snow`, `Jo;"checked`, "Jo\t\"checked", `"Jo"s"`)
+  file = "{header}{note}\n{row_of(line)}"
+  expect with_lines(file.trim_suffix("\n"), [line]) == file
+}
+
 test "a spreadsheet won't run a name" { expect row_of(line_for(1, "=1+1")).contains("'=1+1") }
 
 test "no name disturbs the other cells" (name: Name) {
@@ -135,6 +143,7 @@ test "a line whose times can't be read still has its crew's number and name" (na
 
 test "no file causes a panic" (contents: List<u8>) {
   _ = sent_after(concat([each("4,", "4,7,", "4,7,\""), contents]), 0)
+  _ = is_blank(contents)
   _ = flaw_in(contents)
 }
 

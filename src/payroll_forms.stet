@@ -14,11 +14,12 @@ Unfit is Shown {
   fn text(self) -> LogLine { "{@flaw.message}. Move the file away." }
 }
 
+// A file from before there were notes has only these.
+const needed_columns: List<Column> = Column.all.filter(column => column is not :note)
+
 const cell_endings = ascii_set(",\r\n")
 
 fn flaw_in(contents: [u8]) -> Flaw? {
-  if is_blank(contents) { return none }
-
   var rest = contents.strip_prefix("\u{feff}") else contents, starts_row = true, has_header = false
   loop {
     if starts_row and not has_header { has_header = starts_with_strict_header(rest) }

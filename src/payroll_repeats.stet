@@ -1,6 +1,21 @@
 // How a line that's sent again, as after a crash, is recognized in the file.
 part of payroll
 
+// Returns the lines that the file has neither in their exact text, nor as payroll has resaved them.
+fn absent_from(contents: [u8], lines: [PayLine]) -> List<PayLine> {
+  claim every line in result { lines.has(line) and not has_row(contents, row_of(line)) }
+  claim every line in lines {
+    result.has(line)
+      or has_row(contents, row_of(line))
+      or any row in rows_in(contents.utf8_lossy()) {
+        cells_in(row) is some(cells) and stands_for(cells, line)
+      }
+  }
+
+  found = rows_for(contents, lines)
+  lines.filter(line => not is_among(found, line) and not contents.contains("\n{row_of(line)}"))
+}
+
 // Returns the cells of each row that has the number of one of these lines.
 fn rows_for(contents: [u8], lines: [PayLine]) -> List<List<Text>> {
   claim every cells in result {
@@ -11,6 +26,12 @@ fn rows_for(contents: [u8], lines: [PayLine]) -> List<List<Text>> {
   text = contents.utf8_lossy()
   rows_in(text)
     .filter_map(row => if numbers.has(try number_in(row)) { cells_in(row) } else { none })
+}
+
+fn is_among(rows: [List<Text>], line: PayLine) -> Bool {
+  claim result == any row in rows { stands_for(row, line) }
+
+  rows.any(cells => is_row_of(cells, line))
 }
 
 // All but the times and the note.
@@ -25,26 +46,26 @@ const exact_columns: [Column; 7] = [
 ]
 
 // Payroll may have saved a row with other quotes or separators, added cells to its end, or
-// reformatted both of its times. A row from before there were notes has only nine cells.
-fn is_among(rows: [List<Text>], line: PayLine) -> Bool {
-  claim result == any row in rows { stands_for(row, line) }
+// reformatted both of its times.
+fn is_row_of(cells: [Text], line: PayLine) -> Bool {
+  claim result == stands_for(cells, line)
 
-  cells = cells_of(line)
-  rows.any(row => {
-    if row.size < needed_columns.size { return false }
-    times = (time_in(row, :arrived), time_in(row, :called))
-    exact_columns.all(column => csv.unescape_formula(row[Int(column)]) == cells[Int(column)])
-      and (times is (none, none) or times == (some(line.crew.arrived), some(line.called)))
-      and match cancelled_in(row) {
-        some(number) => line.cancels == number
-        // Payroll may have written over the note, but only a negative line can do without it.
-        none => line.cancels is none or line.held_minutes() < 0
-      }
-  })
+  for column in exact_columns {
+    text = cell(cells, column) else return false
+    if csv.unescape_formula(text) != column.text(line) { return false }
+  }
+
+  times = (time_in(cells, :arrived), time_in(cells, :called))
+  (times is (none, none) or times == (some(line.crew.arrived), some(line.called)))
+    and match cancelled_in(cells) {
+      some(number) => line.cancels == number
+      // Payroll may have written over the note, but only a negative line can do without it.
+      none => line.cancels is none or line.held_minutes() < 0
+    }
 }
 
-// The claim's own wording of when a row is this line. It mustn't call `is_among` or `cells_of`, or
-// a slip there that dropped a line would change the claim too.
+// The claim's own wording of when a row is this line. It mustn't call `is_row_of` or `Column.text`,
+// or a slip there that dropped a line would change the claim too.
 spec fn stands_for(cells: [Text], line: PayLine) -> Bool {
   sign = if line.cancels is none { 1 } else { -1 }
   cells is [number, crew, name, station, arrived, called, held, threshold, pay, ..]

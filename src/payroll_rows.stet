@@ -16,9 +16,6 @@ type Column =
 
 const header: Text = "{Column.all.map(column => column.name).join(",")}\n"
 
-// A file from before there were notes has only these.
-const needed_columns: List<Column> = Column.all.filter(column => column is not :note)
-
 // In UTC, so that a line's text is the same whenever and wherever it's written.
 fn timestamp(minute: Minute) -> Text {
   zone.format("%Y-%m-%dT%H:%M:%SZ", minutes.moment_of(minute))
@@ -39,13 +36,12 @@ fn Column.text(self, line: PayLine) -> Text {
   }
 }
 
-fn cells_of(line: PayLine) -> [Text; 10] { arrays.map(Column.all, column => column.text(line)) }
-
 fn row_of(line: PayLine) -> Text {
   claim result.ends_with("\n")
 
   // The writer would quote a row that has a minus sign. The last cells hold nothing that was typed.
-  (cells, first_figure) = (cells_of(line), Int(Column.held_minutes))
+  cells = Column.all.map(column => column.text(line))
+  first_figure = Int(Column.held_minutes)
   var writer = csv.Writer.for_people(',', line_ending: :lf)
   writer.write_row(cells[..first_figure])
   "{writer.take_text().trim_suffix("\n")},{cells[first_figure..].join(",")}\n"
