@@ -41,7 +41,7 @@ pub type Board {
   // The pay lines that may not have reached payroll yet.
   pub readonly unsent: List<PayLine> = [],
   // True from when payroll is found to have lines that the board didn't know of, until the clerk
-  // next changes it. Arrivals may be missing too.
+  // next changes it. Arrivals may have been lost too.
   pub was_behind: Bool = false,
 }
   // A terminal lists only crews that are away, and each of those is listed by one terminal.

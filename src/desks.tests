@@ -34,7 +34,7 @@ pub fn Desk.new(size: (Int, Int) = (80, 24)) -> Desk {
 pub fn restart(take desk: Desk) -> Desk {
   _ = take desk
   var next = Desk.new()
-  next.app.office.catch_up()
+  next.app.office.save_and_send()
   next
 }
 
@@ -49,7 +49,7 @@ pub fn restart_behind(take desk: Desk, backup: [u8]?) -> Desk {
 // Payroll takes its file, and the lines that the board had kept go to a new one.
 pub fn Desk.move_payroll_away(edit self) {
   io.rename(payroll_file, "january.csv")
-  @app.office.catch_up()
+  @app.office.save_and_send()
 }
 
 pub fn Desk.frame(edit self) -> tui.Frame {

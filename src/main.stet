@@ -27,10 +27,10 @@ Options is cli.Cli {
   folder as "FOLDER", rest as "--rest H:MM", threshold as "--threshold H:MM"
 }
 
-// Only an office writes files, and only its `catch_up` sends a pay line or lets go of one.
-claim never uses files except [files.read, Office.open, Office.change, Office.catch_up]
-claim never uses payroll.send except [Office.catch_up]
-claim never uses Board.mark_sent except [Office.catch_up]
+// Only an office writes files, and only its `save_and_send` sends a pay line or lets go of one.
+claim never uses files except [files.read, Office.open, Office.change, Office.save_and_send]
+claim never uses payroll.send except [Office.save_and_send]
+claim never uses Board.mark_sent except [Office.save_and_send]
 
 // Only a plain file is read, since a pipe or a device could hold up the board for ever.
 claim before io.read(path, _) {
@@ -49,7 +49,7 @@ fn open_office(folder: Path, rest: Minutes?, threshold: Minutes?) -> Office {
   var office = Office.open(folder)
   if rest is some(given) { office.change(board => board.terms.usual_rest = given) }
   if threshold is some(given) { office.change(board => board.terms.threshold = given) }
-  office.catch_up()
+  office.save_and_send()
   office
 }
 
@@ -82,7 +82,7 @@ fn main() -> u8 {
     return io.report(1, "pool-board: can't use the terminal: {e}")
   }
 
-  as_cleanup(() => app.office.catch_up())
+  as_cleanup(() => app.office.save_and_send())
   if app.office.trouble is some(trouble) {
     return io.report(1, "pool-board: {system.unquoted_line(trouble)}")
   }

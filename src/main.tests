@@ -142,7 +142,7 @@ test "quitting is a failure too if payroll couldn't have read the line, and says
   expect main() == 1 and Log.lines.any(line => line.contains("Move the file away."))
 }
 
-test "a missing line is shown, but isn't a failure" {
+test "a wiped line is shown, but isn't a failure" {
   run_as_written()
   Stdin.after(1s, "nElko\ra7\rAda\t\t0\r>q")
   expect main() == 0
@@ -182,7 +182,7 @@ test "the clerk is told if board.json is gone, and payroll gets no second line 1
   expect io.read_text(payroll_file).contains("\n2,8,Bo,Elko,")
 }
 
-test "the clerk is still told of the loss if the first start had no terminal" {
+test "the clerk is still told of a lost board if the first start had no terminal" {
   run_as_written()
   Stdin.after(1s, "nElko\ra7\rAda\t\t0\r>q")
   expect main() == 0

@@ -1,4 +1,5 @@
-// How a board catches up with the lines that payroll.csv has and it doesn't.
+// A *missed* line is one that payroll.csv has and the board doesn't, since board.json was lost or
+// is older. The board *catches up* with those as it starts.
 import ./boards { Board }
 import ./crews { CrewNumber }
 import ./payroll { SentLine }
@@ -7,7 +8,7 @@ import ./payroll { SentLine }
 data CallKey { line: Size, crew: CrewNumber }
 
 // The lines come in the order of their numbers.
-pub fn take_in(edit board: Board, lines: [SentLine]) {
+pub fn catch_up(edit board: Board, lines: [SentLine]) {
   claim knows_of(board, lines)
   claim if lines.is_empty() { identical(board, old board) }
 

@@ -56,7 +56,7 @@ type Model {
   calls: List<Call> = [],
   pay_lines: List<Text> = [],
   // What the last check of the payroll file found.
-  missing: List<Int> = [],
+  wiped: List<Int> = [],
 }
 
 fn hours(minutes: Int, width: Size = 1) -> Text {
@@ -141,17 +141,16 @@ fn Model.take_back(edit self, calls_ago: Int) {
 
 // Every line has been sent, and the file has those with these numbers.
 fn Model.check(edit self, in_file: [Int]) {
-  @missing = @calls
+  @wiped = @calls
     .map(call => call.line)
     .filter(line => not in_file.has(line) and in_file.any(other => other < line))
 }
 
 fn Model.warning(self) -> Text {
-  match @missing {
+  match @wiped {
     [] => ""
     [line] => "1 line is missing from payroll.csv: line {line}."
-    [line, ..] =>
-      "{@missing.size} lines are missing from payroll.csv, the lowest being line {line}."
+    [line, ..] => "{@wiped.size} lines are missing from payroll.csv, the lowest being line {line}."
   }
 }
 
@@ -251,8 +250,8 @@ fn compare(steps: [Step]) {
         _ = take desk
         Disk.restart(seed)
         desk = Desk.new()
-        desk.app.office.catch_up()
-        model.missing = []
+        desk.app.office.save_and_send()
+        model.wiped = []
       }
     }
 
@@ -272,7 +271,7 @@ fn compare(steps: [Step]) {
 
     sent_before = sent.size
     expect screen.contains(model.warning())
-    expect screen.contains("missing from") == not model.missing.is_empty()
+    expect screen.contains("missing from") == not model.wiped.is_empty()
   }
 }
 

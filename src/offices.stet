@@ -20,10 +20,10 @@ pub type Office {
   pub readonly unchecked: Text? = none,
   // False if the file may differ from `board`, or may not survive a power cut.
   is_saved: Bool = false,
-  // What the last `catch_up` couldn't do.
+  // What the last `save_and_send` couldn't do.
   pub readonly trouble: Text? = none,
-  // The listed calls' lines that payroll.csv had lost, when it was last read for them.
-  pub readonly missing_lines: List<Size> = [],
+  // The numbers of the wiped lines, as of when payroll.csv was last read for them.
+  pub readonly wiped_numbers: List<Size> = [],
 }
 
 pub type OpenError = in_use | damaged(LogLine) | unknown_lines(LogLine)
@@ -62,14 +62,14 @@ pub fn Office.open(path: Path) -> Office {
       fail OpenError.unknown_lines("{e}")
     }
 
-    // There's no sign of a loss, and trouble with payroll's file mustn't hold up the trains.
+    // Nothing shows that the board is behind, and payroll's file mustn't hold up the trains.
     return Office { folder, board, unchecked: "{e}" }
   }
 
-  missed_lines.take_in(edit board, lines)
+  missed_lines.catch_up(edit board, lines)
   if not lines.is_empty() { board.was_behind = true }
   var office = Office { folder, board }
-  office.find_missing_lines()
+  office.find_wiped_lines()
   office
 }
 
@@ -114,12 +114,12 @@ pub fn Office.change<R: Owned, E>(edit self, make: fn(edit Board) -> R fails E) 
   save(@folder, changed) catch e {
     // A save that failed may still have replaced the file, so put the old board back.
     @is_saved = false
-    @catch_up()
+    @save_and_send()
     fail e
   }
 
   (@board, @is_saved) = (changed, true)
-  @catch_up()
+  @save_and_send()
   outcome
 }
 
@@ -134,7 +134,7 @@ spec fn is_same_but_unsent(board: Board, other: Board) -> Bool {
 }
 
 // Does whatever a failure or a crash has left undone, or else says why not in `trouble`.
-pub fn Office.catch_up(edit self) {
+pub fn Office.save_and_send(edit self) {
   claim is_same_but_unsent(old @board, @board)
 
   // A line is let go only once it has been sent, and the clerk is warned of any that's left.
@@ -155,13 +155,13 @@ pub fn Office.catch_up(edit self) {
     @trouble = "Pay lines are kept, but still have to be sent: {e}"
   }
 
-  @find_missing_lines()
+  @find_wiped_lines()
 }
 
 // If the file can't be read, nothing shows that a line is back, so the last finding stays.
-fn Office.find_missing_lines(edit self) {
+fn Office.find_wiped_lines(edit self) {
   in_file = payroll.read_numbers("{@folder.path()}/payroll.csv") catch _ { return }
-  @missing_lines = wiped_lines.missing_from(@board, in_file)
+  @wiped_numbers = wiped_lines.numbers_wiped(@board, in_file)
 }
 
 fn Office.send_pay_lines(edit self) {

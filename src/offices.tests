@@ -92,7 +92,7 @@ test "a pay line waits while the payroll file can't be written, even across a re
   _ = take office
   Fs.denied = []
   var next = Office.open("office")
-  next.catch_up()
+  next.save_and_send()
   expect next.trouble is none and paid_crews() == [1]
 }
 
@@ -107,7 +107,7 @@ test "every line that had to wait is sent, whether or not the board is restarted
     office = Office.open("office")
   }
 
-  office.catch_up()
+  office.save_and_send()
   expect paid_crews() == [1, 2] and load("office").unsent.is_empty()
 }
 
@@ -130,7 +130,7 @@ test "wherever the power fails in a call, the crew is either waiting or paid onc
   Disk.restart(each(0..10))
 
   var next = Office.open("office")
-  next.catch_up()
+  next.save_and_send()
   is_home = next.board.station_of(1) is none
   expect is_home or not is_called
   expect not next.board.was_behind  // No line reaches payroll before its call is on the disk.
@@ -142,7 +142,7 @@ test "whichever write fails in a call, the crew is either waiting or paid once" 
   Fs.failing_changes = [each(0..30)]
   office.call() catch _ { is_called = false }
   Fs.failing_changes = []
-  office.catch_up()
+  office.save_and_send()
   Disk.restart(each(0..10))
 
   expect (load("office").station_of(1) is none) == is_called
@@ -156,12 +156,12 @@ test "wherever the power fails as waiting lines are sent, each is sent once" {
   office.call()
   Fs.denied = []
   Disk.power_loss_after = each(0..20)
-  office.catch_up()
+  office.save_and_send()
   _ = take office
   Disk.restart(each(0..10))
 
   var next = Office.open("office")
-  next.catch_up()
+  next.save_and_send()
   expect paid_crews() == [1, 2]
 }
 
@@ -183,13 +183,13 @@ test "a line that's sent again isn't repeated in a file that payroll has saved w
   office.call()
   backup = io.read(board_file)
   Fs.denied = []
-  office.catch_up()
+  office.save_and_send()
   _ = take office
   io.save(board_file, backup)
   io.save(payroll_file, io.read_text(payroll_file).replace("\n", "\r\n"))
 
   var next = Office.open("office")
-  next.catch_up()
+  next.save_and_send()
   expect paid_crews() == [1]
 }
 
@@ -199,13 +199,13 @@ test "a line that's sent again isn't repeated once payroll has reformatted its t
   office.call()
   backup = io.read(board_file)
   Fs.denied = []
-  office.catch_up()
+  office.save_and_send()
   _ = take office
   io.save(board_file, backup)
   io.save(payroll_file, TimeForm.american.apply(io.read_text(payroll_file)))
 
   var next = Office.open("office")
-  next.catch_up()
+  next.save_and_send()
   expect paid_crews() == [1]
 }
 
@@ -235,7 +235,7 @@ test "a board writes nothing in a folder that isn't the one that it locked" {
   if each(false, true) { io.save(board_file, saved) }
 
   files = copy Fs.files
-  first.catch_up()
+  first.save_and_send()
   expect first.call() fails io.Error { reason: :changed, .. }
   expect Fs.files == files and first.trouble is not none
 }

@@ -148,7 +148,7 @@ test "whatever fails during a rename, the terminal has one name, with its crew a
   })
 }
 
-test "whatever becomes of a start, a loss is shown until the clerk changes the board"
+test "whatever becomes of a start, an older board is warned of until the clerk changes the board"
     with scenarios {
   scenarios.run(main.main, autostart: false, () => {
     setup = start_board()

@@ -20,8 +20,8 @@ pub fn show(edit app: App, now: Minute) {
   ui.separator()
   crew_table(edit app, now)
   ui.separator()
-  trouble_line(edit app)
-  loss_line(app.office.missing_lines)
+  trouble_warning(edit app)
+  wiped_warning(app.office.wiped_numbers)
 
   var help = KeyHelp.new()
   selected = app.selected_station()
@@ -76,21 +76,21 @@ fn title_line(app: App, now: Minute) {
 const warning_style = Style { color: :red, bold: true }
 
 // This stays on the screen, and the office keeps trying, until the trouble is over.
-fn trouble_line(edit app: App) {
+fn trouble_warning(edit app: App) {
   trouble = app.office.trouble else return
   ui.text(trouble, style: warning_style)
-  if ui.every("retry", 5s) { app.office.catch_up() }
+  if ui.every("retry", 5s) { app.office.save_and_send() }
 }
 
-fn loss_line(missing: [Size]) {
-  lowest = missing.min() else return
-  loss = if missing.size == 1 {
+fn wiped_warning(wiped: [Size]) {
+  lowest = wiped.min() else return
+  finding = if wiped.size == 1 {
     "1 line is missing from payroll.csv: line {lowest}."
   } else {
-    "{missing.size} lines are missing from payroll.csv, the lowest being line {lowest}."
+    "{wiped.size} lines are missing from payroll.csv, the lowest being line {lowest}."
   }
 
-  ui.text("{loss} Tell payroll.", style: warning_style)
+  ui.text("{finding} Tell payroll.", style: warning_style)
 }
 
 fn notice_line(notice: Notice?) {

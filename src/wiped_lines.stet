@@ -1,9 +1,10 @@
-// Which of the lines that were sent have since gone from payroll.csv.
+// A *wiped* line is one that was sent, and has since gone from payroll.csv. The clerk is told that
+// it's "missing", but the code avoids that word, since a *missed* line is just the opposite.
 import ./boards { Board }
 
 // `in_file` has the numbers of the file's lines. A line that's below all of them has probably gone
 // with an earlier file.
-pub fn missing_from(board: Board, in_file: [Size]) -> List<Size> {
+pub fn numbers_wiped(board: Board, in_file: [Size]) -> List<Size> {
   claim every number: Size {
     result.has(number)
       == (was_sent(board, number)
@@ -15,8 +16,8 @@ pub fn missing_from(board: Board, in_file: [Size]) -> List<Size> {
   (found, unsent) = (Set.of(in_file), Set.of(board.unsent.map(line => line.number)))
   board.history.recent.filter_map(call => {
     :made(line) = call.source else return none
-    is_missing = line.number > lowest and not found.has(line.number) and not unsent.has(line.number)
-    if is_missing { line.number } else { none }
+    is_wiped = line.number > lowest and not found.has(line.number) and not unsent.has(line.number)
+    if is_wiped { line.number } else { none }
   })
 }
 

@@ -1,4 +1,4 @@
-// The warning about lines that were sent, and that payroll.csv has since lost.
+// The warning about lines that were sent, and have since gone from payroll.csv.
 import io
 import system { FakeDisk }
 import ./desks { Desk, restart }
@@ -25,7 +25,7 @@ test "the clerk is told of a line that payroll's open copy wiped out, until the 
   expect desk.warnings() == "" and not io.exists(payroll_file)
 }
 
-test "a line isn't missing if the file has no lower one" {
+test "a line doesn't count as wiped if the file has no lower one" {
   var desk = Desk.with_ogden()
   _ = desk.press(">>")
   rows = io.read_text(payroll_file).lines().map(row => "{row}\n")
@@ -34,7 +34,7 @@ test "a line isn't missing if the file has no lower one" {
   expect line_numbers() == [2, 3] and desk.warnings() == ""
 }
 
-test "however payroll has saved what's left, a start or a send finds just the missing lines" (
+test "however payroll has saved what's left, a start or a send finds just the wiped lines" (
   is_kept: [Bool; 3],
   resave: Resave,
   form: TimeForm,
@@ -48,13 +48,13 @@ test "however payroll has saved what's left, a start or a send finds just the mi
   left = [4, 3, 2].filter(line => is_kept[line - 2]).map(line => rows[line]).join("")
   io.save(payroll_file, resave.apply(form.apply("{rows[0]}{left}{rows[1]}3,Total\n")))
 
-  // Line 5 isn't missing, whether it's added or has to wait.
+  // Line 5 doesn't count, whether it's added or has to wait.
   if each(false, true) { desk = restart(desk) } else { _ = desk.press(">") }
-  lost = [2, 3, 4].filter(line => not is_kept[line - 2])
+  wiped = [2, 3, 4].filter(line => not is_kept[line - 2])
   warnings = desk.warnings()
-  expect warnings.contains("missing from") == not lost.is_empty()
-  if lost is [lowest, ..] {
-    expect warnings.contains("{lost.size} line") and warnings.contains("line {lowest}.")
+  expect warnings.contains("missing from") == not wiped.is_empty()
+  if wiped is [lowest, ..] {
+    expect warnings.contains("{wiped.size} line") and warnings.contains("line {lowest}.")
   }
 }
 
