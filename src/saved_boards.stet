@@ -119,6 +119,8 @@ fn Board.restore(edit self, terminal: SavedStation) {
     invariant keeps_pay(old self, self) and @stations.get(station)?.name == terminal.name
     invariant gains_terminal(old self, self, terminal.name, terminal.crews[..at])
 
+    // The limits on a typed time don't bind a saved crew, which may have waited over 30 days, or
+    // have arrived while the clock was ahead. So it's entered as of its own arrival.
     _ = @arrive(station, crew, now: crew.arrived)
   }
 }
