@@ -10,14 +10,19 @@ pub fn Board.skip_past_line(edit self, number: Size) {
 }
 
 // Takes in a call that payroll has a line for, but that this board doesn't remember.
-pub fn Board.note_past_call(edit self, line: Size, number: CrewNumber, called: Minute) {
+pub fn Board.note_missed_call(edit self, line: Size, number: CrewNumber, end: StayEnd) {
   claim @terms == old @terms and @line_count == old @line_count and @unsent == old @unsent
   claim @was_behind == old @was_behind
-  claim remembers_call(@history, number, called) and lists_no_more(old self, self)
+  claim knows_of_end(self, number, end) and lists_no_more(old self, self)
+  claim if end is :undated(_) {
+    every other: CrewNumber, arrived: Minute {
+      @history.bars(other, arrived) == (old @history).bars(other, arrived)
+    }
+  }
 
   // Only the stay that the call ended leaves the board.
   claim every id: Id<Crew> {
-    if (old @crews).get(id) is some(crew) and crew.number == number and crew.arrived <= called {
+    if (old @crews).get(id) is some(crew) and crew.number == number and was_ended(crew, end) {
       not @crews.has(id)
     } else {
       @crews.get(id) == (old @crews).get(id)
@@ -25,33 +30,9 @@ pub fn Board.note_past_call(edit self, line: Size, number: CrewNumber, called: M
     }
   }
 
-  if @crews.find(number) is some(id) and @crews.at(id).arrived <= called { @strike(id) }
+  if @crews.find(number) is some(id) and @crews.at(id).is_ended_by(end) { @strike(id) }
+  called = if end is :dated(minute) { some(minute) } else { none }
   @history.add(PastCall { source: :missed(MissedCall { number: line, crew: number, called }) })
-}
-
-// The same, when the time of the call isn't known. Nothing then says which stay it ended, so the
-// name has to match too.
-pub fn Board.note_undated_call(edit self, line: Size, number: CrewNumber, name: Str) {
-  claim @terms == old @terms and @line_count == old @line_count and @unsent == old @unsent
-  claim @was_behind == old @was_behind and not has_crew(self, number, name)
-  claim lists_no_more(old self, self)
-  claim every other: CrewNumber, arrived: Minute {
-    @history.bars(other, arrived) == (old @history).bars(other, arrived)
-  }
-
-  claim every id: Id<Crew> {
-    if (old @crews).get(id) is some(crew) and crew.number == number and crew.has_name(name) {
-      not @crews.has(id)
-    } else {
-      @crews.get(id) == (old @crews).get(id)
-        and @waiting.owner_of(id) == (old @waiting).owner_of(id)
-    }
-  }
-
-  if @crews.find(number) is some(id) and @crews.at(id).has_name(name) { @strike(id) }
-  @history.add(PastCall {
-    source: :missed(MissedCall { number: line, crew: number, called: none }),
-  })
 }
 
 // Takes in a cancelling line that payroll has, but that this board doesn't remember.
@@ -81,13 +62,30 @@ pub fn Board.put_back(edit self, at: Size) {
   _ = @enter(station, line.crew)
 }
 
-pub spec fn has_crew(board: Board, number: CrewNumber, name: Str) -> Bool {
+// The claim's own wording, which doesn't use `is_ended_by`.
+spec fn was_ended(crew: Crew, end: StayEnd) -> Bool {
+  match end {
+    :dated(called) => crew.arrived <= called
+    :undated(some(name)) => crew.has_name(name)
+    :undated(none) => false
+  }
+}
+
+pub spec fn knows_of_end(board: Board, number: CrewNumber, end: StayEnd) -> Bool {
+  match end {
+    :dated(called) => remembers_call(board.history, number, called)
+    :undated(some(name)) => not has_crew(board, number, name)
+    :undated(none) => true
+  }
+}
+
+spec fn has_crew(board: Board, number: CrewNumber, name: Str) -> Bool {
   any id: Id<Crew> {
     board.crews.get(id) is some(crew) and crew.number == number and crew.has_name(name)
   }
 }
 
-pub spec fn remembers_call(history: History, number: CrewNumber, called: Minute) -> Bool {
+spec fn remembers_call(history: History, number: CrewNumber, called: Minute) -> Bool {
   every arrived: Minute {
     if arrived < called { history.bars(number, arrived) }
   }

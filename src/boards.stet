@@ -5,7 +5,7 @@ part board_recoveries, saved_boards
 import idmap { Groups, Id, NamedIdMap }
 import json { Json }
 import unicode
-import ./crews { Crew, CrewNumber, Name }
+import ./crews { Crew, CrewNumber, Name, StayEnd }
 import ./histories { History, MissedCall, PastCall, PayLine }
 import ./minutes { Minute, Minutes }
 

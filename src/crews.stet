@@ -16,6 +16,18 @@ pub data Crew { number: CrewNumber, name: Name, arrived: Minute, rest: Minutes }
 
 pub fn Crew.has_name(self, name: Str) -> Bool { unicode.name_key(@name) == unicode.name_key(name) }
 
+// What a line that's read back from payroll.csv says of the stay that its call ended. It's undated
+// if its times can't be read, as when a spreadsheet has reformatted them.
+pub type StayEnd = dated(called: Minute) | undated(name: Text?)
+
+// With no time, nothing says which of a crew's stays it was, so the name has to match.
+pub fn Crew.is_ended_by(self, end: StayEnd) -> Bool {
+  match end {
+    :dated(called) => @arrived <= called
+    :undated(name) => name is some(given) and @has_name(given)
+  }
+}
+
 // This is 0 if the computer's clock has been set back to before the arrival.
 pub fn Crew.held(self, now: Minute) -> Minutes {
   claim result == if now >= @arrived { now - @arrived } else { 0 }

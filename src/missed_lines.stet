@@ -13,8 +13,7 @@ pub fn catch_up(edit board: Board, lines: [SentLine]) {
   claim if lines.is_empty() { identical(board, old board) }
 
   // A call that was cancelled sends nobody home, and isn't remembered.
-  claim before Board.note_past_call(_, line, crew, _) { not is_cancelled(lines, line, crew) }
-  claim before Board.note_undated_call(_, line, crew, _) { not is_cancelled(lines, line, crew) }
+  claim before Board.note_missed_call(_, line, crew, _) { not is_cancelled(lines, line, crew) }
 
   cancellations = lines.filter_map(line => {
     some(:cancelled(crew, number)) = line.call else return none
@@ -30,18 +29,15 @@ pub fn catch_up(edit board: Board, lines: [SentLine]) {
     invariant none_stands(board, cancellations)
 
     board.skip_past_line(line.number)
-    if standing_crew(line, cancelled) is none { continue }
-    match line.call {
-      some(:dated(crew, called)) => board.note_past_call(line.number, crew, called)
-      some(:undated(crew, name)) => board.note_undated_call(line.number, crew, name)
-      some(:cancelled(_, _)) | none => {}
+    if standing_crew(line, cancelled) is not none and line.call is some(:made(crew, end)) {
+      board.note_missed_call(line.number, crew, end)
     }
   }
 }
 
 // Returns none unless the line is a call that stands.
 fn standing_crew(line: SentLine, cancelled: Set<CallKey>) -> CrewNumber? {
-  some(:dated(crew, _) | :undated(crew, _)) = line.call else return none
+  some(:made(crew, _)) = line.call else return none
   if cancelled.has(CallKey { line: line.number, crew }) { none } else { crew }
 }
 
@@ -78,11 +74,8 @@ pub spec fn knows_of(board: Board, lines: [SentLine]) -> Bool {
 
 spec fn knows_line(board: Board, lines: [SentLine], line: SentLine) -> Bool {
   line.number <= board.line_count and match line.call {
-    some(:dated(crew, called)) => {
-      is_cancelled(lines, line.number, crew) or boards.remembers_call(board.history, crew, called)
-    }
-    some(:undated(crew, name)) => {
-      is_cancelled(lines, line.number, crew) or not boards.has_crew(board, crew, name)
+    some(:made(crew, end)) => {
+      is_cancelled(lines, line.number, crew) or boards.knows_of_end(board, crew, end)
     }
     some(:cancelled(crew, number)) => not board.history.lists_standing(number, crew)
     none => true

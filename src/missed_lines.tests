@@ -207,6 +207,7 @@ test "a line whose times can't be read sends home only a crew with its number an
     ("1,4,Cy Young,Elko,noon,noon", "1 2 3"),
     ("1,2,Cy,Elko,noon,noon", "1 2 3"),
     ("1,2", "1 2 3"),
+    ("1,2,,Elko,noon,noon", "1 2 3"),
     // These times can be read, and are of an earlier stay.
     ("1,2,Cy Young,Elko,2027-01-01T07:00:00Z,2027-01-02T07:00:00Z", "1 2 3"),
   )

@@ -5,7 +5,7 @@ import csv
 import io
 import time
 import zone
-import ./crews { CrewNumber }
+import ./crews { CrewNumber, StayEnd }
 import ./histories { PayLine }
 import ./minutes { Minute }
 import ./plain_files

@@ -103,7 +103,7 @@ test "a line's number, crew and call are read back" (line: PayLine) {
   call: Call = if line.cancels is some(number) {
     :cancelled(crew, number)
   } else {
-    :dated(crew, line.called)
+    :made(crew, :dated(line.called))
   }
 
   sent = SentLine { number: line.number, call }
@@ -119,12 +119,13 @@ test "lines are still read back once payroll has edited the file" {
     "4,7,Ada,Elko,2027-01-07T08:00:00Z,2027-01-08T00:45:00Z,1005,960,45,paid",
   )
   expect sent_after("{header}checked by Jo\n\n{row}\n{ada_row}", 1)
-    == [SentLine { number: 4, call: :dated(7, 29_988_480 + 1005) }]
+    == [SentLine { number: 4, call: :made(7, :dated(29_988_480 + 1005)) }]
 }
 
 test "a line that can't be read still has its number" {
-  row = each("4,7", "4, 7", `4,7,"Ada`)
-  expect sent_after("{header}{row}\n", 0) == [SentLine { number: 4, call: :undated(7, "") }]
+  row = each("4,7", "4, 7", `4,7,"Ada`, "4,7\n4,7,,")
+  expect sent_after("{header}{row}\n", 0)
+    == [SentLine { number: 4, call: :made(7, :undated(none)) }]
   expect sent_after("{header}4,99999999999999999999,Ada\n", 0)
     == [SentLine { number: 4, call: none }]
 }
@@ -138,7 +139,7 @@ test "a note with a stray quote, or with several lines in a cell, hides no line"
 
 test "a line whose times can't be read still has its crew's number and name" (name: Name) {
   row = TimeForm.american.apply(row_of(line_for(4, name)))
-  expect sent_after("{header}{row}", 0) == [SentLine { number: 4, call: :undated(7, name) }]
+  expect sent_after("{header}{row}", 0) == [SentLine { number: 4, call: :made(7, :undated(name)) }]
 }
 
 test "no file causes a panic" (contents: List<u8>) {

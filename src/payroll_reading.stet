@@ -1,11 +1,7 @@
 // What the board learns by reading payroll.csv back.
 part of payroll
 
-// A call is undated if its line's times can't be read, as when a spreadsheet has reformatted them.
-pub type Call =
-  | dated(crew: CrewNumber, called: Minute)
-  | undated(crew: CrewNumber, name: Text)
-  | cancelled(crew: CrewNumber, line: Size)
+pub type Call = made(crew: CrewNumber, end: StayEnd) | cancelled(crew: CrewNumber, line: Size)
 
 // A line that's read back from the file. Payroll may have edited it, and its number is used up even
 // if the rest can't be read.
@@ -61,7 +57,7 @@ fn is_lenient_header(row: Str) -> Bool {
 // The lengths show that the columns are in place, even if the times have been reformatted.
 fn is_whole_line(row: Str) -> Bool {
   if number_in(row) is none { return false }
-  if call_in(row) is some(:dated(_, _) | :cancelled(_, _)) { return true }
+  if call_in(row) is some(:made(_, :dated(_)) | :cancelled(_, _)) { return true }
   cells = cells_in(row) else return false
   [Column.held_minutes, :threshold_minutes, :pay_minutes].all(
     column => cell(cells, column) is some(length) and digits_in(length) is not none
@@ -70,16 +66,25 @@ fn is_whole_line(row: Str) -> Bool {
 
 fn call_in(row: Str) -> Call? {
   crew = try CrewNumber.of(try (try leading_digits(row)).crew.parse_digits(10))
+  cells = cells_in(row) else return :made(crew, :undated(none))
+  if cancelled_in(cells) is some(line) {
+    :cancelled(crew, line)
+  } else {
+    :made(crew, end_in(cells))
+  }
+}
 
-  // No crew has a blank name, so this sends nobody home. It still counts as a later call.
-  cells = cells_in(row) else return :undated(crew, "")
-  name = cell(cells, :name) else return :undated(crew, "")
-  if cancelled_in(cells) is some(line) { return :cancelled(crew, line) }
-
+fn end_in(cells: [Text]) -> StayEnd {
   // If the columns have been moved, the arrival mustn't be taken for the call.
-  if time_in(cells, :arrived) is not none and time_in(cells, :called) is some(minute) {
-    return :dated(crew, minute)
+  if time_in(cells, :arrived) is not none and time_in(cells, :called) is some(called) {
+    return :dated(called)
   }
 
-  :undated(crew, csv.unescape_formula(name))
+  :undated(name_in(cells))
+}
+
+// An empty cell is no name, so a row counts once whether or not payroll has padded it with those.
+fn name_in(cells: [Text]) -> Text? {
+  name = csv.unescape_formula(try cell(cells, :name))
+  if name.is_empty() { none } else { Text(name) }
 }
