@@ -4,10 +4,11 @@ import io
 import unicode
 import zone { Zone }
 import extra/fuzzy
-import ./boards { Board, Refusal, Station, max_minutes_back }
+import ./boards { Board, Refusal, max_minutes_back }
 import ./crews { Crew, CrewNumber, Name }
 import ./minutes { Minute, length_text, read_length, read_time, time_text }
 import ./offices { Office }
+import ./stations { Station }
 
 // A row of the board is a terminal's heading, or a crew below it.
 pub type Row = heading(Id<Station>) | crew(Id<Crew>)

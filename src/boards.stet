@@ -6,10 +6,9 @@ import idmap { Groups, Id, NamedIdMap }
 import json { Json }
 import unicode
 import ./crews { Crew, CrewNumber, Name, StayEnd }
-import ./histories { History, MissedCall, PastCall, PayLine }
+import ./histories { Destination, History, MissedCall, PastCall, PayLine }
 import ./minutes { Minute, Minutes }
-
-pub data Station { name: Name }
+import ./stations { Station }
 
 // `usual_rest` is only what's offered for a new arrival, since each crew has its own.
 pub data Terms { usual_rest: Minutes = 10 * 60, threshold: Minutes = 16 * 60 }
@@ -30,7 +29,6 @@ pub type Refusal =
   | terminal_gone(Name)
   | no_number_to_cancel
 
-// An away terminal is called a Station in the code, since Terminal is the computer's.
 pub type Board {
   pub readonly stations: NamedIdMap<Text, Station> = NamedIdMap.new(),
   pub readonly crews: NamedIdMap<CrewNumber, Crew> = NamedIdMap.new(),
@@ -162,7 +160,7 @@ pub fn Board.add_station(edit self, name: Name) -> Id<Station> {
   }
 
   station = @enter_station(name)
-  @history.add_station(name)
+  @history.follow_addition(name)
   station
 }
 
@@ -191,7 +189,7 @@ pub fn Board.rename_station(edit self, station: Id<Station>, name: Name) {
   }
 
   if not @stations.rename(station, unicode.name_key(name)) { fail Refusal.terminal_exists }
-  @history.rename_station(@stations.at(station).name, name)
+  @history.follow_rename(@stations.at(station).name, name)
   @stations.at(station).name = name
 }
 
@@ -383,9 +381,16 @@ fn Board.station_to_return_to(self, at: Size) -> Id<Station> {
   line = @history.line_at(at)
   if @station_of(line.crew.number) is some(other) { fail Refusal.already_away(other) }
   if @history.is_called_again(at) { fail Refusal.called_again }
-  name = @history.station_at(at)
-  if @history.recent[at].is_detached { fail Refusal.terminal_gone(name) }
-  @stations.find(unicode.name_key(name)) else fail Refusal.terminal_gone(name)
+  destination = @destination(at)
+  destination.station else fail Refusal.terminal_gone(destination.name)
+}
+
+pub fn Board.destination(self, at: Size) -> Destination {
+  require at < @history.recent.size
+
+  claim result.station == station_of_call(self, at)
+
+  @history.destination(at, @stations)
 }
 
 pub fn Board.mark_sent(edit self, sent: [PayLine]) {

@@ -1,7 +1,11 @@
 // The calls that have been made, and the arrivals that they bar.
+part destinations
+
+import idmap { Id, NamedIdMap }
 import unicode
 import ./crews { Crew, CrewNumber, Name }
 import ./minutes { Minute, Minutes }
+import ./stations { Station }
 
 pub const max_recent = 500
 
@@ -45,10 +49,8 @@ pub type Source = made(PayLine) | missed(MissedCall)
 pub data PastCall {
   source: Source,
   is_taken_back: Bool = false,
-  // The latest name of its terminal, if that isn't the one on its line.
+  // These two are for destinations.stet. Ask `History.destination` where the crew goes back to.
   renamed_to: Name? = none,
-  // True if its terminal was removed and another was then renamed to that name. The call then has
-  // no terminal, until one is added with the name.
   is_detached: Bool = false,
 }
 
@@ -128,36 +130,6 @@ pub spec fn History.has_cancelled(self, before: History, at: Size) -> Bool {
         and @recent[each].is_detached == before.recent[each].is_detached
         and @recent[each].is_taken_back == (each == at or before.recent[each].is_taken_back)
     }
-}
-
-// Whether this is `before`, apart from the terminals that its calls now belong to.
-pub spec fn History.has_same_calls(self, before: History) -> Bool {
-  identical(@older, before.older)
-    and @recent.size == before.recent.size
-    and every at in 0..@recent.size {
-      @recent[at].source == before.recent[at].source
-        and @recent[at].is_taken_back == before.recent[at].is_taken_back
-    }
-}
-
-spec fn follows_rename(before: PastCall, after: PastCall, old_name: Name, new_name: Name) -> Bool {
-  if before.source is :made(line) {
-    key = unicode.name_key(before.renamed_to else line.station)
-    if not before.is_detached and key == unicode.name_key(old_name) {
-      (after.renamed_to else line.station) == new_name and not after.is_detached
-    } else {
-      after.renamed_to == before.renamed_to
-        and after.is_detached == (before.is_detached or key == unicode.name_key(new_name))
-    }
-  }
-}
-
-spec fn follows_addition(before: PastCall, after: PastCall, name: Name) -> Bool {
-  if before.source is :made(line) {
-    key = unicode.name_key(before.renamed_to else line.station)
-    after.renamed_to == before.renamed_to
-      and after.is_detached == (before.is_detached and key != unicode.name_key(name))
-  }
 }
 
 spec fn has_later(older: Map<CrewNumber, Minute>, crew: CrewNumber, arrived: Minute) -> Bool {
@@ -338,49 +310,6 @@ pub fn History.cancel(edit self, at: Size) {
   @recent[at].is_taken_back = true
 }
 
-// The lines keep the name that payroll was given, since a cancelling line has to repeat it.
-pub fn History.rename_station(edit self, old_name: Name, new_name: Name) {
-  claim @has_same_calls(old self)
-  claim every at in 0..@recent.size {
-    follows_rename((old @recent)[at], @recent[at], old_name, new_name)
-  }
-
-  (old_key, new_key) = (unicode.name_key(old_name), unicode.name_key(new_name))
-  for at in 0..@recent.size {
-    invariant every done in 0..at {
-      follows_rename((old @recent)[done], @recent[done], old_name, new_name)
-    }
-
-    invariant every left in at..@recent.size { @recent[left] == (old @recent)[left] }
-
-    if @recent[at].source is :made(line) and not @recent[at].is_detached {
-      key = unicode.name_key(@station_at(at))
-      if key == old_key {
-        @recent[at].renamed_to = if new_name == line.station { none } else { new_name }
-      } else if key == new_key {
-        // The name was free, so this call's terminal has been removed.
-        @recent[at].is_detached = true
-      }
-    }
-  }
-}
-
-// A terminal that's added takes over the calls of any removed one whose last name it has.
-pub fn History.add_station(edit self, name: Name) {
-  claim @has_same_calls(old self)
-  claim every at in 0..@recent.size { follows_addition((old @recent)[at], @recent[at], name) }
-
-  key = unicode.name_key(name)
-  for at in 0..@recent.size {
-    invariant @has_same_calls(old self)
-    invariant every left in at..@recent.size { @recent[left] == (old @recent)[left] }
-
-    if @recent[at].source is :made(_) and unicode.name_key(@station_at(at)) == key {
-      @recent[at].is_detached = false
-    }
-  }
-}
-
 // The calls before a stay don't bar it, so only its own or a later one can.
 pub proof fn stay_is_free(history: History, at: Size, line: PayLine) {
   require at < history.recent.size and history.recent[at].source == :made(line)
@@ -405,11 +334,4 @@ pub fn History.line_at(self, at: Size) -> PayLine {
 
   :made(line) = @recent[at].source else panic("only a call that the board made is listed")
   line
-}
-
-// Returns the latest name of the terminal of the call at this position.
-pub fn History.station_at(self, at: Size) -> Name {
-  require at < @recent.size
-
-  @recent[at].renamed_to else @line_at(at).station
 }

@@ -7,9 +7,9 @@ import unicode
 import extra/term_ui as ui
 import extra/tui { Style }
 import ./app { App }
-import ./boards { Station }
 import ./crews { Crew }
 import ./minutes { Minute, length_text, time_text }
+import ./stations { Station }
 
 // The columns that follow a crew's name.
 table Column | title: Str  | narrow_title: Str | align: ui.Align {

@@ -3,12 +3,12 @@ import idmap { Id }
 import extra/term_ui as ui
 import extra/tui { Style }
 import ./app { App, Notice, Row }
-import ./boards { Station }
 import ./call_layouts { CallLayout }
 import ./histories { PayLine }
 import ./key_helps { KeyHelp }
 import ./layouts { Layout }
 import ./minutes { Minute, length_text, time_text }
+import ./stations { Station }
 
 // This runs again after every key or timer, so change the state only inside a handler, such as
 // `if ui.is_pressed(…)` or `if ui.every(…)`.
@@ -242,10 +242,8 @@ fn take_back_dialog(edit app: App, at: Size) {
   dialog(edit app, "Take a call back", "! take back", (edit inside) => {
     PayLine { number, crew, station, pay, .. } = inside.office.board.history.line_at(at)
     ui.text("Take back the call of {crew.name} ({crew.number}) from {station}?")
-    if inside.office.board.history.recent[at].renamed_to is some(name) {
-      ui.text("That terminal was renamed {name}.")
-    }
-
+    destination = inside.office.board.destination(at)
+    if destination.is_renamed { ui.text("That terminal was renamed {destination.name}.") }
     ui.text("That cancels line {number}, and its pay of {pay} min.")
 
     // As for a removal, no name has the key that confirms.
