@@ -1,11 +1,10 @@
 // How the list of calls fits the width of the window.
 import unicode
 import extra/term_ui as ui
-import extra/tui { Style }
 import ./app { App }
 import ./histories { PayLine }
-import ./layouts { has_room, max_terminal_width }
 import ./minutes { time_text }
+import ./table_rows { Cell, has_room, max_terminal_width }
 
 table Column | title: Str | align: ui.Align {
   line       | "Line"     | :right
@@ -63,15 +62,13 @@ fn Column.natural_width(self, app: App, lines: [PayLine]) -> Size {
   max(@title.size, if self is :terminal { min(widest, max_terminal_width) } else { widest })
 }
 
-pub fn CallLayout.titles(self) {
-  ui.column(style: Style { bold: true }, () => @row(column => column.title))
-}
+pub fn CallLayout.titles(self) { table_rows.show_titles(@cells(column => column.title)) }
 
 pub fn CallLayout.call(self, app: App, at: Size) {
   history = app.office.board.history
   (line, is_taken_back) = (history.line_at(at), history.recent[at].is_taken_back)
   ui.column(() => {
-    @row(column => column.text(app, line, is_taken_back))
+    table_rows.show(@cells(column => column.text(app, line, is_taken_back)))
     if not @moved.is_empty() {
       number = if @moved.has(:line) { "line {line.number}, " } else { "" }
       ui.label("  {number}{time_text(line.called, app.local)} from {line.station}")
@@ -79,15 +76,8 @@ pub fn CallLayout.call(self, app: App, at: Size) {
   })
 }
 
-// A name that its column would cut too short goes on a row of its own, above the figures.
-fn CallLayout.row(self, text: fn(Column) -> Text) {
-  name = text(:crew)
-  is_above = @widths.any(((column, width)) => column is :crew and not has_room(name, width))
-  if is_above { ui.label(name) }
-  ui.row(gap: 1, () => {
-    for (column, width) in @widths {
-      cell = if is_above and column is :crew { "" } else { text(column) }
-      ui.label(cell, align: column.align, width: :fixed(width))
-    }
+fn CallLayout.cells(self, text: fn(Column) -> Text) -> List<Cell> {
+  @widths.map(((column, width)) => {
+    Cell { text: text(column), width, align: column.align, is_name: column is :crew }
   })
 }

@@ -10,6 +10,7 @@ import ./app { App }
 import ./crews { Crew }
 import ./minutes { Minute, length_text, time_text }
 import ./stations { Station }
+import ./table_rows { Cell, max_terminal_width }
 
 // The columns that follow a crew's name.
 table Column | title: Str  | narrow_title: Str | align: ui.Align {
@@ -44,18 +45,19 @@ const columns_without_arrival: [Column; 4] = [:number, :rest_left, :held, :pay]
 const full_board_width = 80
 const full_search_width = 68
 
-pub const max_terminal_width = 16
-
-// The first 12 characters of a name, and the two of the mark before a crew's.
-const least_shown = 14
-
 type FittedColumn { column: Column, title: Text, width: Size }
+
+fn FittedColumn.cell(self, take text: Text, style: Style = Style {}) -> Cell {
+  Cell { text, width: @width, align: @column.align, style }
+}
+
+// Where a crew's terminal is named. Only the board has headings.
+type TerminalPlace = in_heading | above_crew | in_column(width: Size)
 
 pub type Layout {
   // This leaves out the list's scrollbar.
   width: Size,
-  // Only the search names each crew's terminal. A width of 0 puts that above the crew.
-  terminal_width: Size?,
+  terminal_place: TerminalPlace,
   columns: List<FittedColumn>,
 }
 
@@ -64,7 +66,7 @@ pub fn Layout.for_board(app: App, width: Size, now: Minute) -> Layout {
   columns: [Column] = if is_narrow { columns_without_arrival } else { Column.all }
   Layout {
     width: max(width - 1, 0),
-    terminal_width: none,
+    terminal_place: :in_heading,
     columns: fit(columns, is_narrow, app, now),
   }
 }
@@ -75,7 +77,7 @@ pub fn Layout.for_search(app: App, width: Size, now: Minute) -> Layout {
   widest = min(max(names.max() else 0, "Terminal".size), max_terminal_width)
   Layout {
     width: max(width - 1, 0),
-    terminal_width: if is_narrow { 0 } else { widest },
+    terminal_place: if is_narrow { :above_crew } else { :in_column(widest) },
     columns: fit(columns_without_arrival, is_narrow, app, now),
   }
 }
@@ -97,9 +99,7 @@ fn fit(columns: [Column], is_narrow: Bool, app: App, now: Minute) -> List<Fitted
 }
 
 pub fn Layout.titles(self) {
-  ui.column(style: Style { bold: true }, () => @row("Terminal", "Crew", fitted => {
-    ui.label(fitted.title, align: fitted.column.align, width: :fixed(fitted.width))
-  }))
+  table_rows.show_titles(@cells("Terminal", "Crew", fitted => fitted.cell(fitted.title)))
 }
 
 pub fn Layout.heading(self, app: App, station: Id<Station>) {
@@ -112,39 +112,21 @@ pub fn Layout.crew(self, app: App, id: Id<Crew>, is_next: Bool, now: Minute) {
   crew = app.office.board.crews.at(id)
   station = app.office.board.waiting.owner_of(id) else panic("a crew on the board is at a terminal")
   name = if is_next { "> {crew.name}" } else { "  {crew.name}" }
-  @row(app.station_name(station), name, fitted => {
-    FittedColumn { column, width, .. } = fitted
-    style = Style { color: column.color(app, crew, now) }
-    ui.label(column.text(app, crew, now), style: style, align: column.align, width: :fixed(width))
-  })
+  table_rows.show(@cells(app.station_name(station), name, fitted => {
+    column = fitted.column
+    fitted.cell(column.text(app, crew, now), Style { color: column.color(app, crew, now) })
+  }))
 }
 
-// A name that its column would cut too short goes on a row of its own, above the figures.
-fn Layout.row(self, terminal: Str, name: Str, cell: fn(FittedColumn)) {
-  var names = List<(Str, Size)>(), room = @width - @columns.sum(fitted => fitted.width + 1)
-  if @terminal_width is some(width) {
-    names.push((terminal, width))
-    room -= width + 1
+// The crew's name gets the room that the others leave.
+fn Layout.cells(self, terminal: Str, name: Str, figure: fn(FittedColumn) -> Cell) -> List<Cell> {
+  leading: List<Cell> = match @terminal_place {
+    :in_heading => []
+    // A name that has no room goes above, and the gap after its cell indents the crew.
+    :above_crew => [Cell { text: terminal, width: 0, is_name: true }]
+    :in_column(width) => [Cell { text: terminal, width, is_name: true }]
   }
 
-  names.push((name, max(room, 0)))
-  ui.column(() => {
-    for (text, width) in names {
-      if not has_room(text, width) { ui.label(text) }
-    }
-
-    ui.row(gap: 1, () => {
-      for (text, width) in names {
-        ui.label(if has_room(text, width) { text } else { "" }, width: :fixed(width))
-      }
-
-      for fitted in @columns { cell(fitted) }
-    })
-  })
-}
-
-// A name that's cut needs one more column, for its ellipsis.
-pub fn has_room(name: Str, width: Size) -> Bool {
-  unicode.display_width(name) <= width
-    or unicode.display_width(unicode.first_graphemes(name, least_shown)) < width
+  room = @width - leading.sum(cell => cell.width + 1) - @columns.sum(fitted => fitted.width + 1)
+  leading + [Cell { text: name, width: max(room, 0), is_name: true }] + @columns.map(figure)
 }
