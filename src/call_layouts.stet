@@ -4,7 +4,7 @@ import extra/term_ui as ui
 import ./app { App }
 import ./histories { PayLine }
 import ./minutes { time_text }
-import ./table_rows { Cell, has_room, max_terminal_width }
+import ./table_rows { Cell, Titled, has_room, max_terminal_width }
 
 table Column | title: Str | align: ui.Align {
   line       | "Line"     | :right
@@ -62,7 +62,9 @@ fn Column.natural_width(self, app: App, lines: [PayLine]) -> Size {
   max(@title.size, if self is :terminal { min(widest, max_terminal_width) } else { widest })
 }
 
-pub fn CallLayout.titles(self) { table_rows.show_titles(@cells(column => column.title)) }
+pub CallLayout is Titled {
+  fn titles(self) { table_rows.show_titles(@cells(column => column.title)) }
+}
 
 pub fn CallLayout.call(self, app: App, at: Size) {
   history = app.office.board.history

@@ -10,7 +10,7 @@ import ./app { App }
 import ./crews { Crew }
 import ./minutes { Minute, length_text, time_text }
 import ./stations { Station }
-import ./table_rows { Cell, max_terminal_width }
+import ./table_rows { Cell, Titled, max_terminal_width }
 
 // The columns that follow a crew's name.
 table Column | title: Str  | narrow_title: Str | align: ui.Align {
@@ -98,8 +98,10 @@ fn fit(columns: [Column], is_narrow: Bool, app: App, now: Minute) -> List<Fitted
   })
 }
 
-pub fn Layout.titles(self) {
-  table_rows.show_titles(@cells("Terminal", "Crew", fitted => fitted.cell(fitted.title)))
+pub Layout is Titled {
+  fn titles(self) {
+    table_rows.show_titles(@cells("Terminal", "Crew", fitted => fitted.cell(fitted.title)))
+  }
 }
 
 pub fn Layout.heading(self, app: App, station: Id<Station>) {

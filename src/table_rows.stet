@@ -8,6 +8,9 @@ pub const max_terminal_width = 16
 // The first 12 characters of a name, and the two of the mark before a crew's.
 const least_shown = 14
 
+// A layout, which shows the row of titles above its table.
+pub trait Titled { titles(self) }
+
 pub data Cell {
   text: Text,
   width: Size,

@@ -4,11 +4,13 @@ import extra/term_ui as ui
 import extra/tui { Style }
 import ./app { App, Notice, Row }
 import ./call_layouts { CallLayout }
+import ./crews { Crew }
 import ./histories { PayLine }
 import ./key_helps { KeyHelp }
 import ./layouts { Layout }
 import ./minutes { Minute, length_text, time_text }
 import ./stations { Station }
+import ./table_rows { Titled }
 
 // This runs again after every key or timer, so change the state only inside a handler, such as
 // `if ui.is_pressed(…)` or `if ui.every(…)`.
@@ -155,39 +157,21 @@ fn arrival_dialog(edit app: App, station: Id<Station>, now: Minute) {
 
 fn find_dialog(edit app: App, now: Minute) {
   dialog(edit app, "Find a crew", "↑↓ choose  Enter go to the crew", (edit inside) => {
-    if field("Name", edit inside.form.name, "any part of it") { inside.go_to_match() }
-    if ui.has_changed("query", inside.form.name) { inside.form.selected_match = 0 }
-    inside.form.selected_match = match_table(inside, now)
+    query_field(edit inside, "Name", "any part of it", App.go_to_match)
+    inside.form.selected_match = match_table(
+      inside.matches(),
+      inside.form.selected_match,
+      height: 8,
+      if_empty: "No waiting crew has such a name.",
+      fit: width => Layout.for_search(inside, width, now),
+      show_match: (layout, id) => layout.crew(inside, id, is_next_out(inside, id, now), now),
+    )
   })
 }
 
-// Returns the position of the selected match.
-fn match_table(app: App, now: Minute) -> Size {
-  matches = app.matches()
-  if matches.is_empty() {
-    ui.label("No waiting crew has such a name.")
-    return 0
-  }
-
-  var selected = app.form.selected_match
-  ui.with_size(height: :fit, (width, _) => {
-    layout = Layout.for_search(app, width, now)
-    layout.titles()
-    selected = ui.list(
-      "matches",
-      matches.size,
-      selected,
-      takes_focus: false,
-      height: :fixed(8),
-      at => {
-        id = matches[at]
-        station = app.office.board.waiting.owner_of(id) else panic("a match is waiting somewhere")
-        layout.crew(app, id, app.office.board.next_to_call(station, now) == id, now)
-      },
-    )
-  })
-
-  selected
+fn is_next_out(app: App, id: Id<Crew>, now: Minute) -> Bool {
+  station = app.office.board.waiting.owner_of(id) else panic("a match is waiting somewhere")
+  app.office.board.next_to_call(station, now) == id
 }
 
 fn removal_dialog(edit app: App, row: Row) {
@@ -202,40 +186,17 @@ fn removal_dialog(edit app: App, row: Row) {
 
 fn calls_dialog(edit app: App) {
   dialog(edit app, "Recent calls", "↑↓ choose  Enter take back", width: :fill, (edit inside) => {
-    if field("Crew", edit inside.form.name, "part of a name, or a number") {
-      inside.ask_to_take_back()
-    }
-
-    if ui.has_changed("query", inside.form.name) { inside.form.selected_match = 0 }
-    inside.form.selected_match = call_table(inside)
-  })
-}
-
-// Returns the position of the selected match.
-fn call_table(app: App) -> Size {
-  matches = app.matching_calls()
-  if matches.is_empty() {
-    ui.label(
-      if app.form.name.is_blank() { "There are no calls to list." } else { "No call matches." }
-    )
-    return 0
-  }
-
-  var selected = app.form.selected_match
-  ui.with_size(height: :fit, (width, _) => {
-    layout = CallLayout.new(app, width)
-    layout.titles()
-    selected = ui.list(
-      "calls",
-      matches.size,
-      selected,
-      takes_focus: false,
-      height: :fixed(10),
-      at => { layout.call(app, matches[at]) },
+    query_field(edit inside, "Crew", "part of a name, or a number", App.ask_to_take_back)
+    is_narrowed = not inside.form.name.is_blank()
+    inside.form.selected_match = match_table(
+      inside.matching_calls(),
+      inside.form.selected_match,
+      height: 10,
+      if_empty: if is_narrowed { "No call matches." } else { "There are no calls to list." },
+      fit: width => CallLayout.new(inside, width),
+      show_match: (layout, at) => layout.call(inside, at),
     )
   })
-
-  selected
 }
 
 fn take_back_dialog(edit app: App, at: Size) {
@@ -250,6 +211,43 @@ fn take_back_dialog(edit app: App, at: Size) {
     if ui.is_pressed(:char('!')) { inside.take_back(at) }
     if ui.is_pressed(:escape) { inside.back_to_calls() }
   })
+}
+
+// The field above a `match_table`. Typing in it goes back to the first match.
+fn query_field(edit app: App, title: Str, placeholder: Str, at_enter: fn(edit App)) {
+  if field(title, edit app.form.name, placeholder) { at_enter(edit app) }
+  if ui.has_changed("query", app.form.name) { app.form.selected_match = 0 }
+}
+
+// `fit` makes the layout for a width. Returns the position of the match that's now selected.
+fn match_table<Match, L: Titled>(
+  matches: [Match],
+  selected: Size,
+  height: Size,
+  if_empty: Str,
+  fit: fn(Size) -> L,
+  show_match: fn(L, Match),
+) -> Size {
+  if matches.is_empty() {
+    ui.label(if_empty)
+    return 0
+  }
+
+  var chosen = selected
+  ui.with_size(height: :fit, (width, _) => {
+    layout = fit(width)
+    layout.titles()
+    chosen = ui.list(
+      "matches",
+      matches.size,
+      chosen,
+      takes_focus: false,
+      height: :fixed(height),
+      at => { show_match(layout, matches[at]) },
+    )
+  })
+
+  chosen
 }
 
 // A box that Esc closes, which shows why an action in it was refused. `keys` is its help.
