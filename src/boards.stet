@@ -385,8 +385,9 @@ fn Board.station_to_return_to(self, at: Size) -> Id<Station> {
   destination.station else fail Refusal.terminal_gone(destination.name)
 }
 
+// A missed call has none, since it can't be taken back.
 pub fn Board.destination(self, at: Size) -> Destination {
-  require at < @history.recent.size
+  require at < @history.recent.size and @history.recent[at].source is :made(_)
 
   claim result.station == station_of_call(self, at)
 

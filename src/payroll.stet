@@ -38,6 +38,7 @@ fn with_lines(before: [u8], lines: [PayLine]) -> List<u8> {
 
   if is_blank(before) { return extended(header, lines) }
   absent = absent_from(before, lines)
+  prove before.utf8_lossy().size <= 1 << 48  // Without this, the third claim needs a long search.
   flaw = flaw_in(before) else return extended(before, absent)
   if absent.is_empty() { return copy before }
   fail Unfit { flaw, present: lines.filter(line => not absent.has(line)) }
