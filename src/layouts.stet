@@ -114,21 +114,25 @@ pub fn Layout.crew(self, app: App, id: Id<Crew>, is_next: Bool, now: Minute) {
   crew = app.office.board.crews.at(id)
   station = app.office.board.waiting.owner_of(id) else panic("a crew on the board is at a terminal")
   name = if is_next { "> {crew.name}" } else { "  {crew.name}" }
-  table_rows.show(@cells(app.station_name(station), name, fitted => {
+  ui.column(() => table_rows.show(@cells(app.station_name(station), name, fitted => {
     column = fitted.column
     fitted.cell(column.text(app, crew, now), Style { color: column.color(app, crew, now) })
-  }))
+  })))
 }
 
 // The crew's name gets the room that the others leave.
 fn Layout.cells(self, terminal: Str, name: Str, figure: fn(FittedColumn) -> Cell) -> List<Cell> {
-  leading: List<Cell> = match @terminal_place {
-    :in_heading => []
+  var cells = List<Cell>()
+  cells.reserve(@columns.size + 2)
+  match @terminal_place {
+    :in_heading => {}
     // A name that has no room goes above, and the gap after its cell indents the crew.
-    :above_crew => [Cell { text: terminal, width: 0, is_name: true }]
-    :in_column(width) => [Cell { text: terminal, width, is_name: true }]
+    :above_crew => cells.push(Cell { text: terminal, width: 0, is_name: true })
+    :in_column(width) => cells.push(Cell { text: terminal, width, is_name: true })
   }
 
-  room = @width - leading.sum(cell => cell.width + 1) - @columns.sum(fitted => fitted.width + 1)
-  leading + [Cell { text: name, width: max(room, 0), is_name: true }] + @columns.map(figure)
+  room = @width - cells.sum(cell => cell.width + 1) - @columns.sum(fitted => fitted.width + 1)
+  cells.push(Cell { text: name, width: max(room, 0), is_name: true })
+  for fitted in @columns { cells.push(figure(fitted)) }
+  cells
 }

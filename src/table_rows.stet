@@ -19,28 +19,27 @@ pub data Cell {
   is_name: Bool = false,
 }
 
-// A name that its column would cut too short goes on a row of its own, above the figures.
-fn Cell.goes_above(self) -> Bool { @is_name and not has_room(@text, @width) }
-
 // A name that's cut needs one more column, for its ellipsis.
 pub fn has_room(name: Str, width: Size) -> Bool {
   unicode.display_width(name) <= width
     or unicode.display_width(unicode.first_graphemes(name, least_shown)) < width
 }
 
-pub fn show(cells: [Cell], style: Style = Style {}) {
-  ui.column(style: style, () => {
-    for cell in cells {
-      if cell.goes_above() { ui.label(cell.text) }
+// Call this inside a column. A name that its cell would cut too short goes on a row of its own,
+// above the figures.
+pub fn show(take cells: List<Cell>) {
+  for edit cell in cells {
+    if cell.is_name and not has_room(cell.text, cell.width) {
+      ui.label(cell.text)
+      cell.text.clear()
     }
+  }
 
-    ui.row(gap: 1, () => {
-      for cell in cells {
-        text: Str = if cell.goes_above() { "" } else { cell.text }
-        ui.label(text, style: cell.style, align: cell.align, width: :fixed(cell.width))
-      }
-    })
+  ui.row(gap: 1, () => {
+    for cell in cells {
+      ui.label(cell.text, style: cell.style, align: cell.align, width: :fixed(cell.width))
+    }
   })
 }
 
-pub fn show_titles(cells: [Cell]) { show(cells, Style { bold: true }) }
+pub fn show_titles(cells: [Cell]) { ui.column(style: Style { bold: true }, () => show(cells)) }
