@@ -243,3 +243,25 @@ test "an older board, a wiped line and a file that takes no lines each have thei
     expect board.wait_for_exit(1s) == 1
   })
 }
+
+test "README.md's first shift runs as it's shown" with scenarios {
+  scenarios.run(main.main, autostart: false, () => {
+    board = start_command("practice --threshold 0:00", has_terminal: true)
+    board.type_text("nElko\ra1042\rJosé Martín\t0:00\t0:00\ra77\rAda King\r")
+    table_rows = """
+      Crew                           Number Arrived          Rest left Held Pay (min)
+      Elko (2 waiting)
+      > José Martín                    1042 2027-03-01 00:00    rested 9:00       540
+        Ada King                         77 2027-03-01 09:00     10:00 0:00         0
+      """
+    expect shows(board, "Elko (2 waiting)")
+    expect screen_of(board).lines()[2..6].map(row => row.trim_end()).join("\n") == table_rows
+
+    board.type_text(">")
+    expect shows(board, "Called José Martín (1042) home from Elko. Pay: 540 minutes.")
+    board.type_text("q")
+    expect board.wait_for_exit(1s) == 0
+    expect read_file("practice/payroll.csv")
+      == "{header}1,1042,José Martín,Elko,2027-03-01T00:00:00Z,2027-03-01T09:00:00Z,540,0,540,\n"
+  })
+}
