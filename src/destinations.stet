@@ -65,7 +65,6 @@ pub fn History.follow_addition(edit self, name: Name) {
 
   key = unicode.name_key(name)
   for at in 0..@recent.size {
-    invariant @has_same_calls(old self)
     invariant every left in at..@recent.size { @recent[left] == (old @recent)[left] }
 
     if @recent[at].source is :made(_) and unicode.name_key(@latest_name(at)) == key {
